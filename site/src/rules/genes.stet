@@ -1,0 +1,101 @@
+// What a water flea inherits, and what that lets her bear.
+import json { Json }
+import random { Rng }
+
+pub const top_level = 9
+
+// Threats and tolerances share one scale, so a flea is safe up to her own level.
+pub type Level = Int where 0 <= it <= top_level
+pub type Year = Int where 0 <= it <= 1_000_000
+
+pub table Threat | label: Str {
+  heat           | "Heat"
+  fish           | "Fish"
+  salt           | "Salt"
+}
+
+pub data Levels is Json { heat: Level = 0, fish: Level = 0, salt: Level = 0 }
+
+pub fn Levels.against(self, threat: Threat) -> Level {
+  match threat {
+    :heat => @heat
+    :fish => @fish
+    :salt => @salt
+  }
+}
+
+pub fn Levels.total(self) -> Int { @heat + @fish + @salt }
+
+// A flea has two copies of each gene. Her roots are the years of the oldest and the newest of the
+// old layers that her family came from.
+pub data Genes is Json {
+  from_mother: Levels,
+  from_father: Levels,
+  oldest_root: Year,
+  newest_root: Year,
+}
+
+// The stronger copy of each gene is the one that shows.
+pub fn Genes.tolerance(self) -> Levels {
+  Levels {
+    heat: max(@from_mother.heat, @from_father.heat),
+    fish: max(@from_mother.fish, @from_father.fish),
+    salt: max(@from_mother.salt, @from_father.salt),
+  }
+}
+
+// How many levels the water goes beyond what she can bear, over all the threats.
+pub fn Genes.shortfall(self, threats: Levels) -> Int {
+  claim result >= 0
+  claim (result == 0)
+    == every threat: Threat { @tolerance().against(threat) >= threats.against(threat) }
+
+  own = @tolerance()
+  max(threats.heat - own.heat, 0)
+    + max(threats.fish - own.fish, 0)
+    + max(threats.salt - own.salt, 0)
+}
+
+pub table Kin | label: Str {
+  descendant  | "Descendants"
+  mixed       | "Children of both"
+  ancestor    | "Ancestors"
+}
+
+// `home_year` is the year of the layer that was on top when the fountain last began to run.
+pub fn Genes.kin(self, home_year: Year) -> Kin {
+  if @newest_root < home_year {
+    :ancestor
+  } else if @oldest_root < home_year {
+    :mixed
+  } else {
+    :descendant
+  }
+}
+
+// The genes of a resting egg, which unlike a clone has a father.
+pub fn cross(mother: Genes, father: Genes, edit rng: Rng) -> Genes {
+  claim every threat: Threat {
+    carries(mother, threat, result.from_mother.against(threat))
+      and carries(father, threat, result.from_father.against(threat))
+  }
+
+  Genes {
+    from_mother: mother.pass_on(edit rng),
+    from_father: father.pass_on(edit rng),
+    oldest_root: min(mother.oldest_root, father.oldest_root),
+    newest_root: max(mother.newest_root, father.newest_root),
+  }
+}
+
+spec fn carries(parent: Genes, threat: Threat, level: Level) -> Bool {
+  level == parent.from_mother.against(threat) or level == parent.from_father.against(threat)
+}
+
+fn Genes.pass_on(self, edit rng: Rng) -> Levels {
+  Levels {
+    heat: if rng.chance(0.5) { @from_mother.heat } else { @from_father.heat },
+    fish: if rng.chance(0.5) { @from_mother.fish } else { @from_father.fish },
+    salt: if rng.chance(0.5) { @from_mother.salt } else { @from_father.salt },
+  }
+}
