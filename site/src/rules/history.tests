@@ -1,0 +1,14 @@
+import random
+import ./genes { Threat }
+
+test "the old mud holds a line that can bear each threat, and its top layer holds none" (
+  seed: u16,
+) {
+  var rng = random.new(seed)
+  mud = ancient_mud(edit rng)
+  expect mud.layers.map(layer => layer.year) == [1410, 1540, 1660, 1755, 1860, 1950]
+  for threat in Threat.all {
+    expect mud.eggs.any(egg => egg.genes.tolerance().against(threat) >= 6)
+    expect mud.eggs.all(egg => egg.layer < 5 or egg.genes.tolerance().against(threat) <= 2)
+  }
+}
