@@ -1,0 +1,152 @@
+// A body of water and the fleas in it. The fountain and the jars all live by these rules.
+import json { Json }
+import random { Rng }
+import ./genes { Genes, Levels, cross }
+
+pub const most_food = 100
+pub type Food = Int where 0 <= it <= most_food
+pub type Room = Int where 1 <= it <= 1000
+
+// A female turns to resting eggs once her water is this full, or has less food than this.
+pub const crowded_percent = 80
+pub const hungry_below = 25
+
+pub const adult_age = 2
+pub const ripe = 100
+const old_age = 20
+const clones_in_brood = 2
+
+// The daily chance of dying, for each level by which a threat passes her tolerance.
+const risk_per_level = 0.11
+const risk_in_old_age = 0.15
+
+// How a flea came to be in her water.
+pub type Arrival = hatched | poured | born(mother: Int)
+
+// Her id is unique within her water. She lays a brood whenever `ripeness` reaches `ripe`.
+pub data Flea { id: Int, genes: Genes, arrival: Arrival, age: Int = 0, ripeness: Int = 0 }
+pub Flea is Json
+
+pub type Brood = clones | resting_eggs
+
+pub type Water {
+  pub readonly room: Room,
+  pub readonly food: Food,
+  pub readonly fleas: List<Flea>,
+  next_id: Int,
+}
+
+pub Water is Json
+
+pub fn Water.new(room: Room, food: Food) -> Water { Water { room, food, fleas: [], next_id: 0 } }
+
+pub fn Water.crowding_percent(self) -> Int { @fleas.size * 100 / @room }
+pub fn Water.is_crowded(self) -> Bool { @crowding_percent() >= crowded_percent }
+pub fn Water.is_hungry(self) -> Bool { @food < hungry_below }
+
+// What the females in this water are laying.
+pub fn Water.brood(self) -> Brood {
+  claim (result == :resting_eggs) == (@fleas.size * 5 >= @room * 4 or @food < 25)
+
+  if @is_crowded() or @is_hungry() { :resting_eggs } else { :clones }
+}
+
+pub fn Water.set_food(edit self, food: Food) { @food = food }
+
+pub fn Water.add(edit self, genes: Genes, arrival: Arrival, age: Int = 0) {
+  @fleas.push(Flea { id: @next_id, genes, arrival, age })
+  @next_id += 1
+}
+
+// Takes out the oldest fleas, and returns them.
+pub fn Water.net(edit self, count: Size) -> List<Flea> {
+  require count <= @fleas.size
+
+  caught: List<Flea> = @fleas[..count]
+  @fleas.remove_range(0, count)
+  caught
+}
+
+// Returns the resting eggs that were laid. Their fathers are `visitors`, if there are any, and
+// otherwise the sons of this water's own females, which aren't counted among its fleas.
+pub fn Water.pass_day(edit self, threats: Levels, visitors: Genes?, edit rng: Rng) -> List<Genes> {
+  // In good water nobody lays a resting egg, and in bad water nobody is born.
+  claim old @brood() == :resting_eggs or result.is_empty()
+  claim old @brood() == :clones or @fleas.size <= old @fleas.size
+
+  // Whoever is born is an exact copy of someone who was already here.
+  claim are_copies(@fleas, old @fleas)
+
+  brood = @brood()
+  mothers = @ripen(brood, edit rng)
+  var eggs = List<Genes>()
+  match brood {
+    :clones => @add_clones(mothers)
+    :resting_eggs => for mother in mothers {
+      father = visitors else (rng.choice(@fleas) else mother).genes
+      eggs.push(cross(mother.genes, father, edit rng))
+    }
+  }
+
+  @lose_the_dead(threats, edit rng)
+  eggs
+}
+
+spec fn are_copies(fleas: [Flea], originals: [Flea]) -> Bool {
+  every flea in fleas {
+    any original in originals { flea.genes == original.genes }
+  }
+}
+
+// Ages every flea by a day, and returns those who are ready to lay.
+fn Water.ripen(edit self, brood: Brood, edit rng: Rng) -> List<Flea> {
+  claim @fleas.size == old @fleas.size
+  claim are_copies(@fleas, old @fleas) and are_copies(result, old @fleas)
+
+  var mothers = List<Flea>()
+  for edit flea in @fleas {
+    invariant are_copies(@fleas, old @fleas) and are_copies(mothers, old @fleas)
+
+    flea.age += 1
+    if flea.age < adult_age { continue }
+    flea.ripeness += pace(flea.genes, brood) + rng.below(10)
+    if flea.ripeness >= ripe {
+      flea.ripeness -= ripe
+      mothers.push(flea)
+    }
+  }
+
+  mothers
+}
+
+// Every tolerance has a price, so in easy years the plainest fleas outbreed the rest.
+fn pace(genes: Genes, brood: Brood) -> Int {
+  cloning = 48 - genes.tolerance().total() * 2 / 3
+  if brood == :clones { cloning } else { cloning / 2 }
+}
+
+fn Water.add_clones(edit self, mothers: [Flea]) {
+  claim are_copies(@fleas, old @fleas + mothers)
+
+  for mother in mothers {
+    for _ in 0..clones_in_brood {
+      if @fleas.size < @room { @add(mother.genes, :born(mother.id)) }
+    }
+  }
+}
+
+fn Water.lose_the_dead(edit self, threats: Levels, edit rng: Rng) {
+  claim @fleas.size <= old @fleas.size and are_copies(@fleas, old @fleas)
+
+  var survivors = List<Flea>()
+  for flea in @fleas {
+    if not rng.chance(daily_risk(flea, threats)) { survivors.push(flea) }
+  }
+
+  @fleas = survivors
+}
+
+fn daily_risk(flea: Flea, threats: Levels) -> F64 {
+  from_age = if flea.age > old_age { risk_in_old_age } else { 0.0 }
+  min(from_age + risk_per_level * F64(flea.genes.shortfall(threats)), 0.9)
+}

@@ -1,0 +1,54 @@
+import random
+import ./samples { purebred }
+
+fn stocked(count: Int, food: Food, levels: Levels = Levels {}) -> Water {
+  var water = Water(20, food)
+  for _ in 0..count { water.add(purebred(levels), :poured, age: adult_age) }
+  water
+}
+
+// Returns the resting eggs that were laid in that time.
+fn live_for(
+  edit water: Water,
+  days: Int,
+  threats: Levels = Levels {},
+  visitors: Genes? = none,
+) -> List<Genes> {
+  var rng = random.new(7), eggs = List<Genes>()
+  for _ in 0..days { eggs += water.pass_day(threats, visitors, edit rng) }
+  eggs
+}
+
+test "females switch at four fifths full, or below a quarter of their food" {
+  expect stocked(15, 25).brood() == :clones
+  expect stocked(16, 25).brood() == :resting_eggs
+  expect stocked(15, 24).brood() == :resting_eggs
+}
+
+test "in good water a female makes exact copies of herself" {
+  var water = stocked(1, 80, Levels { salt: 6 })
+  expect live_for(edit water, 3).is_empty()
+  expect water.fleas.map(flea => flea.arrival) == [:poured, :born(0), :born(0)]
+  expect water.fleas.all(flea => flea.genes == purebred(Levels { salt: 6 }))
+}
+
+test "in hungry or crowded water each female lays a resting egg instead" {
+  for (count, food) in [(3, 10), (16, 100)] {
+    var water = stocked(count, food)
+    expect live_for(edit water, 5).size == count
+    expect water.fleas.size == count
+  }
+}
+
+test "visiting males father the resting eggs" {
+  var water = stocked(1, 10, Levels { heat: 8 })
+  eggs = live_for(edit water, 5, visitors: purebred(Levels { fish: 7 }))
+  expect eggs.map(egg => egg.tolerance()) == [Levels { heat: 8, fish: 7 }]
+}
+
+test "a threat spares all who can bear it, and wipes out those who are far short" {
+  var hardy = stocked(16, 100, Levels { heat: 7 }), frail = stocked(16, 100, Levels { heat: 1 })
+  _ = live_for(edit hardy, 12, Levels { heat: 7 })
+  _ = live_for(edit frail, 12, Levels { heat: 7 })
+  expect hardy.fleas.size == 16 and frail.fleas.is_empty()
+}
