@@ -1,0 +1,107 @@
+// A jar on the bench, which holds the clones of one hatched egg.
+import json { Json }
+import random { Rng }
+import ./genes { Genes, Level, Levels, Threat, Year }
+import ./refusal { Refusal }
+import ./water { Flea, Water, most_food }
+
+pub const jar_room = 20
+pub const fleas_per_test = 3
+pub const most_eggs = 3
+const short_rations = 15
+
+pub type Source = dug_up(year: Year) | bred(mother: Text, father: Text)
+
+// Males from another jar.
+pub data Visitors is Json { name: Text, genes: Genes }
+
+pub type Jar {
+  pub readonly name: Text,
+  pub readonly source: Source,
+  pub readonly genes: Genes,
+  pub readonly water: Water,
+  pub readonly tested: List<Threat> = [],
+  pub readonly is_fed: Bool = true,
+  pub readonly visitors: Visitors? = none,
+  pub readonly eggs: List<Genes> = [],
+}
+  // So a test of a few fleas speaks for the whole jar.
+  claim every flea in @water.fleas { flea.genes == @genes }
+
+pub Jar is Json
+
+pub fn Jar.new(name: Str, take source: Source, genes: Genes) -> Jar {
+  claim result.genes == genes and result.water.fleas.size == 1
+
+  var water = Water(jar_room, most_food)
+  water.add(genes, :hatched)
+  Jar { name, source, genes, water }
+}
+
+pub fn Jar.count(self) -> Size { @water.fleas.size }
+
+// The line's tolerance, if it has been tested.
+pub fn Jar.known(self, threat: Threat) -> Level? {
+  if @tested.has(threat) { @genes.tolerance().against(threat) } else { none }
+}
+
+pub fn Jar.test_refusal(self, threat: Threat) -> Refusal? {
+  if @tested.has(threat) { return :already_tested }
+  if @count() <= fleas_per_test { return :too_few_to_test }
+  none
+}
+
+pub fn Jar.run_test(edit self, threat: Threat) {
+  if @test_refusal(threat) is some(reason) { fail reason }
+  _ = @water.net(fleas_per_test)
+  @tested.push(threat)
+}
+
+pub fn Jar.pour_refusal(self) -> Refusal? {
+  if @tested.is_empty() { return :untested }
+  if @count() < 2 { return :too_few_to_pour }
+  none
+}
+
+// Pours out up to `most` fleas, and always keeps the youngest.
+pub fn Jar.pour(edit self, most: Size) -> List<Flea> {
+  claim succeeds == (not old @tested.is_empty() and old @count() >= 2)
+  claim if fails { identical(self, old self) } else { @count() >= 1 and result.size <= most }
+
+  if @pour_refusal() is some(reason) { fail reason }
+  @water.net(min(@count() - 1, most))
+}
+
+pub fn Jar.set_fed(edit self, is_fed: Bool) {
+  @is_fed = is_fed
+  @water.set_food(if is_fed { most_food } else { short_rations })
+}
+
+// The eggs that are already there are rinsed out, so that all of a jar's eggs have one father.
+pub fn Jar.set_visitors(edit self, take visitors: Visitors?) {
+  if visitors == @visitors { return }
+  @visitors = visitors
+  @eggs = []
+}
+
+pub fn Jar.father_name(self) -> Str {
+  if @visitors is some(visitors) { visitors.name } else { @name }
+}
+
+pub fn Jar.take_egg(edit self) -> Genes? {
+  claim if result is some(genes) { old @eggs == @eggs + [genes] } else { old @eggs.is_empty() }
+
+  @eggs.pop()
+}
+
+// A jar is indoors, where no threat reaches it.
+pub fn Jar.pass_day(edit self, edit rng: Rng) {
+  // She goes by her own jar, whatever the fountain or the other jars are like.
+  claim old @water.brood() == :resting_eggs or @eggs == old @eggs
+  claim old @water.brood() == :clones or @count() <= old @count()
+
+  laid = @water.pass_day(Levels {}, @visitors?.genes, edit rng)
+  for genes in laid {
+    if @eggs.size < most_eggs { @eggs.push(genes) }
+  }
+}

@@ -1,0 +1,14 @@
+// The reasons why a move may be refused, in the words that the player sees.
+
+pub table Refusal | message: Str {
+  no_cores_left   | "You've taken this year's cores. You'll have more next spring."
+  barren_column   | "No eggs lie under that spot. Try another."
+  no_such_egg     | "That egg isn't there to hatch."
+  no_free_jar     | "Every jar is in use. Empty one first."
+  empty_jar       | "That jar has no fleas in it."
+  already_tested  | "That line has had this test."
+  too_few_to_test | "A test uses three fleas, and one has to stay behind."
+  untested        | "Test a line before you release it."
+  too_few_to_pour | "One flea has to stay behind to keep the line going."
+  no_water        | "Fleas can only be released while the fountain runs."
+}
