@@ -1,0 +1,86 @@
+// The fountain's basin: its water, the mud beneath, and what passes between the two.
+import json { Json }
+import random { Rng }
+import ./genes { Genes, Levels }
+import ./history
+import ./mud { Column, Mud, columns, follows }
+import ./water { Flea, Water, most_food }
+
+pub const fountain_room = 150
+const food_in_spring = 60
+const fleas_per_food = 10
+
+// Most resting eggs float away over the rim.
+const chance_to_sink = 0.12
+
+// The chance that an egg wakes in spring, by how many layers lie over it.
+const chances_to_wake = [0.0, 0.4, 0.12]
+
+pub type Fountain { pub readonly water: Water, pub readonly mud: Mud }
+  claim every pub method { follows(old @mud, @mud) }
+
+pub Fountain is Json
+
+pub fn Fountain.new(edit rng: Rng) -> Fountain {
+  Fountain { water: Water(fountain_room, food_in_spring), mud: history.ancient_mud(edit rng) }
+}
+
+// The layer that the descendants come from, which is the newest that isn't the player's.
+pub fn Fountain.home_layer(self) -> Size {
+  @mud.layers.find_last_where(layer => layer.past != :yours) else 0
+}
+
+pub fn Fountain.space_left(self) -> Size { max(@water.room - @water.fleas.size, 0) }
+
+// Starts the year's layer, and wakes some of the eggs that lie just under it.
+pub fn Fountain.begin_spring(edit self, years_later: Int, summer: Levels, edit rng: Rng) {
+  require years_later > 0
+
+  @mud.settle(years_later, :yours, summer)
+  @water.set_food(food_in_spring)
+  home = @home_layer()
+  for id in 0..@mud.eggs.size {
+    egg = @mud.eggs[id]
+    chance = chances_to_wake.get(@mud.layers.size - 1 - egg.layer) else 0.0
+    if egg.stage != :buried or egg.layer < home or not rng.chance(chance) { continue }
+    if @space_left() > 0 and @mud.hatch(id) is some(genes) { @water.add(genes, :hatched) }
+  }
+}
+
+// The females lay by the water as it was when the day began, which is what the player last saw.
+pub fn Fountain.pass_day(edit self, growth: Int, threats: Levels, edit rng: Rng) {
+  claim old @water.brood() == :resting_eggs or @mud.eggs == old @mud.eggs
+  claim old @water.brood() == :clones or @water.fleas.size <= old @water.fleas.size
+
+  laid = @water.pass_day(threats, none, edit rng)
+  for genes in laid {
+    if rng.chance(chance_to_sink) { @mud.bury(genes, rng.below(columns)) }
+  }
+
+  grazing = @water.fleas.size.ceil_div(fleas_per_food)
+  @water.set_food((@water.food + growth - grazing).clamp(0, most_food))
+}
+
+// Only resting eggs live through the winter.
+pub fn Fountain.freeze(edit self) { _ = @water.net(@water.fleas.size) }
+
+pub fn Fountain.pour_in(edit self, fleas: [Flea]) {
+  for flea in fleas { @water.add(flea.genes, :poured, age: flea.age) }
+}
+
+pub fn Fountain.core(edit self, column: Column) { @mud.core(column) }
+
+// Gives none unless the egg has been brought up in a core, and hasn't hatched.
+pub fn Fountain.hatch_cored(edit self, id: Size) -> Genes? {
+  claim (result is not none) == (old @mud.eggs.get(id)?.stage == :cored)
+  claim if result is some(genes) {
+    genes == old @mud.eggs[id].genes and @mud.eggs[id].stage == :hatched
+  }
+
+  if @mud.eggs.get(id)?.stage != :cored { return none }
+  @mud.hatch(id)
+}
+
+pub fn Fountain.pass_quiet_years(edit self, edit rng: Rng) {
+  history.pass_quiet_years(edit @mud, edit rng)
+}
