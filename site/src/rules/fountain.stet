@@ -7,14 +7,14 @@ import ./mud { Column, Mud, columns, follows }
 import ./water { Flea, Water, most_food }
 
 pub const fountain_room = 150
-const food_in_spring = 60
+const food_in_spring = 30
 const fleas_per_food = 10
 
 // Most resting eggs float away over the rim.
-const chance_to_sink = 0.12
+const chance_to_sink = 0.07
 
 // The chance that an egg wakes in spring, by how many layers lie over it.
-const chances_to_wake = [0.0, 0.4, 0.12]
+const chances_to_wake = [0.0, 0.25, 0.08]
 
 pub type Fountain { pub readonly water: Water, pub readonly mud: Mud }
   claim every pub method { follows(old @mud, @mud) }
@@ -30,8 +30,6 @@ pub fn Fountain.home_layer(self) -> Size {
   @mud.layers.find_last_where(layer => layer.past != :yours) else 0
 }
 
-pub fn Fountain.space_left(self) -> Size { max(@water.room - @water.fleas.size, 0) }
-
 // Starts the year's layer, and wakes some of the eggs that lie just under it.
 pub fn Fountain.begin_spring(edit self, years_later: Int, summer: Levels, edit rng: Rng) {
   require years_later > 0
@@ -43,7 +41,7 @@ pub fn Fountain.begin_spring(edit self, years_later: Int, summer: Levels, edit r
     egg = @mud.eggs[id]
     chance = chances_to_wake.get(@mud.layers.size - 1 - egg.layer) else 0.0
     if egg.stage != :buried or egg.layer < home or not rng.chance(chance) { continue }
-    if @space_left() > 0 and @mud.hatch(id) is some(genes) { @water.add(genes, :hatched) }
+    if @mud.hatch(id) is some(genes) { @water.add(genes, :hatched) }
   }
 }
 

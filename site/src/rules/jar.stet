@@ -63,13 +63,13 @@ pub fn Jar.pour_refusal(self) -> Refusal? {
   none
 }
 
-// Pours out up to `most` fleas, and always keeps the youngest.
-pub fn Jar.pour(edit self, most: Size) -> List<Flea> {
+// Pours out all but the youngest flea.
+pub fn Jar.pour(edit self) -> List<Flea> {
   claim succeeds == (not old @tested.is_empty() and old @count() >= 2)
-  claim if fails { identical(self, old self) } else { @count() >= 1 and result.size <= most }
+  claim if fails { identical(self, old self) } else { @count() == 1 }
 
   if @pour_refusal() is some(reason) { fail reason }
-  @water.net(min(@count() - 1, most))
+  @water.net(@count() - 1)
 }
 
 pub fn Jar.set_fed(edit self, is_fed: Bool) {

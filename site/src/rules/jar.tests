@@ -25,16 +25,15 @@ test "a test shows one tolerance, and uses up three fleas" {
 test "a hatchling can't be tested or released" {
   var jar = reared(0)
   expect jar.run_test(:heat) fails Refusal.too_few_to_test
-  expect jar.pour(100) fails Refusal.untested
+  expect jar.pour() fails Refusal.untested
 }
 
-test "pouring leaves one flea, or more if there isn't room for the rest" {
+test "pouring leaves one flea to keep the line going" {
   var jar = reared(14)
   jar.run_test(:fish)
   before = jar.count()
-  expect jar.pour(2).size == 2
-  expect jar.pour(100).size == before - 3
-  expect jar.pour(100) fails Refusal.too_few_to_pour
+  expect jar.pour().size == before - 1
+  expect jar.pour() fails Refusal.too_few_to_pour
 }
 
 test "short rations bring resting eggs, and feeding brings clones again" {

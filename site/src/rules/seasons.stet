@@ -13,8 +13,8 @@ pub type Day = Int where 0 <= it <= days_in_year
 
 // `growth` is how much food the algae add in a day.
 pub table Season | label: Str | growth: Int {
-  spring         | "Spring"   | 14
-  summer         | "Summer"   | 14
+  spring         | "Spring"   | 6
+  summer         | "Summer"   | 13
   autumn         | "Autumn"   | 0
   winter         | "Winter"   | 0
 }

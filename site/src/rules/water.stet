@@ -13,12 +13,14 @@ pub const hungry_below = 25
 
 pub const adult_age = 2
 pub const ripe = 100
-const old_age = 20
-const clones_in_brood = 2
+const old_age = 14
+
+// With this much food, a brood has two clones instead of one.
+const plenty = 75
 
 // The daily chance of dying, for each level by which a threat passes her tolerance.
 const risk_per_level = 0.11
-const risk_in_old_age = 0.15
+const risk_in_old_age = 0.07
 
 // How a flea came to be in her water.
 pub type Arrival = hatched | poured | born(mother: Int)
@@ -121,13 +123,14 @@ fn Water.ripen(edit self, brood: Brood, edit rng: Rng) -> List<Flea> {
 
 // Every tolerance has a price, so in easy years the plainest fleas outbreed the rest.
 fn pace(genes: Genes, brood: Brood) -> Int {
-  cloning = 48 - genes.tolerance().total() * 2 / 3
+  cloning = 42 - genes.tolerance().total() / 2
   if brood == :clones { cloning } else { cloning / 2 }
 }
 
 fn Water.add_clones(edit self, mothers: [Flea]) {
   claim are_copies(@fleas, old @fleas + mothers)
 
+  clones_in_brood = if @food >= plenty { 2 } else { 1 }
   for mother in mothers {
     for _ in 0..clones_in_brood {
       if @fleas.size < @room { @add(mother.genes, :born(mother.id)) }

@@ -1,0 +1,230 @@
+// A whole game, and the moves that a player can make in it.
+import json { Json }
+import random { Rng }
+import ./census { Census, Outcome, outcome_of, take_census }
+import ./fountain { Fountain }
+import ./genes { Genes, Levels, Threat, Year }
+import ./jar { Jar, Source, Visitors }
+import ./mud { Column, follows }
+import ./refusal { Refusal }
+import ./seasons { Day, Season, days_in_year, forecast, season_of, threats_on, years_in_era }
+
+pub const jar_count = 5
+pub const cores_in_year = 2
+const dry_years = 77
+
+const line_names: List<Text> = [
+  "Agnes", "Berta", "Clara", "Dido", "Edda", "Flora", "Greta", "Hilda", "Ines", "Juno", "Kira",
+  "Lotte", "Mabel", "Nell", "Orla", "Pia", "Rosa", "Sabine", "Thea", "Una", "Vera", "Wilma",
+]
+
+// A jar's place on the bench.
+pub type Slot = Int where 0 <= it < jar_count
+
+// An era begins with the fountain dry, and is over in its last winter.
+pub type Phase = dry | running | winter | over
+
+pub type Game {
+  seed: u32,
+  draws: Int = 0,
+  pub readonly fountain: Fountain,
+  pub readonly jars: List<Jar?>,
+  pub readonly lines_hatched: Size = 0,
+  pub readonly cores_left: Size = cores_in_year,
+  pub readonly summers: List<Levels>,
+  // This is 0 until the era's first spring.
+  pub readonly year_number: Int = 0,
+  pub readonly day: Day = 0,
+  // There's one for each day of this era that has passed.
+  pub readonly censuses: List<Census> = [],
+} where jars.size == jar_count and summers.size == years_in_era and 0 <= year_number <= years_in_era
+  // No move can rewrite the mud's past.
+  claim every pub method { follows(old @fountain.mud, @fountain.mud) }
+
+pub Game is Json
+
+pub fn Game.new(seed: u32) -> Game {
+  var rng = random.new(seed)
+  Game { seed, fountain: Fountain(edit rng), jars: empty_bench(), summers: forecast(edit rng) }
+}
+
+fn empty_bench() -> List<Jar?> { List<Jar?>.filled(jar_count, none) }
+
+// Each use of chance has a stream of its own, so a saved game needs only the seed and a count.
+fn Game.next_rng(edit self) -> Rng {
+  @draws += 1
+  random.stream(@seed, @draws)
+}
+
+pub fn Game.phase(self) -> Phase {
+  if @year_number == 0 { return :dry }
+  if @day < days_in_year { return :running }
+  if @year_number < years_in_era { :winter } else { :over }
+}
+
+pub fn Game.season(self) -> Season { season_of(@day) }
+pub fn Game.home_year(self) -> Year { @fountain.mud.layers[@fountain.home_layer()].year }
+
+// The calendar year of one of this era's summers, counted from 0.
+pub fn Game.year_of(self, summer: Int) -> Int { @home_year() + dry_years + summer }
+
+pub fn Game.threats_today(self) -> Levels {
+  if @phase() == :running { threats_on(@day, @summers[@year_number - 1]) } else { Levels {} }
+}
+
+// The summer that's under way or still to come, counted from 0.
+pub fn Game.next_summer(self) -> Int? {
+  for summer in 0..years_in_era {
+    if @outcome(summer) is none { return summer }
+  }
+
+  none
+}
+
+pub fn Game.census(self) -> Census { take_census(@fountain.water.fleas, @home_year()) }
+
+pub fn Game.outcome(self, summer: Int) -> Outcome? {
+  outcome_of(@censuses[min(summer * days_in_year, @censuses.size)..])
+}
+
+pub fn Game.stars(self) -> Int {
+  var stars = 0
+  for summer in 0..years_in_era {
+    if @outcome(summer) is some(outcome) { stars += outcome.stars() }
+  }
+
+  stars
+}
+
+// Lets the water in, or ends a winter. At any other time it does nothing.
+pub fn Game.begin_year(edit self) {
+  if @phase() is not (:dry | :winter) { return }
+  var rng = @next_rng()
+  years_later = if @year_number == 0 { dry_years } else { 1 }
+  @fountain.begin_spring(years_later, @summers[@year_number], edit rng)
+  if @year_number > 0 { @cores_left = cores_in_year }
+  @year_number += 1
+  @day = 0
+}
+
+pub fn Game.pass_day(edit self) {
+  if @phase() != :running { return }
+  var rng = @next_rng()
+  @fountain.pass_day(@season().growth, @threats_today(), edit rng)
+  for edit place in @jars {
+    if edit place is some(jar) { jar.pass_day(edit rng) }
+  }
+
+  @censuses.push(@census())
+  @day += 1
+  if @day == days_in_year { @fountain.freeze() }
+}
+
+// Generations pass, and the eggs that the player left become sleepers like the rest.
+pub fn Game.begin_next_era(edit self) {
+  if @phase() != :over { return }
+  var rng = @next_rng()
+  @fountain.pass_quiet_years(edit rng)
+  @summers = forecast(edit rng)
+  @jars = empty_bench()
+  @cores_left = cores_in_year
+  @year_number = 0
+  @day = 0
+  @censuses = []
+}
+
+pub fn Game.take_core(edit self, column: Column) {
+  claim if fails { identical(self, old self) } else { @cores_left == old @cores_left - 1 }
+
+  if @cores_left == 0 { fail Refusal.no_cores_left }
+  if @fountain.mud.buried_under(column) == 0 { fail Refusal.barren_column }
+  @fountain.core(column)
+  @cores_left -= 1
+}
+
+// Hatches an egg from a core in the first free jar, and returns that jar's place.
+pub fn Game.hatch(edit self, id: Size) -> Slot {
+  spec egg = old @fountain.mud.eggs.get(id)
+  claim succeeds == (egg?.stage == :cored and old @jars.any(jar => jar is none))
+  claim if fails { identical(self, old self) }
+  claim if succeeds {
+    old @jars[result] is none
+      and @jars[result]?.genes == egg?.genes
+      and @fountain.mud.eggs[id].stage == :hatched
+  }
+
+  slot = @free_slot()
+  genes = @fountain.hatch_cored(id) else fail Refusal.no_such_egg
+  mud = @fountain.mud
+  @start_line(slot, :dug_up(mud.layers[mud.eggs[id].layer].year), genes)
+  slot
+}
+
+// Hatches one of the resting eggs that were laid in a jar.
+pub fn Game.hatch_from_jar(edit self, parent: Slot) -> Slot {
+  slot = @free_slot()
+  edit jar = @jars[parent] else fail Refusal.no_such_egg
+  genes = jar.take_egg() else fail Refusal.no_such_egg
+  source = Source.bred(jar.name, jar.father_name())
+  @start_line(slot, source, genes)
+  slot
+}
+
+fn Game.free_slot(self) -> Slot {
+  @jars.find_where(jar => jar is none) else fail Refusal.no_free_jar
+}
+
+fn Game.start_line(edit self, slot: Slot, take source: Source, genes: Genes) {
+  name = line_names[@lines_hatched % line_names.size]
+  round = @lines_hatched / line_names.size + 1
+  @jars[slot] = Jar(if round == 1 { name } else { "{name} {round}" }, source, genes)
+  @lines_hatched += 1
+}
+
+pub fn Game.run_test(edit self, slot: Slot, threat: Threat) {
+  edit jar = @jars[slot] else fail Refusal.empty_jar
+  jar.run_test(threat)
+}
+
+pub fn Game.release_refusal(self, slot: Slot) -> Refusal? {
+  jar = @jars[slot] else return :empty_jar
+  if @phase() != :running { return :no_water }
+  jar.pour_refusal()
+}
+
+// Returns how many fleas went into the fountain.
+pub fn Game.release(edit self, slot: Slot) -> Size {
+  // No line is released untested, and no flea is lost or gained on the way.
+  claim if fails { identical(self, old self) }
+  claim if succeeds {
+    old @jars[slot] is some(before)
+      and @jars[slot] is some(after)
+      and not before.tested.is_empty()
+      and after.count() == before.count() - result
+      and @fountain.water.fleas.size == old @fountain.water.fleas.size + result
+  }
+
+  if @release_refusal(slot) is some(reason) { fail reason }
+  edit jar = @jars[slot] else fail Refusal.empty_jar
+  fleas = jar.pour()
+  @fountain.pour_in(fleas)
+  fleas.size
+}
+
+pub fn Game.set_fed(edit self, slot: Slot, is_fed: Bool) {
+  if edit @jars[slot] is some(jar) { jar.set_fed(is_fed) }
+}
+
+// Brings males from the jar at `from`, or with none, leaves the line to its own.
+pub fn Game.bring_males(edit self, slot: Slot, from: Slot?) {
+  var visitors: Visitors? = none
+  if from is some(other) and other != slot {
+    father = @jars[other] else fail Refusal.empty_jar
+    if father.count() == 0 { fail Refusal.empty_jar }
+    visitors = Visitors { name: father.name, genes: father.genes }
+  }
+
+  if edit @jars[slot] is some(jar) { jar.set_visitors(visitors) }
+}
+
+pub fn Game.empty_jar(edit self, slot: Slot) { @jars[slot] = none }

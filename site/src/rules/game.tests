@@ -1,0 +1,108 @@
+import json
+
+fn wait_days(edit game: Game, days: Int) {
+  for _ in 0..days { game.pass_day() }
+}
+
+fn cored_eggs(game: Game) -> List<Int> {
+  eggs = game.fountain.mud.eggs
+  List.filled_by(eggs.size, id => id).filter(id => eggs[id].stage == :cored)
+}
+
+fn with_cores() -> Game {
+  var game = Game(4)
+  game.begin_year()
+  game.take_core(2)
+  game.take_core(9)
+  game
+}
+
+test "a year has two cores, and a wasted try doesn't use one" {
+  var game = Game(4)
+  game.take_core(2)
+  game.begin_year()
+  expect game.take_core(2) fails Refusal.barren_column
+  game.take_core(3)
+  expect game.take_core(4) fails Refusal.no_cores_left
+  wait_days(edit game, 60)
+  game.begin_year()
+  expect game.cores_left == 2
+}
+
+test "an egg can't be hatched twice, or before it's dug up, or without a jar" {
+  var game = with_cores()
+  eggs = cored_eggs(game)
+  expect game.hatch(eggs[0]) == 0
+  expect game.hatch(eggs[0]) fails Refusal.no_such_egg
+  buried = game.fountain.mud.eggs.find_where(egg => egg.stage == :buried) else panic("all cored")
+  expect game.hatch(buried) fails Refusal.no_such_egg
+  for id in eggs[1..5] { _ = game.hatch(id) }
+  expect game.hatch(eggs[5]) fails Refusal.no_free_jar
+  expect cored_eggs(game) == eggs[5..]
+}
+
+test "a starved jar lays resting eggs while the jar beside it goes on cloning" {
+  var game = with_cores()
+  for id in cored_eggs(game)[..2] { _ = game.hatch(id) }
+  game.set_fed(0, false)
+  wait_days(edit game, 8)
+  [some(starved), some(fed), ..] = game.jars else panic("a jar is missing")
+  expect starved.count() == 1 and not starved.eggs.is_empty()
+  expect fed.count() > 1 and fed.eggs.is_empty()
+}
+
+test "the next era finds the player's layers under a new one" {
+  var game = with_cores()
+  for _ in 0..6 {
+    wait_days(edit game, 60)
+    game.begin_year()
+  }
+
+  expect game.phase() == :over
+  game.begin_next_era()
+  game.begin_year()
+  expect game.fountain.mud.layers[5..].map(layer => layer.year)
+    == [1950, 2027, 2028, 2029, 2030, 2031, 2032, 2122, 2199]
+  expect game.year_of(0) == 2199 and game.stars() == 0
+  expect game.census().descendants == game.fountain.water.fleas.size > 0
+}
+
+type Move =
+  | wait(u8)
+  | core(Column)
+  | hatch(u8)
+  | hatch_from_jar(Slot)
+  | run_test(Slot, Threat)
+  | release(Slot)
+  | feed(Slot, Bool)
+  | males(Slot, Slot?)
+  | empty(Slot)
+  | go_on
+
+fn make(edit game: Game, move: Move) {
+  match move {
+    :wait(days) => wait_days(edit game, days % 40)
+    :core(column) => game.take_core(column)
+    :hatch(pick) => _ = game.hatch(cored_eggs(game).get(pick % 8) else pick)
+    :hatch_from_jar(slot) => _ = game.hatch_from_jar(slot)
+    :run_test(slot, threat) => game.run_test(slot, threat)
+    :release(slot) => _ = game.release(slot)
+    :feed(slot, is_fed) => game.set_fed(slot, is_fed)
+    :males(slot, from) => game.bring_males(slot, from)
+    :empty(slot) => game.empty_jar(slot)
+    :go_on => {
+      game.begin_year()
+      game.begin_next_era()
+    }
+  }
+}
+
+test "a refused move changes nothing, and any game can be saved" (moves: List<Move>) {
+  var game = with_cores()
+  for move in moves {
+    before = copy game
+    make(edit game, move) catch _ { expect game == before }
+  }
+
+  expect json.try_decode<Game>(json.encode(game)) == game
+}
