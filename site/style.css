@@ -29,3 +29,6 @@ h2 { font-size: 1.15rem; font-weight: 500; }
 
 main { display: grid; grid-template-columns: minmax(0, 1fr) 440px; gap: 16px; align-items: start; }
 .outdoors, .indoors { display: grid; grid-template-columns: minmax(0, 1fr); gap: 10px; }
+
+.panel { padding: 10px 12px; border: 1px solid var(--border); border-radius: var(--radius); background: var(--card); }
+.panel > header { display: flex; flex-wrap: wrap; align-items: baseline; justify-content: space-between; gap: 0 12px; margin-bottom: 6px; }

@@ -1,8 +1,10 @@
 // Sleepers in the Fountain. The rules are in rules/, the drawings in art/ and the controls in
 // views/.
+import widgets/toasts
 import ./session
 import ./views/clock { Clock }
 import ./views/scene { Scene }
+import ./views/tray { Tray }
 
 view Page() {
   <div class="page dark">
@@ -17,6 +19,10 @@ view Page() {
           <button class="primary" on.click={session.begin_year()}>"Let the water in"</button>
         }
       </div>
+      <div class="indoors">
+        <Tray/>
+      </div>
     </main>
+    <toasts.ToastList/>
   </div>
 }

@@ -1,10 +1,10 @@
-import test_tabs { css, open_tab, wait }
+import test_tabs { css, wait }
+import ./visits { open_page }
 
 with test_tabs
 
 test "the days pass only while the fountain runs and the game isn't paused" {
-  tab = open_tab("/")
-  tab.set_frame_rate(2)
+  tab = open_page()
   wait(3s)
   expect tab.texts(css(".date")) == ["Dry since 1950"]
   tab.click("Let the water in")

@@ -2,6 +2,7 @@
 import random { Rng }
 import ./genes { Genes, Level, Levels, Year, top_level }
 import ./mud { Layer, Mud, Past, columns }
+import ./seasons { describe }
 
 const eggs_in_old_layer = 14
 const eggs_in_quiet_layer = 48
@@ -26,7 +27,12 @@ pub table title(past: Past) -> Str {
 }
 
 // What can be seen in a layer, which hints at what its fleas can bear.
-pub table clue(past: Past) -> Str {
+pub fn clue(layer: Layer) -> Text {
+  if layer.past != :yours { return relics(layer.past) }
+  "{relics(layer.past)}, from a summer of {describe(layer.threats)}"
+}
+
+table relics(past: Past) -> Str {
   :first_water => "Mason's chips, and little else"
   :hot_summers => "Olive pollen and fig seeds"
   :carp        => "Fish scales and small bones"

@@ -80,6 +80,13 @@ pub fn Mud.buried_under(self, column: Column) -> Size {
 
 pub fn Mud.count_in(self, layer: Size) -> Size { @eggs.count(egg => egg.layer == layer) }
 
+// The ids of a layer's eggs that have been brought up and are waiting to hatch.
+pub fn Mud.cored_from(self, layer: Size) -> List<Int> {
+  List
+    .filled_by(@eggs.size, id => id)
+    .filter(id => { @eggs[id].layer == layer and @eggs[id].stage == :cored })
+}
+
 // Lifts out all the eggs that are buried in one column, and no others.
 pub fn Mud.core(edit self, column: Column) {
   claim @eggs.size == old @eggs.size

@@ -61,6 +61,16 @@ fn summer_of(threats: [Threat], level: Level) -> Levels {
   }
 }
 
+// Such as "heat and salt".
+pub fn describe(threats: Levels) -> Text {
+  match threats_in(threats).map(threat => threat.name) {
+    [only] => only
+    [first, second] => "{first} and {second}"
+    [first, second, third] => "{first}, {second} and {third}"
+    else => "calm"
+  }
+}
+
 pub fn threats_in(levels: Levels) -> List<Threat> {
   Threat.all.filter(threat => levels.against(threat) > 0)
 }

@@ -4,6 +4,7 @@ import ../art/courtyard { draw_courtyard }
 import ../art/layout
 import ../art/pen { animate, paint_on_change }
 import ../art/pool { Pool }
+import ../rules/mud { columns }
 import ../session
 
 fn animate_pool(canvas: HTMLCanvasElement) {
@@ -32,6 +33,34 @@ pub view Scene(children: view()) {
       aria-label="{session.game.fountain.water.fleas.size.with_noun("flea", "fleas")} in the fountain"
       on.mount={await animate_pool(element)}
     ></canvas>
+    <CoringSpots/>
     children()
+  </div>
+}
+
+// A button lies over each column of the mud.
+view CoringSpots() {
+  live mud = session.game.fountain.mud
+  live surface = layout.layer_edges(session.game).last() else 0.0
+
+  <div
+    class="spots"
+    class.spent={session.game.cores_left == 0}
+    role="group"
+    aria-label="The mud"
+    style.top="{(@surface - 24.0) / layout.height * 100.0}%"
+  >
+    for column in 0..columns {
+      <button
+        class="plain"
+        aria-label="Take a core at spot {column + 1}"
+        title="Take a core: {@mud.buried_under(column).with_noun("egg", "eggs")} here"
+        on.click={session.take_core(column)}
+      >
+        if @mud.holes.last()?.column == column {
+          <span class="corer" key={@mud.holes.size}></span>
+        }
+      </button>
+    }
   </div>
 }

@@ -1,0 +1,50 @@
+// The eggs that cores have brought up, laid out by layer in the order that they lay in the mud.
+import ../art/strata { layer_color }
+import ../rules/history { clue, title }
+import ../rules/mud { Layer }
+import ../session
+
+const most_eggs_drawn = 8
+
+pub view Tray() {
+  live mud = session.game.fountain.mud
+
+  <section class="panel" aria-label="Your cores">
+    <header>
+      <h2>"Your cores"</h2>
+      <p class="muted cores-left">
+        "{session.game.cores_left.with_noun("core", "cores")} left this year"
+      </p>
+    </header>
+    <ol>
+      for i, layer in reverse @mud.layers key layer.year {
+        eggs = @mud.cored_from(i)
+        if layer.past != :yours or not eggs.is_empty() { <Slice layer={layer} eggs={eggs}/> }
+      }
+    </ol>
+  </section>
+}
+
+view Slice(layer: Layer, eggs: List<Int>) {
+  live color = layer_color(layer)
+
+  <li class="slice">
+    <span class="sample" style.background-color="rgb({@color.red} {@color.green} {@color.blue})">
+      for _ in 0..min(eggs.size, most_eggs_drawn) { <i></i> }
+    </span>
+    <span class="story">
+      <b>"{layer.year} · {title(layer.past)}"</b>
+      <small class="muted">{clue(layer)}</small>
+    </span>
+    if eggs.first() is some(id) {
+      <small class="muted egg-count">{eggs.size.with_noun("egg", "eggs")}</small>
+      <button
+        class="small"
+        aria-label="Hatch an egg from {layer.year}"
+        on.click={session.hatch(id)}
+      >
+        "Hatch"
+      </button>
+    }
+  </li>
+}

@@ -1,0 +1,31 @@
+import test_tabs { css }
+import ../visits { open_page }
+
+with test_tabs
+
+test "the layers are listed newest first, and have nothing to hatch until a core is taken" {
+  tab = open_page()
+  expect tab.texts(css(".slice b")) == [
+    "1950 · The quiet years", "1860 · The long drought", "1755 · The sea flood",
+    "1660 · The abbot's carp", "1540 · The hot summers", "1410 · The first water",
+  ]
+  expect tab.count(css(".slice button")) == 0
+  tab.click("Take a core at spot 3")
+
+  // The top layer has 48 eggs, dealt over 16 columns.
+  expect tab.texts(css(".egg-count"))[0] == "3 eggs"
+  tab.click("Hatch an egg from 1950")
+  expect tab.texts(css(".egg-count"))[0] == "2 eggs"
+}
+
+test "a second core in the same hole is refused and costs nothing, and a third is refused" {
+  tab = open_page()
+  tab.click("Take a core at spot 3")
+  tab.click("Take a core at spot 3")
+  expect tab.is_visible("No eggs lie under that spot. Try another.")
+  expect tab.texts(css(".cores-left")) == ["1 core left this year"]
+  tab.click("Take a core at spot 4")
+  tab.click("Take a core at spot 5")
+  expect tab.is_visible("You've taken this year's cores. You'll have more next spring.")
+  expect tab.texts(css(".egg-count"))[0] == "6 eggs"
+}
