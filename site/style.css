@@ -32,3 +32,11 @@ main { display: grid; grid-template-columns: minmax(0, 1fr) 440px; gap: 16px; al
 
 .panel { padding: 10px 12px; border: 1px solid var(--border); border-radius: var(--radius); background: var(--card); }
 .panel > header { display: flex; flex-wrap: wrap; align-items: baseline; justify-content: space-between; gap: 0 12px; margin-bottom: 6px; }
+
+/* The canvases use the same colors, in art/strata.stet and art/flea.stet. */
+.heat { --threat: #f2884b; }
+.fish { --threat: #7fb069; }
+.salt { --threat: #c9d9f2; }
+.kin-descendant { --kin: #a5ecf0; }
+.kin-mixed { --kin: #f9a8d4; }
+.kin-ancestor { --kin: #ffcf70; }

@@ -1,7 +1,9 @@
 // Sleepers in the Fountain. The rules are in rules/, the drawings in art/ and the controls in
 // views/.
+import widgets/dialog
 import widgets/toasts
 import ./session
+import ./views/bench { Bench }
 import ./views/clock { Clock }
 import ./views/scene { Scene }
 import ./views/tray { Tray }
@@ -20,9 +22,11 @@ view Page() {
         }
       </div>
       <div class="indoors">
+        <Bench/>
         <Tray/>
       </div>
     </main>
+    <dialog.ConfirmDialog/>
     <toasts.ToastList/>
   </div>
 }

@@ -1,6 +1,7 @@
 // The game that's being played, and the clock that moves it on.
 import widgets/toasts
 import ./rules/game { Game, Slot }
+import ./rules/genes { Threat }
 import ./rules/mud { Column }
 import ./rules/refusal { Refusal }
 
@@ -16,12 +17,21 @@ pub var speed = Speed.paused
 // This goes up whenever the game changes, which tells the still pictures to paint again.
 pub var revision = 0
 
-pub fn set_speed(chosen: Speed) { @speed = chosen }
+// The jar that's under the lens.
+pub var chosen: Slot = 0
+
+pub fn set_speed(wanted: Speed) { @speed = wanted }
+pub fn choose(slot: Slot) { @chosen = slot }
 
 // Every move goes through here. If it's refused, the player is told why.
-pub fn play(move: fn(edit Game) fails Refusal) {
-  move(edit @game) catch refusal { return toasts.show(refusal.message, kind: :warning) }
+fn play<R: Owned>(move: fn(edit Game) -> R fails Refusal) -> ignorable R? {
+  answer = move(edit @game) catch refusal {
+    toasts.show(refusal.message, kind: :warning)
+    return none
+  }
+
   @revision += 1
+  answer
 }
 
 task pass_days {
@@ -41,4 +51,12 @@ pub fn begin_year() {
 
 pub fn take_core(column: Column) { play((edit game) => game.take_core(column)) }
 
-pub fn hatch(id: Size) { play((edit game) => _ = game.hatch(id)) }
+pub fn hatch(id: Size) { @chosen = play((edit game) => game.hatch(id)) else @chosen }
+
+pub fn run_test(slot: Slot, threat: Threat) { play((edit game) => game.run_test(slot, threat)) }
+pub fn release(slot: Slot) { play((edit game) => game.release(slot)) }
+
+// The player was asked about the line by name, so any other line is left alone.
+pub fn empty_jar(slot: Slot, name: Str) {
+  play((edit game) => if game.jars[slot]?.name == name { game.empty_jar(slot) })
+}

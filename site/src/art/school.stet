@@ -86,7 +86,7 @@ fn Swimmer.paddle(edit self, bounds: Box, seconds: F64) {
   goal_y = blend(bounds.top, bounds.bottom, noise(id + 7, 10 + trip))
   @facing = if goal_x < @x { -1.0 } else { 1.0 }
   @speed_x = @facing * hop_speed * (0.5 + 4.5 * (goal_x - @x).abs() / bounds.width())
-  @speed_y -= hop_speed * (0.5 + (@y - goal_y) / 60.0).clamp(-0.3, 1.7)
+  @speed_y -= hop_speed * (0.6 + 4.0 * (@y - goal_y) / max(bounds.height(), 1.0)).clamp(-0.3, 1.7)
 }
 
 fn Swimmer.drift(edit self, bounds: Box, body_length: F64, seconds: F64) {

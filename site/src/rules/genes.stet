@@ -56,10 +56,10 @@ pub fn Genes.shortfall(self, threats: Levels) -> Int {
     + max(threats.salt - own.salt, 0)
 }
 
-pub table Kin | label: Str {
-  descendant  | "Descendants"
-  mixed       | "Children of both"
-  ancestor    | "Ancestors"
+pub table Kin | singular: Str   | plural: Str {
+  descendant  | "Descendant"    | "Descendants"
+  mixed       | "Child of both" | "Children of both"
+  ancestor    | "Ancestor"      | "Ancestors"
 }
 
 // `home_year` is the year of the layer that was on top when the fountain last began to run.

@@ -1,0 +1,10 @@
+.shelf { display: grid; grid-template-columns: repeat(5, minmax(0, 1fr)); gap: 2px; }
+.shelf :global([role=tab]) { display: grid; justify-content: stretch; justify-items: center; gap: 1px; height: auto; padding: 5px 0; border-radius: 8px 8px 0 0; }
+.shelf :global([aria-selected=true]) { background: var(--secondary); }
+.jar { width: 64px; max-width: 90%; aspect-ratio: 80 / 95; }
+.jar-label { font-size: 0.92rem; }
+.jar-label small { color: var(--gold); }
+
+.study { display: grid; grid-template-columns: minmax(110px, 39%) minmax(0, 1fr); gap: 9px 14px; align-items: center; padding: 10px 0 0; }
+.lens { width: 100%; max-width: 200px; aspect-ratio: 1; justify-self: center; border-radius: 50%; box-shadow: 0 0 0 2px #8f7440; }
+.vacant { display: grid; gap: 6px; }

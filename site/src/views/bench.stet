@@ -1,0 +1,72 @@
+// The row of jars, and the one that's under the lens.
+import browser
+import widgets/tabs
+import ../art/glassware { draw_empty_jar, draw_jar, draw_lens, jar_width, lens_width }
+import ../art/pen { animate }
+import ../art/school { School }
+import ../rules/game { Slot }
+import ../session
+import ./line { Line }
+
+const slots: List<Slot> = [0, 1, 2, 3, 4]
+
+pub view Bench() {
+  <section class="panel" aria-label="Jars">
+    <tabs.Tabs
+      id="jars"
+      class="shelf"
+      aria-label="Jars"
+      items={slots}
+      selected={session.chosen}
+      on.select={session.choose(value)}
+    >
+      view label(slot) { <JarOnShelf slot={slot}/> }
+    </tabs.Tabs>
+    <tabs.Panel id="jars" class="study">
+      <canvas
+        class="lens"
+        role="img"
+        aria-label="The view through the lens"
+        on.mount={await animate_lens(element)}
+      ></canvas>
+      if session.game.jars[session.chosen] is some(jar) {
+        <Line slot={session.chosen} jar={jar} key={jar.name}/>
+      } else {
+        <div class="vacant">
+          <h3>"An empty jar"</h3>
+          <p class="muted">
+            "A resting egg can sleep in the mud for centuries. Hatch one from your cores, and she'll fill a jar with copies of herself."
+          </p>
+        </div>
+      }
+    </tabs.Panel>
+  </section>
+}
+
+view JarOnShelf(slot: Slot) {
+  live jar = session.game.jars[slot]
+
+  <canvas
+    class="jar"
+    aria-hidden="true"
+    key={@jar?.name else ""}
+    on.mount={await animate_jar(element, slot)}
+  ></canvas>
+  <span class="jar-label">
+    if @jar is some(jar) { "{jar.name} " <small>"{jar.count()}"</small> } else { "Empty" }
+  </span>
+}
+
+fn animate_jar(canvas: HTMLCanvasElement, slot: Slot) {
+  var school = School(17.0)
+  await animate(canvas, jar_width, (pen, frame) => {
+    jar = session.game.jars[slot] else return draw_empty_jar(pen)
+    draw_jar(pen, jar, edit school, session.game.home_year(), frame)
+  })
+}
+
+fn animate_lens(canvas: HTMLCanvasElement) {
+  await animate(canvas, lens_width, (pen, frame) => {
+    draw_lens(pen, session.game.jars[session.chosen], session.game.home_year(), frame.time)
+  })
+}

@@ -1,0 +1,17 @@
+.portrait { display: grid; gap: 4px; }
+hgroup { margin-bottom: 2px; }
+h3 { display: flex; flex-wrap: wrap; align-items: baseline; gap: 0 8px; font: 1.45rem var(--font-heading); }
+.kin { font: 0.85rem var(--font-sans); color: var(--kin); }
+.source { margin: 0; font-size: 0.9rem; }
+
+.tolerance { display: flex; align-items: center; gap: 8px; min-height: 28px; }
+.threat { display: flex; flex: 0 0 54px; align-items: center; gap: 5px; }
+.tolerance button { flex: 1; }
+.pips { display: flex; flex: 1; gap: 2px; }
+.pips i { flex: 1; height: 10px; border-radius: 2px; background: var(--accent); }
+.pips .lit { background: var(--threat); }
+
+.care { display: grid; grid-column: 1 / -1; gap: 8px; }
+.parting { display: flex; align-items: center; gap: 8px; min-height: 34px; }
+.parting button { flex: none; }
+.why-not { line-height: 1.15; }

@@ -1,0 +1,84 @@
+// What's known of the line in one jar, and what can be done with it.
+import icons { Icon }
+import widgets/dialog
+import ../rules/game { Slot }
+import ../rules/genes { Threat, top_level }
+import ../rules/jar { Jar, fleas_per_test }
+import ../session
+import ./parts { Gauges, ThreatIcon }
+
+pub view Line(slot: Slot, jar: Jar) {
+  live kin = jar.genes.kin(session.game.home_year())
+
+  <div class="portrait">
+    <hgroup>
+      <h3>{jar.name} <small class="kin kin-{@kin.name}">{@kin.singular}</small></h3>
+      <p class="muted source">
+        match jar.source {
+          :dug_up(year) => "From an egg laid in {year}"
+          :bred(mother, father) => "Daughter of {mother} × {father}"
+        }
+      </p>
+    </hgroup>
+    for threat in Threat.all { <Tolerance slot={slot} jar={jar} threat={threat}/> }
+  </div>
+  <div class="care">
+    <Gauges water={jar.water}/>
+    <Parting slot={slot} jar={jar}/>
+  </div>
+}
+
+view Tolerance(slot: Slot, jar: Jar, threat: Threat) {
+  <div class="tolerance {threat.name}">
+    <span class="threat"><ThreatIcon threat={threat}/>{threat.label}</span>
+    if jar.known(threat) is some(level) {
+      <span class="pips" aria-hidden="true">
+        for pip in 0..top_level { <i class.lit={pip < level}></i> }
+      </span>
+      <b>"{level}"</b>
+    } else {
+      <button
+        class="small"
+        aria-label="Test for {threat.name}"
+        title="A test uses up {fleas_per_test} fleas"
+        disabled={jar.test_refusal(threat) is not none}
+        on.click={session.run_test(slot, threat)}
+      >
+        if jar.count() > fleas_per_test {
+          "Test {fleas_per_test} fleas"
+        } else {
+          "Needs {fleas_per_test + 1} fleas"
+        }
+      </button>
+    }
+  </div>
+}
+
+// The two ways in which fleas leave a jar.
+view Parting(slot: Slot, jar: Jar) {
+  live refusal = session.game.release_refusal(slot)
+
+  <div class="parting">
+    if @refusal is some(reason) {
+      <button disabled>"Release"</button>
+      <small class="muted why-not">{reason.message}</small>
+    } else {
+      <button class="primary release" on.click={session.release(slot)}>
+        <Icon name={icons.droplets}/>
+        "Release {(jar.count() - 1).with_noun("flea", "fleas")}"
+      </button>
+    }
+    <button class="ghost end" on.click={await discard(slot, jar.name)}>"Empty jar"</button>
+  </div>
+}
+
+fn discard(slot: Slot, name: Text) {
+  is_sure = await dialog.confirm(
+    "Empty {name}'s jar?",
+    detail: "Her egg can't hatch again, and any resting eggs in the jar go too.",
+    accept: "Empty it",
+    is_destructive: true,
+  )
+
+  if is_sure { session.empty_jar(slot, name) }
+}

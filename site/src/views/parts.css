@@ -1,0 +1,9 @@
+.threat-icon { display: inline-flex; color: var(--threat); }
+
+.gauges { display: grid; grid-template-columns: 1fr 1fr 9.2em; align-items: end; gap: 12px; --tone: #8fd0c0; }
+.gauge { display: grid; gap: 2px; white-space: nowrap; font-variant-numeric: tabular-nums; }
+.bad { --tone: var(--gold); }
+.track { position: relative; height: 5px; border-radius: 3px; background: var(--accent); }
+.level { display: block; height: 100%; border-radius: 3px; background: var(--tone); transition: width 0.3s; }
+.mark { position: absolute; top: -2px; width: 2px; height: 9px; background: var(--foreground); }
+.brood { color: var(--tone); text-align: end; line-height: 1.1; }

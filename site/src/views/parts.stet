@@ -1,0 +1,47 @@
+// Small views that the fountain and the jars share.
+import icons { Icon }
+import ../rules/genes { Threat }
+import ../rules/water { Water, crowded_percent, hungry_below }
+
+pub view ThreatIcon(threat: Threat) {
+  <span class="threat-icon {threat.name}">
+    match threat {
+      :heat => <Icon name={icons.sun}/>
+      :fish => <Icon name={icons.fish}/>
+      :salt => <Icon name={icons.sparkles}/>
+    }
+  </span>
+}
+
+// The two things that a female goes by, and what she's laying because of them.
+pub view Gauges(water: Water) {
+  <div class="gauges">
+    <Gauge
+      label="Crowding"
+      percent={water.crowding_percent()}
+      mark={crowded_percent}
+      is_bad={water.is_crowded()}
+    />
+    <Gauge label="Food" percent={water.food} mark={hungry_below} is_bad={water.is_hungry()}/>
+    <p class="brood" class.bad={water.brood() == :resting_eggs}>
+      if water.fleas.is_empty() {
+        "No fleas"
+      } else if water.brood() == :clones {
+        "Cloning"
+      } else {
+        "Laying resting eggs"
+      }
+    </p>
+  </div>
+}
+
+// `mark` is where the females switch.
+view Gauge(label: Str, percent: Int, mark: Int, is_bad: Bool) {
+  <div class="gauge" class.bad={is_bad}>
+    <small>"{label} {percent}%"</small>
+    <span class="track" aria-hidden="true">
+      <span class="level" style.width="{min(percent, 100)}%"></span>
+      <span class="mark" style.left="{mark}%"></span>
+    </span>
+  </div>
+}
