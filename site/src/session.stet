@@ -53,6 +53,16 @@ pub fn take_core(column: Column) { play((edit game) => game.take_core(column)) }
 
 pub fn hatch(id: Size) { @chosen = play((edit game) => game.hatch(id)) else @chosen }
 
+pub fn hatch_from_jar(slot: Slot) {
+  @chosen = play((edit game) => game.hatch_from_jar(slot)) else @chosen
+}
+
+pub fn set_fed(slot: Slot, is_fed: Bool) { play((edit game) => game.set_fed(slot, is_fed)) }
+
+pub fn bring_males(slot: Slot, name: Str) {
+  play((edit game) => game.bring_males(slot, game.slot_of(name)))
+}
+
 pub fn run_test(slot: Slot, threat: Threat) { play((edit game) => game.run_test(slot, threat)) }
 pub fn release(slot: Slot) { play((edit game) => game.release(slot)) }
 

@@ -1,7 +1,9 @@
-import test_tabs { css, wait }
+import test_tabs { BrowserTab, css, wait }
 import ../visits { open_page }
 
 with test_tabs
+
+fn brood(tab: BrowserTab) -> Text { tab.texts(css(".study .brood"))[0] }
 
 test "a hatchling has to multiply and be tested before any of her line is released" {
   tab = open_page()
@@ -41,4 +43,45 @@ test "a sixth egg stays asleep until a jar has been emptied, which asks first" {
   tab.click("Empty it")
   tab.click("Hatch an egg from 1950")
   expect tab.texts(css(".jar-label")) == ["Agnes 1", "Flora 1", "Clara 1", "Dido 1", "Edda 1"]
+}
+
+test "an unfed jar lays resting eggs while a fed one clones, until it's fed again" {
+  tab = open_page()
+  tab.click("Take a core at spot 3")
+  for _ in 0..2 { tab.click("Hatch an egg from 1950") }
+  tab.click("Feed")
+  tab.click("Let the water in")
+  wait(8s)
+  expect brood(tab) == "Laying resting eggs" and tab.is_visible("Berta 1")
+  expect not tab.is_disabled("Hatch an egg from this jar")
+  tab.click(css("[role=tab]", showing: "Agnes"))
+  expect brood(tab) == "Cloning" and tab.is_checked("Feed")
+  expect tab.is_disabled("Hatch an egg from this jar")
+  tab.click(css("[role=tab]", showing: "Berta"))
+  tab.click("Feed")
+  expect brood(tab) == "Cloning"
+}
+
+test "a cross gives a child of both, even if the father's jar is emptied meanwhile" {
+  tab = open_page()
+  for spot in [3, 4] { tab.click("Take a core at spot {spot}") }
+  for year in [1660, 1950] { tab.click("Hatch an egg from {year}") }
+  tab.type("Father of the resting eggs", "Agnes")
+  tab.click(css("[role=tab]", showing: "Agnes"))
+  tab.click("Empty jar")
+  tab.click("Empty it")
+  tab.click(css("[role=tab]", showing: "Berta"))
+  expect tab.value("Father of the resting eggs") == "Agnes"
+
+  tab.click("Let the water in")
+  wait(22s)
+  tab.click("Pause")
+  tab.click("Hatch an egg from this jar")
+  expect tab.texts(css(".portrait hgroup :is(.kin, .source)"))
+    == ["Child of both", "Daughter of Berta × Agnes"]
+
+  tab.click(css("[role=tab]", showing: "Berta"))
+  expect tab.is_visible("Hatch 1 of 2")
+  tab.type("Father of the resting eggs", "Berta")
+  expect tab.is_visible("No eggs yet")
 }

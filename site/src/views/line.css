@@ -12,6 +12,8 @@ h3 { display: flex; flex-wrap: wrap; align-items: baseline; gap: 0 8px; font: 1.
 .pips .lit { background: var(--threat); }
 
 .care { display: grid; grid-column: 1 / -1; gap: 8px; }
+.breeding { display: grid; grid-template-columns: auto minmax(0, 1fr) 7.4em; align-items: center; gap: 10px; }
+.breeding select { width: 100%; }
 .parting { display: flex; align-items: center; gap: 8px; min-height: 34px; }
 .parting button { flex: none; }
 .why-not { line-height: 1.15; }

@@ -24,6 +24,7 @@ pub view Line(slot: Slot, jar: Jar) {
   </div>
   <div class="care">
     <Gauges water={jar.water}/>
+    <Breeding slot={slot} jar={jar}/>
     <Parting slot={slot} jar={jar}/>
   </div>
 }
@@ -51,6 +52,37 @@ view Tolerance(slot: Slot, jar: Jar, threat: Threat) {
         }
       </button>
     }
+  </div>
+}
+
+view Breeding(slot: Slot, jar: Jar) {
+  <div class="breeding">
+    <label title="Hunger brings resting eggs, but no clones will replace those who grow old">
+      <input
+        type="checkbox"
+        role="switch"
+        checked={jar.is_fed}
+        on.change={session.set_fed(slot, checked)}
+      />
+      "Feed"
+    </label>
+    <select
+      aria-label="Father of the resting eggs"
+      title="New males rinse out the eggs that are already in the jar"
+      value={jar.father_name()}
+      on.change={session.bring_males(slot, value)}
+    >
+      <option value={jar.name}>"Her own males"</option>
+      for name in session.game.suitors(jar) { <option value={name}>"Cross with {name}"</option> }
+    </select>
+    <button
+      class="small"
+      aria-label="Hatch an egg from this jar"
+      disabled={jar.eggs.is_empty()}
+      on.click={session.hatch_from_jar(slot)}
+    >
+      if jar.eggs.is_empty() { "No eggs yet" } else { "Hatch 1 of {jar.eggs.size}" }
+    </button>
   </div>
 }
 
