@@ -3,6 +3,7 @@
 import widgets/dialog
 import widgets/toasts
 import ./session
+import ./views/almanac { Almanac }
 import ./views/bench { Bench }
 import ./views/clock { Clock }
 import ./views/scene { Scene }
@@ -17,6 +18,7 @@ view Page() {
     <main>
       <div class="outdoors">
         <Scene></Scene>
+        <Almanac/>
         if session.game.phase() is :dry | :winter {
           <button class="primary" on.click={session.begin_year()}>"Let the water in"</button>
         }

@@ -1,4 +1,6 @@
 import random
+import ./samples { purebred }
+import ./seasons { Season, threats_on }
 
 fn in_first_spring(edit rng: Rng) -> Fountain {
   var fountain = Fountain(edit rng)
@@ -41,4 +43,23 @@ test "fleas that eat their way through the food bury eggs in this year's layer" 
   for _ in 0..30 { fountain.pass_day(0, Levels {}, edit rng) }
   expect fountain.water.is_hungry()
   expect fountain.mud.count_in(6) == fountain.mud.eggs.size - before > 0
+}
+
+// How many are left after a summer of heat 7, of twenty who were released as it began.
+fn survivors(heat_tolerance: Int, seed: Int) -> Size {
+  var rng = random.new(seed)
+  var fountain = in_first_spring(edit rng)
+  genes = purebred(Levels { heat: heat_tolerance })
+  fountain.pour_in(List.filled_by(20, id => Flea { id, genes, arrival: :poured, age: 3 }))
+  for day in 20..44 {
+    fountain.pass_day(Season.summer.growth, threats_on(day, Levels { heat: 7 }), edit rng)
+  }
+
+  fountain.water.fleas.size
+}
+
+test "a line that's one level short lives through a summer, and one that's four short doesn't" {
+  seed = each(0..20)
+  expect survivors(6, seed) >= 40
+  expect survivors(3, seed) < 40
 }

@@ -83,6 +83,10 @@ pub fn Game.next_summer(self) -> Int? {
 
 pub fn Game.census(self) -> Census { take_census(@fountain.water.fleas, @home_year()) }
 
+pub fn Game.count_ready(self, summer: Int) -> Size {
+  @fountain.water.fleas.count(flea => flea.genes.can_bear(@summers[summer]))
+}
+
 pub fn Game.outcome(self, summer: Int) -> Outcome? {
   outcome_of(@censuses[min(summer * days_in_year, @censuses.size)..])
 }

@@ -56,6 +56,9 @@ pub fn Genes.shortfall(self, threats: Levels) -> Int {
     + max(threats.salt - own.salt, 0)
 }
 
+// A line that's one level short loses many fleas, but clones fast enough to replace them.
+pub fn Genes.can_bear(self, threats: Levels) -> Bool { @shortfall(threats) <= 1 }
+
 pub table Kin | singular: Str   | plural: Str {
   descendant  | "Descendant"    | "Descendants"
   mixed       | "Child of both" | "Children of both"

@@ -1,5 +1,9 @@
 .threat-icon { display: inline-flex; color: var(--threat); }
 
+.stars, .stars span { display: inline-flex; color: var(--input); }
+.stars .won { color: var(--gold); }
+.won :global(svg) { fill: currentColor; }
+
 .gauges { display: grid; grid-template-columns: 1fr 1fr 9.2em; align-items: end; gap: 12px; --tone: #8fd0c0; }
 .gauge { display: grid; gap: 2px; white-space: nowrap; font-variant-numeric: tabular-nums; }
 .bad { --tone: var(--gold); }

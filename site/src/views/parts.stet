@@ -1,5 +1,6 @@
 // Small views that the fountain and the jars share.
 import icons { Icon }
+import ../rules/census { stars_in_summer }
 import ../rules/genes { Threat }
 import ../rules/water { Water, crowded_percent, hungry_below }
 
@@ -9,6 +10,14 @@ pub view ThreatIcon(threat: Threat) {
       :heat => <Icon name={icons.sun}/>
       :fish => <Icon name={icons.fish}/>
       :salt => <Icon name={icons.sparkles}/>
+    }
+  </span>
+}
+
+pub view Stars(count: Int) {
+  <span class="stars" role="img" aria-label="{count} of {stars_in_summer} stars">
+    for star in 0..stars_in_summer {
+      <span class.won={star < count}><Icon name={icons.star}/></span>
     }
   </span>
 }
