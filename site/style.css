@@ -30,6 +30,22 @@ h2 { font-size: 1.15rem; font-weight: 500; }
 main { display: grid; grid-template-columns: minmax(0, 1fr) 440px; gap: 16px; align-items: start; }
 .outdoors, .indoors { display: grid; grid-template-columns: minmax(0, 1fr); gap: 10px; }
 
+.stage { position: relative; container-type: inline-size; }
+
+.advice {
+  display: flex;
+  align-items: center;
+  gap: 10px;
+  min-height: 56px;
+  padding: 6px 12px;
+  border-radius: var(--radius);
+  background: #efe3c6;
+  color: #33281a;
+  font: 1.07rem / 1.25 var(--font-heading);
+}
+
+.advice svg { flex: none; }
+
 .panel { padding: 10px 12px; border: 1px solid var(--border); border-radius: var(--radius); background: var(--card); }
 .panel > header { display: flex; flex-wrap: wrap; align-items: baseline; justify-content: space-between; gap: 0 12px; margin-bottom: 6px; }
 

@@ -1,10 +1,13 @@
 // Sleepers in the Fountain. The rules are in rules/, the drawings in art/ and the controls in
 // views/.
+import icons { Icon }
 import widgets/dialog
 import widgets/toasts
+import ./rules/advice { advice }
 import ./session
 import ./views/almanac { Almanac }
 import ./views/bench { Bench }
+import ./views/cards { Cards }
 import ./views/clock { Clock }
 import ./views/scene { Scene }
 import ./views/tray { Tray }
@@ -17,13 +20,14 @@ view Page() {
     </header>
     <main>
       <div class="outdoors">
-        <Scene></Scene>
+        <div class="stage">
+          <Scene/>
+          <Cards/>
+        </div>
         <Almanac/>
-        if session.game.phase() is :dry | :winter {
-          <button class="primary" on.click={session.begin_year()}>"Let the water in"</button>
-        }
       </div>
       <div class="indoors">
+        <p class="advice" role="status"><Icon name={icons.feather}/>{advice(session.game)}</p>
         <Bench/>
         <Tray/>
       </div>

@@ -49,6 +49,7 @@ pub fn begin_year() {
   @speed = :steady
 }
 
+pub fn begin_next_era() { play((edit game) => game.begin_next_era()) }
 pub fn take_core(column: Column) { play((edit game) => game.take_core(column)) }
 
 pub fn hatch(id: Size) { @chosen = play((edit game) => game.hatch(id)) else @chosen }

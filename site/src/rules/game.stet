@@ -4,6 +4,7 @@ import random { Rng }
 import ./census { Census, Outcome, outcome_of, take_census }
 import ./fountain { Fountain }
 import ./genes { Genes, Levels, Threat, Year }
+import ./history { quiet_years }
 import ./jar { Jar, Source, Visitors }
 import ./mud { Column, follows }
 import ./refusal { Refusal }
@@ -99,6 +100,14 @@ pub fn Game.stars(self) -> Int {
 
   stars
 }
+
+// The genes of this era's eggs that still lie buried.
+pub fn Game.legacy(self) -> List<Genes> {
+  home = @fountain.home_layer()
+  @fountain.mud.eggs.filter(egg => egg.layer > home and egg.stage == :buried).map(egg => egg.genes)
+}
+
+pub fn Game.next_era_year(self) -> Int { @year_of(years_in_era - 1) + quiet_years + dry_years }
 
 // Lets the water in, or ends a winter. At any other time it does nothing.
 pub fn Game.begin_year(edit self) {

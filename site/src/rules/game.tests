@@ -59,6 +59,7 @@ test "the next era finds the player's layers under a new one" {
   }
 
   expect game.phase() == :over
+  expect game.next_era_year() == 2199
   game.begin_next_era()
   game.begin_year()
   expect game.fountain.mud.layers[5..].map(layer => layer.year)

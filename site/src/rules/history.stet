@@ -4,6 +4,7 @@ import ./genes { Genes, Level, Levels, Year, top_level }
 import ./mud { Layer, Mud, Past, columns }
 import ./seasons { describe }
 
+pub const quiet_years = 90
 const eggs_in_old_layer = 14
 const eggs_in_quiet_layer = 48
 
@@ -54,9 +55,9 @@ pub fn ancient_mud(edit rng: Rng) -> Mud {
   mud
 }
 
-// With nothing to fear for ninety years, the fleas lose every tolerance that they had.
+// With nothing to fear for so long, the fleas lose every tolerance that they had.
 pub fn pass_quiet_years(edit mud: Mud, edit rng: Rng) {
-  mud.settle(90, :quiet, Levels {})
+  mud.settle(quiet_years, :quiet, Levels {})
   scatter_eggs(edit mud, eggs_in_quiet_layer, edit rng)
 }
 

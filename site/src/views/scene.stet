@@ -12,7 +12,7 @@ fn animate_pool(canvas: HTMLCanvasElement) {
   await animate(canvas, layout.width, (pen, frame) => pool.paint(pen, session.game, frame))
 }
 
-pub view Scene(children: view()) {
+pub view Scene() {
   <div class="scene">
     <canvas
       id="courtyard"
@@ -34,7 +34,6 @@ pub view Scene(children: view()) {
       on.mount={await animate_pool(element)}
     ></canvas>
     <CoringSpots/>
-    children()
   </div>
 }
 

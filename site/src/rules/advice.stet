@@ -1,0 +1,121 @@
+// A suggestion for what to do next. It goes only by what the player can see, so it never gives away
+// an untested line's genes.
+import ./game { Game }
+import ./genes { Levels, Threat }
+import ./jar { Jar, fleas_per_test }
+import ./seasons { describe, threats_in, years_in_era }
+
+// This many suited fleas are enough to refill the fountain.
+const good_start = 12
+
+pub fn advice(game: Game) -> Text {
+  if game.phase() == :dry {
+    return "Each gold speck in the mud is a living egg. The deeper it lies, the longer it has slept."
+  }
+
+  summer = next_hard_summer(game)
+    else return "The last summer is over. Your era's eggs now sleep in the mud with all the rest."
+  threats = game.summers[summer]
+  plan = plan_for(game, summer)
+  "{game.year_of(summer)} brings {describe(threats)}. {plan}"
+}
+
+// Once this year's fountain is safe, the advice looks to the next.
+fn next_hard_summer(game: Game) -> Int? {
+  summer = try game.next_summer()
+  is_calm = threats_in(game.summers[summer]).is_empty()
+  is_safe = summer + 1 == game.year_number and game.count_ready(summer) >= good_start
+  if (is_calm or is_safe) and summer + 1 < years_in_era { summer + 1 } else { summer }
+}
+
+fn plan_for(game: Game, summer: Int) -> Text {
+  threats = game.summers[summer]
+  is_this_year = summer + 1 == game.year_number
+  if is_this_year and game.count_ready(summer) >= good_start { return "The fountain looks ready." }
+
+  // An heir is worth more than an ancestor, unless the summer is too near to wait for her test.
+  hopefuls = game.jars.filter_map(jar => jar).filter(jar => is_hopeful(game, jar, threats))
+  heirs = hopefuls.filter(jar => jar.genes.kin(game.home_year()) != :ancestor)
+  proven = hopefuls.filter(jar => missing_test(jar, threats) is none)
+  best = heirs.first_where(jar => missing_test(jar, threats) is none)
+    else (if is_this_year { proven.first() } else { none })
+    else heirs.first()
+    else proven.first()
+    else hopefuls.first()
+    else return how_to_find(game, threats)
+
+  if missing_test(best, threats) is some(threat) { return how_to_test(best, threat) }
+  if is_this_year {
+    return "{best.name} can bear it. Release her line early, so that it has time to multiply."
+  }
+
+  if not heirs.is_empty() {
+    return "{best.name} can bear it. Release her line that spring, since only eggs outlast a winter."
+  }
+
+  how_to_cross(game, best)
+}
+
+// A line is hopeful if it was bred, or comes from a layer that knew these threats, and no test has
+// ruled it out.
+fn is_hopeful(game: Game, jar: Jar, threats: Levels) -> Bool {
+  faced = threats_in(threats)
+  known_shortfall = faced.sum(threat => {
+    max(threats.against(threat) - (jar.known(threat) else threats.against(threat)), 0)
+  })
+
+  if jar.count() == 0 or known_shortfall > 1 { return false }
+  :dug_up(year) = jar.source else return true
+  missing_test(jar, threats) is none or game.fountain.mud.layers.any(layer => {
+    layer.year == year
+      and faced.all(threat => layer.threats.against(threat) >= threats.against(threat))
+  })
+}
+
+fn missing_test(jar: Jar, threats: Levels) -> Threat? {
+  threats_in(threats).first_where(threat => jar.known(threat) is none)
+}
+
+fn how_to_find(game: Game, threats: Levels) -> Text {
+  if threats_in(threats).size > 1 {
+    return "No old layer is a match for that. Cross lines that each bear a part of it, and test their daughters."
+  }
+
+  if game.cores_left > 0 and not game.fountain.mud.eggs.any(egg => egg.stage == :cored) {
+    return "The descendants have never met that, but their ancestors did. Click the mud to take a core."
+  }
+
+  "Read the clues in your cores, and hatch an egg from a layer that knew {describe(threats)}."
+}
+
+fn how_to_test(jar: Jar, threat: Threat) -> Text {
+  if jar.count() > fleas_per_test {
+    return "Test {jar.name} for {threat.name}: she needs a 6 or better."
+  }
+
+  "Give {jar.name} a few days to clone herself, and then test her for {threat.name}."
+}
+
+fn how_to_cross(game: Game, ancestor: Jar) -> Text {
+  for jar in game.jars.filter_map(jar => jar) {
+    visitors = jar.visitors else continue
+    if jar.name != ancestor.name and visitors.name != ancestor.name { continue }
+    if jar.eggs.is_empty() {
+      return "{jar.name} will lay resting eggs once her jar is crowded or hungry."
+    }
+
+    return "Hatch one of the eggs in {jar.name}'s jar, to see what the cross has given."
+  }
+
+  partner = game.jars.filter_map(jar => jar).first_where(jar => {
+    jar.count() > 0 and jar.genes.kin(game.home_year()) != :ancestor
+  })
+
+  step = if partner is some(heir) {
+    "cross her with {heir.name}"
+  } else {
+    "hatch a descendant from {game.home_year()} to cross her with"
+  }
+
+  "{ancestor.name} can bear it, which is worth one star. For two, {step}."
+}

@@ -1,0 +1,46 @@
+fn wait_days(edit game: Game, days: Int) {
+  for _ in 0..days { game.pass_day() }
+}
+
+fn hatch_from(edit game: Game, layer: Size) {
+  _ = game.hatch(game.fountain.mud.cored_from(layer)[0])
+}
+
+test "following the advice saves the descendants from their first hard summer" {
+  var game = Game(4)
+  game.begin_year()
+  expect advice(game).starts_with("2028 brings heat. The descendants have never met that")
+  game.take_core(2)
+  game.take_core(9)
+  expect advice(game).contains("hatch an egg from a layer that knew heat")
+  hatch_from(edit game, 1)
+  expect advice(game).contains("Give Agnes a few days")
+  wait_days(edit game, 8)
+  expect advice(game).contains("Test Agnes for heat")
+  game.run_test(0, :heat)
+  expect advice(game).contains("hatch a descendant from 1950")
+  hatch_from(edit game, 5)
+  expect advice(game).contains("cross her with Berta")
+  game.bring_males(0, 1)
+  expect advice(game).contains("Agnes will lay resting eggs")
+  wait_days(edit game, 20)
+  expect advice(game).contains("Hatch one of the eggs in Agnes's jar")
+  _ = game.hatch_from_jar(0)
+  wait_days(edit game, 32)
+  game.run_test(2, :heat)
+  expect advice(game).contains("Clara can bear it. Release her line that spring")
+  game.begin_year()
+  expect advice(game).contains("Release her line early")
+  _ = game.release(2)
+  expect advice(game).starts_with("2029 brings")
+  wait_days(edit game, 60)
+  expect game.outcome(1)?.stars() == 2
+}
+
+test "a line from the wrong layer isn't recommended" {
+  var game = Game(4)
+  game.begin_year()
+  game.take_core(2)
+  hatch_from(edit game, 5)
+  expect advice(game).contains("Read the clues")
+}

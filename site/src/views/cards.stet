@@ -1,0 +1,95 @@
+// The cards that lie over the fountain while time stands still.
+import ../rules/census { Outcome, fleas_to_win, stars_in_summer }
+import ../rules/genes { Threat }
+import ../rules/seasons { describe, years_in_era }
+import ../session
+import ./parts { Stars }
+
+const most_stars = years_in_era * stars_in_summer
+
+pub view Cards() {
+  match session.game.phase() {
+    :dry => <Opening/>
+    :running => {}
+    :winter => <WinterReport/>
+    :over => <Ending/>
+  }
+}
+
+view Card(title: Str, children: view()) {
+  <section class="story-card" aria-label={title}>
+    <h2>{title}</h2>
+    children()
+  </section>
+}
+
+view Opening() {
+  live is_return = session.game.fountain.mud.layers.any(layer => layer.past == :yours)
+
+  <Card title="The fountain is about to run again">
+    <p>
+      if @is_return {
+        "Quiet years have made the water fleas soft once more. But the eggs from your own time are still down there, and now they are the ancestors."
+      } else {
+        "Water fleas left their eggs in this mud for five centuries. The newest will wake by themselves, but they've only known easy times, and hard summers are coming. Their ancestors have seen it all before."
+      }
+    </p>
+    <button class="primary" on.click={session.begin_year()}>"Let the water in"</button>
+  </Card>
+}
+
+table verdict(stars: Int) -> Str {
+  0    => "The fountain fell silent"
+  1    => "The ancestors held the fountain"
+  else => "The descendants came through"
+}
+
+view WinterReport() {
+  live game = session.game
+  live summer = @game.year_number - 1
+  live mud = @game.fountain.mud
+
+  outcome = @game.outcome(@summer) else return
+
+  <Card title={verdict(outcome.stars())}>
+    <Stars count={outcome.stars()}/>
+    <Tally outcome={outcome}/>
+    <p class="laid">
+      "{@mud.count_in(@mud.layers.size - 1).with_noun("new egg lies", "new eggs lie")} under the ice. "
+      "Next summer brings {describe(@game.summers[@summer + 1])}."
+    </p>
+    <button class="primary" on.click={session.begin_year()}>"Begin spring"</button>
+  </Card>
+}
+
+view Tally(outcome: Outcome) {
+  <p class="tally">
+    "Summer's last week had {outcome.fleas.with_noun("flea", "fleas")} at its lowest, and {outcome.heirs} of the descendants' family."
+    if outcome.stars() < stars_in_summer { " Each count needs {fleas_to_win} for its star." }
+  </p>
+}
+
+table epitaph(stars: Int) -> Str {
+  0..=4  => "A thin, dark layer"
+  5..=8  => "The fountain remembers you"
+  9..=11 => "A rich seam in the mud"
+  else   => "Not one summer was lost"
+}
+
+view Ending() {
+  live game = session.game
+  live legacy = @game.legacy()
+  live hardy =
+    @legacy.count(genes => Threat.all.all(threat => genes.tolerance().against(threat) >= 6))
+
+  <Card title={epitaph(@game.stars())}>
+    <p class="score">"{@game.stars()} of {most_stars} stars"</p>
+    <p class="legacy">
+      "Your era leaves {@legacy.size.with_noun("egg", "eggs")} asleep in the mud. "
+      "{@hardy} of them would score 6 or more against heat, fish and salt alike."
+    </p>
+    <button class="primary" on.click={session.begin_next_era()}>
+      "Return in {@game.next_era_year()}"
+    </button>
+  </Card>
+}
