@@ -56,3 +56,13 @@ main { display: grid; grid-template-columns: minmax(0, 1fr) 440px; gap: 16px; al
 .kin-descendant { --kin: #a5ecf0; }
 .kin-mixed { --kin: #f9a8d4; }
 .kin-ancestor { --kin: #ffcf70; }
+
+@media (max-width: 980px) {
+  main { grid-template-columns: minmax(0, 1fr); gap: 10px; }
+}
+
+@media (max-width: 620px) {
+  .page { padding: 0 8px 16px; }
+  h1 { flex-basis: 100%; }
+  .date { flex-basis: 100%; }
+}

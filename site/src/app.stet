@@ -9,6 +9,7 @@ import ./views/almanac { Almanac }
 import ./views/bench { Bench }
 import ./views/cards { Cards }
 import ./views/clock { Clock }
+import ./views/help { Help }
 import ./views/scene { Scene }
 import ./views/tray { Tray }
 
@@ -17,6 +18,7 @@ view Page() {
     <header>
       <h1>"Sleepers in the Fountain"</h1>
       <Clock/>
+      <Help/>
     </header>
     <main>
       <div class="outdoors">

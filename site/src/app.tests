@@ -18,3 +18,51 @@ test "the days pass only while the fountain runs and the game isn't paused" {
   wait(20s)
   expect tab.texts(css(".date")) == ["Winter 2027"]
 }
+
+test "a reload finds the game as it was, and paused" {
+  tab = open_page()
+  tab.click("Take a core at spot 3")
+  tab.click("Hatch an egg from 1950")
+  tab.click("Let the water in")
+  wait(9100ms)
+  tab.click("Pause")
+  before = tab.screen()
+  tab.click("Play")
+  tab.reload()
+  wait(2s)
+  expect tab.screen() == before
+}
+
+test "an egg that has hatched in one tab is gone from another" {
+  (first, second) = (open_page(), open_page())
+  first.click("Take a core at spot 3")
+  for tab in [first, second, first] { tab.click("Hatch an egg from 1950") }
+  expect second.texts(css(".jar-label")) == ["Agnes 1", "Berta 1", "Clara 1", "Empty", "Empty"]
+  expect not second.is_visible("Hatch an egg from 1950")
+}
+
+test "the game can be played when its save is damaged, or there's no room to save" {
+  tab = open_page()
+  tab.store(:local, "fountain", "\{\"seed\":")
+  tab.reload()
+  tab.set_storage_full(true)
+  tab.click("Let the water in")
+  wait(3100ms)
+  expect tab.texts(css(".date")) == ["Spring 2027, day 4"]
+}
+
+test "no days pass while the help is open, and starting over asks first" {
+  tab = open_page()
+  tab.click("Let the water in")
+  tab.click("How to play")
+  wait(3s)
+  tab.click("Start a new fountain")
+  tab.click("Cancel")
+  tab.click("Back to the fountain")
+  wait(1100ms)
+  expect tab.texts(css(".date")) == ["Spring 2027, day 2"]
+  tab.click("How to play")
+  tab.click("Start a new fountain")
+  tab.click("Start over")
+  expect tab.texts(css(".date")) == ["Dry since 1950"]
+}

@@ -1,4 +1,5 @@
 // The game that's being played, and the clock that moves it on.
+import storage
 import widgets/toasts
 import ./rules/game { Game, Slot }
 import ./rules/genes { Threat }
@@ -11,21 +12,38 @@ pub table Speed | label: Str | day_length: Duration {
   fast          | "Fast"     | 250ms
 }
 
-pub var game = Game(u32(Random.below(1_000_000_000)))
+var first_game = new_game()
+
+// Every move is made on the newest saved game, so two tabs can't each hatch the same egg.
+live saved = storage.slot("fountain", @first_game, on.outside_change: @revision += 1)
+pub live game = @saved.value
+
 pub var speed = Speed.paused
 
 // This goes up whenever the game changes, which tells the still pictures to paint again.
 pub var revision = 0
 
+pub var is_reading_help = false
+
 // The jar that's under the lens.
 pub var chosen: Slot = 0
 
+fn new_game() -> Game { Game(u32(Random.below(1_000_000_000))) }
+
+pub fn start_over() {
+  @saved.set(new_game())
+  @revision += 1
+  @chosen = 0
+  @is_reading_help = false
+}
+
 pub fn set_speed(wanted: Speed) { @speed = wanted }
+pub fn show_help(is_shown: Bool) { @is_reading_help = is_shown }
 pub fn choose(slot: Slot) { @chosen = slot }
 
 // Every move goes through here. If it's refused, the player is told why.
-fn play<R: Owned>(move: fn(edit Game) -> R fails Refusal) -> ignorable R? {
-  answer = move(edit @game) catch refusal {
+fn play<R: Owned>(move: pure fn(edit Game) -> R fails Refusal) -> ignorable R? {
+  answer = @saved.change(move) catch refusal {
     toasts.show(refusal.message, kind: :warning)
     return none
   }
@@ -35,7 +53,7 @@ fn play<R: Owned>(move: fn(edit Game) -> R fails Refusal) -> ignorable R? {
 }
 
 task pass_days {
-  run while @speed != :paused and @game.phase() == :running
+  run while @speed != :paused and not @is_reading_help and @game.phase() == :running
   restart on @speed
 
   loop {

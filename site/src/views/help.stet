@@ -1,0 +1,67 @@
+// How to play, and the way to begin again.
+import icons { Icon }
+import widgets/dialog
+import ../rules/census { fleas_to_win }
+import ../rules/game { cores_in_year }
+import ../rules/water { crowded_percent, hungry_below }
+import ../session
+
+pub view Help() {
+  <button class="ghost" on.click={session.show_help(true)}>
+    <Icon name={icons.book_open}/>"How to play"
+  </button>
+  if session.is_reading_help {
+    <dialog.Dialog class="help" aria-label="Field notes" on.close={session.show_help(false)}>
+      <h2 tabindex="-1" autofocus>"Field notes"</h2>
+      <Notes/>
+      <footer>
+        <button class="ghost" on.click={await start_over()}>"Start a new fountain"</button>
+        <button class="primary" on.click={session.show_help(false)}>"Back to the fountain"</button>
+      </footer>
+    </dialog.Dialog>
+  }
+}
+
+view Notes() {
+  <dl>
+    <dt>"The aim"</dt>
+    <dd>
+      "See the fountain through six summers. One earns a star if {fleas_to_win} fleas are alive all through its last week, and a second if {fleas_to_win} are descendants or children of both."
+    </dd>
+    <dt>"Core"</dt>
+    <dd>
+      "Click the mud, {cores_in_year} times a year. Each layer's eggs suit the time when they were laid, and each egg hatches only once."
+    </dd>
+    <dt>"Test"</dt>
+    <dd>
+      "A hatchling fills her jar with clones, and a test scores them from 0 to 9. They're safe from a threat up to their score. They can get by one point short in all, but seldom three."
+    </dd>
+    <dt>"Release"</dt>
+    <dd>
+      "Pour a tested line in before summer builds. Winter kills every flea outdoors, and spring starts again from the newest eggs. Your jars are safe indoors."
+    </dd>
+    <dt>"Cross"</dt>
+    <dd>
+      "A female stops cloning and lays resting eggs when her own water is {crowded_percent}% full, or its food is under {hungry_below}%. Those eggs have a father, whom you can choose in a jar."
+    </dd>
+    <dt>"Genes"</dt>
+    <dd>
+      "A flea has two copies of each gene, and the stronger shows. An egg gets one from each parent by chance, so a mixed line's daughters differ. Test several."
+    </dd>
+    <dt>"It's real"</dt>
+    <dd>
+      "Biologists have hatched water fleas from lake mud that's centuries old, and compared them with their living descendants. They call it resurrection ecology."
+    </dd>
+  </dl>
+}
+
+fn start_over() {
+  is_sure = await dialog.confirm(
+    "Start a new fountain?",
+    detail: "This one's mud, and every egg that you've added to it, will be lost.",
+    accept: "Start over",
+    is_destructive: true,
+  )
+
+  if is_sure { session.start_over() }
+}
