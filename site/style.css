@@ -21,10 +21,13 @@
 
 h1, h2, h3, p, dl, dd { margin: 0; }
 
-.page { max-width: 1560px; margin: 0 auto; padding: 0 20px 20px; }
-.page > header { display: flex; flex-wrap: wrap; align-items: center; gap: 8px 14px; padding: 10px 0; }
+/* The page is only as wide as lets the fountain and the almanac fit the window's height. */
+.page { max-width: clamp(1280px, (100vh - 266px) * 960 / 660 + 496px, 1800px); margin: 0 auto; padding: 0 20px 12px; }
+.page > header { position: sticky; top: 0; z-index: 1; background: var(--background); display: flex; flex-wrap: wrap; align-items: center; gap: 8px 14px; padding: 10px 0; }
 h1 { margin-inline-end: auto; font-size: 1.65rem; font-weight: 400; font-style: italic; color: var(--gold); }
+h2, h3 { font-family: var(--font-heading); }
 h2 { font-size: 1.15rem; font-weight: 500; }
+.clock { display: flex; align-items: center; gap: 14px; }
 .date { font: 1.1rem var(--font-heading); font-variant-numeric: tabular-nums; }
 
 main { display: grid; grid-template-columns: minmax(0, 1fr) 440px; gap: 16px; align-items: start; }
@@ -59,10 +62,17 @@ main { display: grid; grid-template-columns: minmax(0, 1fr) 440px; gap: 16px; al
 
 @media (max-width: 980px) {
   main { grid-template-columns: minmax(0, 1fr); gap: 10px; }
+
+  /* In one column, things come in the order that they're used. */
+  .outdoors, .indoors { display: contents; }
+  .bench { order: 1; }
+  .almanac { order: 2; }
 }
 
 @media (max-width: 620px) {
   .page { padding: 0 8px 16px; }
-  h1 { flex-basis: 100%; }
-  .date { flex-basis: 100%; }
+  .page > header { gap: 2px 6px; padding: 6px 0; }
+  h1 { font-size: 1.4rem; }
+  .date { flex: 1; font-size: 0.95rem; }
+  .clock { flex-basis: 100%; order: 1; }
 }

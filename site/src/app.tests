@@ -1,5 +1,6 @@
 import test_tabs { css, wait }
-import ./visits { open_page }
+import ./rules/players { played }
+import ./visits { open_game, open_page }
 
 with test_tabs
 
@@ -65,4 +66,13 @@ test "no days pass while the help is open, and starting over asks first" {
   tab.click("Start a new fountain")
   tab.click("Start over")
   expect tab.texts(css(".date")) == ["Dry since 1950"]
+}
+
+test "the page fits a phone, and the clock stays in reach at the bench" {
+  tab = open_game(played(2, :breed, 272))
+  tab.resize(360, 740)
+  tab.click(css("[role=tab]", showing: "Ines"))
+  tab.click("Test for salt")
+  expect not tab.overflows_horizontally(css("html"))
+  expect 0.0 <= tab.bounding_box("Pause").y < 100.0
 }

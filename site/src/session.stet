@@ -68,7 +68,10 @@ pub fn begin_year() {
 }
 
 pub fn begin_next_era() { play((edit game) => game.begin_next_era()) }
-pub fn take_core(column: Column) { play((edit game) => game.take_core(column)) }
+
+pub fn take_core(column: Column) {
+  if play((edit game) => game.take_core(column)) is not none { Window.scroll_into_view("tray") }
+}
 
 pub fn hatch(id: Size) { @chosen = play((edit game) => game.hatch(id)) else @chosen }
 

@@ -139,8 +139,8 @@ fn draw_shell(pen: Pen) {
 
 fn draw_hole(pen: Pen, x: F64, top: F64) {
   y = top + ripple(x) - 1.0
-  pen.fill_style = "#0b0908cc"
-  pen.fill_rect(x - 8.0, y, 16, basin.bottom - y)
+  pen.fill_style = "#0b090899"
+  pen.fill_rect(x - 7.0, y, 14, basin.bottom - y)
 }
 
 pub fn egg_x(id: Int, egg: Egg) -> F64 { column_middle(egg.column) + (noise(id, 1) - 0.5) * 24.0 }

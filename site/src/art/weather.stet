@@ -81,20 +81,20 @@ pub fn draw_fishes(pen: Pen, water: Box, share: F64, time: F64) {
 }
 
 fn draw_fish(pen: Pen, wag: F64) {
-  pen.fill_style = "#b5572f"
+  pen.fill_style = "#5d3323"
   fill_oval(pen, -54.0, -8.0 + wag * 3.0, 19.0, 6.0, turn: 0.65)
   fill_oval(pen, -54.0, 8.0 + wag * 3.0, 19.0, 6.0, turn: -0.65)
   fill_oval(pen, -4.0, -18.0, 20.0, 7.0, turn: -0.1)
-  shade(pen, -20.0, "#77622a", 20.0, "#e8c77d")
+  shade(pen, -20.0, "#2c2f1c", 20.0, "#86773f")
   pen.begin_path()
   pen.move_to(52, 2)
   pen.bezier_curve_to(32, -30, -16, -22, -46, wag * 3.0 - 4.0)
   pen.line_to(-46, wag * 3.0 + 4.0)
   pen.bezier_curve_to(-12, 22, 34, 26, 52, 2)
   pen.fill()
-  pen.fill_style = "#b5572f"
+  pen.fill_style = "#5d3323"
   fill_oval(pen, 15.0, 11.0, 10.0, 4.0, turn: -0.6 + wag * 0.25)
-  pen.fill_style = "#fff6dc"
+  pen.fill_style = "#d8cc9c"
   fill_circle(pen, 37.0, -3.0, 4.0)
   pen.fill_style = "#10140f"
   fill_circle(pen, 38.0, -3.0, 2.4)

@@ -30,7 +30,7 @@ pub table title(past: Past) -> Str {
 // What can be seen in a layer, which hints at what its fleas can bear.
 pub fn clue(layer: Layer) -> Text {
   if layer.past != :yours { return relics(layer.past) }
-  "{relics(layer.past)}, from a summer of {describe(layer.threats)}"
+  "{relics(layer.past)} from a year of {describe(layer.threats)}"
 }
 
 table relics(past: Past) -> Str {
@@ -40,7 +40,7 @@ table relics(past: Past) -> Str {
   :flood       => "Sea shells and a crust of salt"
   :drought     => "Baked clay, a little salty"
   :quiet       => "Leaves and wishing coins"
-  :yours       => "Fresh silt"
+  :yours       => "Silt"
 }
 
 pub fn ancient_mud(edit rng: Rng) -> Mud {

@@ -5,23 +5,30 @@ import ./genes { Genes, Levels, Threat }
 import ./mud { columns }
 import ./seasons { threats_in, years_in_era }
 
-type Style = watch | release_ancestors | breed
+pub type Style = watch | release_ancestors | breed
 
-// Returns the stars of each summer.
-fn play_era(seed: u32, style: Style) -> List<Int> {
+// The game as it stands once that many days have been played.
+pub fn played(seed: u32, style: Style, days: Int) -> Game {
   var game = Game(seed)
   for year in 0..years_in_era {
+    if game.censuses.size == days { break }
     game.begin_year()
     if style != :watch { take_cores(edit game, year) }
     if style == :release_ancestors { hatch_ancestor(edit game, game.summers[year]) }
     if style == :breed and year == 0 { hatch_descendant(edit game) }
-    while game.phase() == :running {
+    while game.phase() == :running and game.censuses.size < days {
       if style == :breed { improve_line(edit game) }
       if style != :watch and game.day is 12 | 20 { release_line(edit game) }
       game.pass_day()
     }
   }
 
+  game
+}
+
+// Returns the stars of each summer.
+fn play_era(seed: u32, style: Style) -> List<Int> {
+  game = played(seed, style, 360)
   List.filled_by(years_in_era, year => game.outcome(year)?.stars() else panic("it's unfinished"))
 }
 

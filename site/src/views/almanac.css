@@ -21,5 +21,10 @@ footer { display: flex; flex-wrap: wrap; justify-content: space-between; gap: 0 
 
 @media (max-width: 620px) {
   .summers li { padding: 2px; font-size: 0.8rem; }
-  .threats { flex-wrap: wrap; gap: 0 1px; }
+  .threats { flex-basis: auto; gap: 1px; }
+  .threats :global(.threat-icon) + .forecast { position: absolute; opacity: 0; }
+  .summers li { flex-direction: column; align-items: start; }
+  .summers :global(.stars) { order: 1; }
+  .census { gap: 0 10px; font-size: 0.9rem; }
+  .census b { min-width: 0; }
 }

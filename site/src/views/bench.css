@@ -8,4 +8,7 @@
 /* It keeps its height when a jar is empty, so that the buttons below never jump. */
 .study { min-height: 296px; display: grid; grid-template-columns: minmax(110px, 39%) minmax(0, 1fr); gap: 9px 14px; align-items: center; padding: 10px 0 0; }
 .lens { width: 100%; max-width: 200px; aspect-ratio: 1; justify-self: center; border-radius: 50%; box-shadow: 0 0 0 2px #8f7440; }
-.vacant { display: grid; gap: 6px; }
+.study:has(.vacant) { grid-template-columns: minmax(0, 1fr); }
+.study:has(.vacant) .lens { max-width: 180px; }
+.vacant { display: grid; gap: 4px; padding-inline: 16px; text-align: center; }
+.vacant h3 { font-size: 1.25rem; font-weight: 400; }

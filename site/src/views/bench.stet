@@ -11,7 +11,7 @@ import ./line { Line }
 const slots: List<Slot> = [0, 1, 2, 3, 4]
 
 pub view Bench() {
-  <section class="panel" aria-label="Jars">
+  <section class="panel bench" aria-label="Jars">
     <tabs.Tabs
       id="jars"
       class="shelf"

@@ -1,6 +1,6 @@
 .story-card {
   position: absolute;
-  top: 43%;
+  top: 39%;
   left: 50%;
   translate: -50% -50%;
   display: grid;
@@ -17,9 +17,10 @@
 
 h2 { font-size: 1.6rem; font-style: italic; font-weight: 400; color: var(--gold); }
 .story-card :global(.stars) { font-size: 1.5rem; }
+.paused { position: absolute; top: 10px; left: 10px; background: #0d171ce6; }
 .score { font: 1.3rem var(--font-heading); }
 
 /* A small picture has no room for a card, which goes below it instead. */
 @container (max-width: 620px) {
-  .story-card { position: static; translate: none; width: auto; margin-top: 8px; padding: 14px; }
+  .story-card { position: static; translate: none; width: auto; margin-top: 8px; padding: 14px; box-shadow: none; }
 }

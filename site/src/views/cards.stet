@@ -10,7 +10,11 @@ const most_stars = years_in_era * stars_in_summer
 pub view Cards() {
   match session.game.phase() {
     :dry => <Opening/>
-    :running => {}
+    :running => if session.speed == :paused {
+      <button class="paused" on.click={session.set_speed(:steady)}>
+        "Paused. Click to go on."
+      </button>
+    }
     :winter => <WinterReport/>
     :over => <Ending/>
   }

@@ -26,15 +26,19 @@ view Notes() {
   <dl>
     <dt>"The aim"</dt>
     <dd>
-      "See the fountain through six summers. One earns a star if {fleas_to_win} fleas are alive all through its last week, and a second if {fleas_to_win} are descendants or children of both."
+      "See the fountain through six summers. A summer earns a star if {fleas_to_win} fleas are alive all through its last week, and a second if {fleas_to_win} are descendants or children of both."
+    </dd>
+    <dt>"Family"</dt>
+    <dd>
+      "Descendants come from the newest of the old layers, and ancestors from deeper down. A cross between them gives children of both."
     </dd>
     <dt>"Core"</dt>
     <dd>
-      "Click the mud, {cores_in_year} times a year. Each layer's eggs suit the time when they were laid, and each egg hatches only once."
+      "Click the mud to take one of the year's {cores_in_year} cores. Each layer's eggs suit the time when they were laid, and each egg hatches only once."
     </dd>
     <dt>"Test"</dt>
     <dd>
-      "A hatchling fills her jar with clones, and a test scores them from 0 to 9. They're safe from a threat up to their score. They can get by one point short in all, but seldom three."
+      "A hatchling fills her jar with clones, and a test scores them from 0 to 9. They're safe from a threat up to their score. One point short is a struggle, and four is the end of them."
     </dd>
     <dt>"Release"</dt>
     <dd>

@@ -1,4 +1,4 @@
-ol { margin: 0; padding: 0; list-style: none; }
+ol { margin: 0; padding: 0; list-style: none; max-height: 232px; overflow-y: auto; }
 li { display: flex; align-items: center; gap: 10px; min-height: 35px; margin: 0; }
 
 /* The samples stack up into one glass tube. */

@@ -9,7 +9,7 @@ const most_eggs_drawn = 8
 pub view Tray() {
   live mud = session.game.fountain.mud
 
-  <section class="panel" aria-label="Your cores">
+  <section id="tray" class="panel" aria-label="Your cores">
     <header>
       <h2>"Your cores"</h2>
       <p class="muted cores-left">
