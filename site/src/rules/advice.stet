@@ -3,6 +3,7 @@
 import ./game { Game }
 import ./genes { Levels, Threat }
 import ./jar { Jar, fleas_per_test }
+import ./mud { Layer }
 import ./seasons { describe, threats_in, years_in_era }
 
 // This many suited fleas are enough to refill the fountain.
@@ -44,9 +45,12 @@ fn plan_for(game: Game, summer: Int) -> Text {
     else hopefuls.first()
     else return how_to_find(game, threats)
 
-  if missing_test(best, threats) is some(threat) { return how_to_test(best, threat) }
+  if missing_test(best, threats) is some(threat) {
+    return how_to_test(best, threat, threats.against(threat))
+  }
+
   if is_this_year {
-    return "{best.name} can bear it. Release her line early, so that it has time to multiply."
+    return "{best.name} can bear it. Release her line soon, so that it has time to multiply."
   }
 
   if not heirs.is_empty() {
@@ -66,10 +70,12 @@ fn is_hopeful(game: Game, jar: Jar, threats: Levels) -> Bool {
 
   if jar.count() == 0 or known_shortfall > 1 { return false }
   :dug_up(year) = jar.source else return true
-  missing_test(jar, threats) is none or game.fountain.mud.layers.any(layer => {
-    layer.year == year
-      and faced.all(threat => layer.threats.against(threat) >= threats.against(threat))
-  })
+  missing_test(jar, threats) is none
+    or game.fountain.mud.layers.any(layer => layer.year == year and has_known(layer, threats))
+}
+
+fn has_known(layer: Layer, threats: Levels) -> Bool {
+  Threat.all.all(threat => layer.threats.against(threat) >= threats.against(threat))
 }
 
 fn missing_test(jar: Jar, threats: Levels) -> Threat? {
@@ -77,20 +83,27 @@ fn missing_test(jar: Jar, threats: Levels) -> Threat? {
 }
 
 fn how_to_find(game: Game, threats: Levels) -> Text {
-  if threats_in(threats).size > 1 {
-    return "No old layer is a match for that. Cross lines that each bear a part of it, and test their daughters."
+  mud = game.fountain.mud
+  home = game.fountain.home_layer()
+  sleepers = mud.eggs.filter(egg => egg.layer < home and has_known(mud.layers[egg.layer], threats))
+  if sleepers.any(egg => egg.stage == :cored) {
+    return "Read the clues in your cores, and hatch an egg from a layer that knew {describe(threats)}."
   }
 
-  if game.cores_left > 0 and not game.fountain.mud.eggs.any(egg => egg.stage == :cored) {
-    return "The descendants have never met that, but their ancestors did. Click the mud to take a core."
+  if not sleepers.any(egg => egg.stage == :buried) {
+    return "No old egg is a match for that. Cross your best lines, and test their daughters."
   }
 
-  "Read the clues in your cores, and hatch an egg from a layer that knew {describe(threats)}."
+  if game.cores_left == 0 {
+    return "The eggs that you need are still buried, until next spring's cores."
+  }
+
+  "The descendants have never met that, but their ancestors did. Click the mud to take a core."
 }
 
-fn how_to_test(jar: Jar, threat: Threat) -> Text {
+fn how_to_test(jar: Jar, threat: Threat, level: Int) -> Text {
   if jar.count() > fleas_per_test {
-    return "Test {jar.name} for {threat.name}: she needs a 6 or better."
+    return "Test {jar.name} for {threat.name}. A score of {level} is safe."
   }
 
   "Give {jar.name} a few days to clone herself, and then test her for {threat.name}."

@@ -1,3 +1,5 @@
+import ./players { played }
+
 fn wait_days(edit game: Game, days: Int) {
   for _ in 0..days { game.pass_day() }
 }
@@ -30,7 +32,7 @@ test "following the advice saves the descendants from their first hard summer" {
   game.run_test(2, :heat)
   expect advice(game).contains("Clara can bear it. Release her line that spring")
   game.begin_year()
-  expect advice(game).contains("Release her line early")
+  expect advice(game).contains("Release her line soon")
   _ = game.release(2)
   expect advice(game).starts_with("2029 brings")
   wait_days(edit game, 60)
@@ -43,4 +45,26 @@ test "a line from the wrong layer isn't recommended" {
   game.take_core(2)
   hatch_from(edit game, 5)
   expect advice(game).contains("Read the clues")
+}
+
+test "when the cores hold nothing more from the right layer, the advice is to dig again" {
+  var game = Game(4)
+  game.begin_year()
+  game.take_core(2)
+  game.take_core(9)
+  while not game.fountain.mud.cored_from(1).is_empty() {
+    hatch_from(edit game, 1)
+    game.empty_jar(0)
+  }
+
+  expect advice(game).contains("still buried, until next spring's cores")
+}
+
+test "no ancestor knew two threats at once, until the player's own eggs have become ancestors" {
+  expect advice(played(4, :watch, 240)).contains("No old egg is a match")
+  var game = played(4, :breed, 360)
+  game.begin_next_era()
+  expect how_to_find(game, game.summers[5]).contains("take a core")
+  game.take_core(15)
+  expect how_to_find(game, game.summers[5]).contains("Read the clues")
 }
