@@ -76,3 +76,22 @@ test "the page fits a phone, and the clock stays in reach at the bench" {
   expect not tab.overflows_horizontally(css("html"))
   expect 0.0 <= tab.bounding_box("Pause").y < 100.0
 }
+
+test "no days pass while the tab is hidden" {
+  tab = open_page()
+  tab.click("Let the water in")
+  tab.hide()
+  wait(30s)
+  tab.show()
+  wait(2100ms)
+  expect tab.texts(css(".date")) == ["Spring 2027, day 3"]
+}
+
+test "two tabs that run at once share one fountain" {
+  (first, second) = (open_page(), open_page())
+  first.click("Let the water in")
+  second.click("Fast")
+  wait(14s)
+  expect first.texts(css(".date")) == ["Winter 2027"]
+  expect first.texts(css(".story-card p")) == second.texts(css(".story-card p"))
+}

@@ -24,6 +24,7 @@ pub var speed = Speed.paused
 pub var revision = 0
 
 pub var is_reading_help = false
+var is_in_view = true
 
 // The jar that's under the lens.
 pub var chosen: Slot = 0
@@ -52,8 +53,16 @@ fn play<R: Owned>(move: pure fn(edit Game) -> R fails Refusal) -> ignorable R? {
   answer
 }
 
+// Nobody should lose a summer while they're looking at another tab.
+task watch_visibility {
+  loop {
+    @is_in_view = Window.is_visible()
+    await Window.wait_for(["visibilitychange"])
+  }
+}
+
 task pass_days {
-  run while @speed != :paused and not @is_reading_help and @game.phase() == :running
+  run while @speed != :paused and @is_in_view and not @is_reading_help and @game.phase() == :running
   restart on @speed
 
   loop {
