@@ -107,6 +107,11 @@ pub fn Game.legacy(self) -> List<Genes> {
   @fountain.mud.eggs.filter(egg => egg.layer > home and egg.stage == :buried).map(egg => egg.genes)
 }
 
+// How many of those could bear the era's last summer, which is its hardest.
+pub fn Game.hardy_legacy(self) -> Size {
+  @legacy().count(genes => genes.can_bear(@summers[years_in_era - 1]))
+}
+
 pub fn Game.next_era_year(self) -> Int { @year_of(years_in_era - 1) + quiet_years + dry_years }
 
 // Lets the water in, or ends a winter. At any other time it does nothing.

@@ -1,5 +1,6 @@
 import test_tabs { BrowserTab, css, wait }
-import ../visits { open_page }
+import ../rules/players { played }
+import ../visits { open_game, open_page }
 
 with test_tabs
 
@@ -84,4 +85,27 @@ test "a cross gives a child of both, even if the father's jar is emptied meanwhi
   expect tab.is_visible("Hatch 1 of 2")
   tab.type("Father of the resting eggs", "Berta")
   expect tab.is_visible("No eggs yet")
+}
+
+test "each test shows the score that the egg was buried with" {
+  var game = played(4, :watch, 1)
+  game.take_core(2)
+  id = game.fountain.mud.cored_from(1)[0]
+  buried = copy game.fountain.mud.eggs[id].genes.from_mother
+  tab = open_game(game)
+  tab.click("Hatch an egg from 1540")
+  tab.click("Fast")
+  wait(4s)
+  tab.click("Pause")
+  expect tab.count(css(".tolerance b")) == 0
+  for threat in ["salt", "fish", "heat"] { tab.click("Test for {threat}") }
+  expect tab.texts(css(".tolerance b")) == ["{buried.heat}", "{buried.fish}", "{buried.salt}"]
+  expect tab.count(css(".heat .lit")) == buried.heat
+}
+
+test "clicking about at random never breaks the page" {
+  set_time_limit(120s)
+  tab = open_game(played(2, :breed, 75))
+  tab.run_random_steps(80)
+  expect tab.is_visible("Sleepers in the Fountain")
 }

@@ -1,6 +1,5 @@
 // The cards that lie over the fountain while time stands still.
 import ../rules/census { Outcome, fleas_to_win, stars_in_summer }
-import ../rules/genes { Threat }
 import ../rules/seasons { describe, years_in_era }
 import ../session
 import ./parts { Stars }
@@ -43,7 +42,7 @@ view Opening() {
 }
 
 table verdict(stars: Int) -> Str {
-  0    => "The fountain fell silent"
+  0    => "The summer was too much for them"
   1    => "The ancestors held the fountain"
   else => "The descendants came through"
 }
@@ -68,7 +67,7 @@ view WinterReport() {
 
 view Tally(outcome: Outcome) {
   <p class="tally">
-    "Summer's last week had {outcome.fleas.with_noun("flea", "fleas")} at its lowest, and {outcome.heirs} of the descendants' family."
+    "Summer's last week had {outcome.fleas.with_noun("flea", "fleas")} at its lowest, and {outcome.heirs} who were descendants or children of both."
     if outcome.stars() < stars_in_summer { " Each count needs {fleas_to_win} for its star." }
   </p>
 }
@@ -82,15 +81,12 @@ table epitaph(stars: Int) -> Str {
 
 view Ending() {
   live game = session.game
-  live legacy = @game.legacy()
-  live hardy =
-    @legacy.count(genes => Threat.all.all(threat => genes.tolerance().against(threat) >= 6))
 
   <Card title={epitaph(@game.stars())}>
     <p class="score">"{@game.stars()} of {most_stars} stars"</p>
     <p class="legacy">
-      "Your era leaves {@legacy.size.with_noun("egg", "eggs")} asleep in the mud. "
-      "{@hardy} of them would score 6 or more against heat, fish and salt alike."
+      "Your era leaves {@game.legacy().size.with_noun("egg", "eggs")} asleep in the mud. "
+      "{@game.hardy_legacy()} of them could bear heat, fish and salt all at once."
     </p>
     <button class="primary" on.click={session.begin_next_era()}>
       "Return in {@game.next_era_year()}"

@@ -1,5 +1,6 @@
 import test_tabs { css, wait }
-import ../visits { open_page }
+import ../rules/players { played }
+import ../visits { open_game, open_page }
 
 with test_tabs
 
@@ -14,6 +15,43 @@ test "winter stops the clock and reports on the year, and a neglected summer is 
   expect tab.texts(css(".date")) == ["Spring 2028, day 1"]
   tab.click("Fast")
   wait(16s)
-  expect tab.texts(css(".story-card h2")) == ["The fountain fell silent"]
+  expect tab.texts(css(".story-card h2")) == ["The summer was too much for them"]
   expect tab.has_text(css(".tally"), "had 0 fleas at its lowest")
+}
+
+test "a summer that only ancestors lived through earns one star, and its report adds up" {
+  game = played(0, :release_ancestors, 120)
+  week = game.censuses[97..104]
+  lowest = week.map(day => day.ancestors + day.mixed + day.descendants).min() else 0
+  heirs = week.map(day => day.mixed + day.descendants).min() else 0
+  laid = game.fountain.mud.eggs.count(egg => game.fountain.mud.layers[egg.layer].year == 2028)
+  expect heirs < 40 <= lowest
+
+  tab = open_game(game)
+  expect tab.texts(css(".story-card h2")) == ["The ancestors held the fountain"]
+  expect tab.count(css(".story-card .won")) == 1
+  expect tab.has_text(css(".tally"), "had {lowest} fleas at its lowest, and {heirs} who")
+  expect tab.texts(css(".laid"))[0].starts_with("{laid} new eggs lie under the ice.")
+  forecast = tab.texts(css(".forecast"))[2]
+  expect tab.has_text(css(".laid"), "Next summer brings {forecast}.")
+}
+
+test "the ending counts the era's stars and eggs, and the next era digs in the same mud" {
+  game = played(2, :breed, 360)
+  left = game.fountain.mud.eggs.filter(egg => egg.layer >= 6 and egg.stage == :buried)
+  hardy = left.count(egg => {
+    own = egg.genes.tolerance()
+    min(own.heat, 7) + min(own.fish, 7) + min(own.salt, 7) >= 20
+  })
+
+  tab = open_game(game)
+  expect tab.texts(css(".score")) == ["12 of 12 stars"]
+  expect tab.has_text(css(".legacy"), "leaves {left.size} eggs asleep in the mud. {hardy} of them")
+  tab.click("Return in 2199")
+  expect tab.texts(css(".date")) == ["Dry since 2122"]
+  expect tab.texts(css(".jar-label")).all(label => label == "Empty")
+  tab.click("Take a core at spot 16")
+  expect tab.texts(css(".slice b"))[..2] == ["2122 · The quiet years", "2032 · Your time"]
+  tab.click("Hatch an egg from 2032")
+  expect tab.texts(css(".portrait .kin")) == ["Ancestor"]
 }
