@@ -35,7 +35,7 @@ fn plan_for(game: Game, summer: Int) -> Text {
   if is_this_year and game.count_ready(summer) >= good_start { return "The fountain looks ready." }
 
   // An heir is worth more than an ancestor, unless the summer is too near to wait for her test.
-  hopefuls = game.jars.filter_map(jar => jar).filter(jar => is_hopeful(game, jar, threats))
+  hopefuls = game.lines().filter(jar => is_hopeful(game, jar, threats))
   heirs = hopefuls.filter(jar => jar.genes.kin(game.home_year()) != :ancestor)
   proven = hopefuls.filter(jar => missing_test(jar, threats) is none)
   best = heirs.first_where(jar => missing_test(jar, threats) is none)
@@ -110,7 +110,8 @@ fn how_to_test(jar: Jar, threat: Threat, level: Int) -> Text {
 }
 
 fn how_to_cross(game: Game, ancestor: Jar) -> Text {
-  for jar in game.jars.filter_map(jar => jar) {
+  lines = game.lines()
+  for jar in lines {
     visitors = jar.visitors else continue
     if jar.name != ancestor.name and visitors.name != ancestor.name { continue }
     if jar.eggs.is_empty() {
@@ -120,11 +121,8 @@ fn how_to_cross(game: Game, ancestor: Jar) -> Text {
     return "Hatch one of the eggs in {jar.name}'s jar, to see what the cross has given."
   }
 
-  partner = game.jars.filter_map(jar => jar).first_where(jar => {
-    jar.count() > 0 and jar.genes.kin(game.home_year()) != :ancestor
-  })
-
-  step = if partner is some(heir) {
+  partners = lines.filter(jar => jar.count() > 0 and jar.genes.kin(game.home_year()) != :ancestor)
+  step = if partners.first() is some(heir) {
     "cross her with {heir.name}"
   } else {
     "hatch a descendant from {game.home_year()} to cross her with"

@@ -34,6 +34,16 @@ pub fn Fountain.home_layer(self) -> Size {
 pub fn Fountain.begin_spring(edit self, years_later: Int, summer: Levels, edit rng: Rng) {
   require years_later > 0
 
+  // Each flea that wakes has the genes of an egg that was buried until now, and is now spent.
+  claim every flea in @water.fleas[old @water.fleas.size..] {
+    any id, egg in old @mud.eggs {
+      egg.stage == :buried and @mud.eggs[id].stage == :hatched and flea.genes == egg.genes
+    }
+  }
+
+  // And no egg gives more than one.
+  claim @water.fleas.size - old @water.fleas.size == shells(@mud) - shells(old @mud)
+
   @mud.settle(years_later, :yours, summer)
   @water.set_food(food_in_spring)
   home = @home_layer()
@@ -44,6 +54,8 @@ pub fn Fountain.begin_spring(edit self, years_later: Int, summer: Levels, edit r
     if @mud.hatch(id) is some(genes) { @water.add(genes, :hatched) }
   }
 }
+
+spec fn shells(mud: Mud) -> Int { mud.eggs.count(egg => egg.stage == :hatched) }
 
 // The females lay by the water as it was when the day began, which is what the player last saw.
 pub fn Fountain.pass_day(edit self, growth: Int, threats: Levels, edit rng: Rng) {

@@ -245,6 +245,8 @@ pub fn Game.bring_males(edit self, slot: Slot, from: Slot?) {
   if edit @jars[slot] is some(jar) { jar.set_visitors(visitors) }
 }
 
+pub fn Game.lines(self) -> List<Jar> { @jars.filter_map(jar => jar) }
+
 pub fn Game.slot_of(self, name: Str) -> Slot? {
   Slot.of(try @jars.find_where(jar => jar?.name == name))
 }
@@ -252,13 +254,8 @@ pub fn Game.slot_of(self, name: Str) -> Slot? {
 // The other lines that could father a jar's eggs. Males that are already visiting stay, even if
 // their own jar has gone.
 pub fn Game.suitors(self, jar: Jar) -> List<Text> {
-  var names = List<Text>()
-  for place in @jars {
-    if place is some(other) and other.name != jar.name and other.count() > 0 {
-      names.push(other.name)
-    }
-  }
-
+  var names =
+    @lines().filter(other => other.name != jar.name and other.count() > 0).map(other => other.name)
   if jar.visitors is some(visitors) and not names.has(visitors.name) { names.push(visitors.name) }
   names
 }

@@ -74,7 +74,7 @@ pub fn Water.net(edit self, count: Size) -> List<Flea> {
 pub fn Water.pass_day(edit self, threats: Levels, visitors: Genes?, edit rng: Rng) -> List<Genes> {
   // In good water nobody lays a resting egg, and in bad water nobody is born.
   claim old @brood() == :resting_eggs or result.is_empty()
-  claim old @brood() == :clones or @fleas.size <= old @fleas.size
+  claim old @brood() == :clones or (@fleas.size <= old @fleas.size and @next_id == old @next_id)
 
   // Whoever is born is an exact copy of someone who was already here.
   claim are_copies(@fleas, old @fleas)
