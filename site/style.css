@@ -6,6 +6,14 @@
   --font-size: 14px;
   --font-heading: "Iowan Old Style", Palatino, Georgia, "Liberation Serif", serif;
   --radius: 10px;
+  color-scheme: dark;
+  background: #0d171c;
+}
+
+body { background: none; }
+
+/* The page is always dark, like the field under a microscope. */
+.page {
   --background: #0d171c;
   --card: #142229;
   --popover: #182830;
@@ -15,7 +23,7 @@
   --border: #273c47;
   --foreground: #eef0e9;
   --muted-foreground: #a3b6bc;
-  --input: #748c96;
+  --input: #8199a3;
   --gold: #f2c673;
 }
 
