@@ -3,6 +3,7 @@
 import icons { Icon }
 import widgets/dialog
 import widgets/toasts
+import widgets/tooltips
 import ./rules/advice { advice }
 import ./session
 import ./views/almanac { Almanac }
@@ -36,5 +37,6 @@ view Page() {
     </main>
     <dialog.ConfirmDialog/>
     <toasts.ToastList/>
+    <tooltips.Tooltips/>
   </div>
 }

@@ -58,7 +58,7 @@ view Summer(summer: Int, threats: Levels) {
   <li aria-current={@game.year_number == summer + 1}>
     <span class="year">"{@game.year_of(summer)}"</span>
     if @game.outcome(summer) is some(outcome) { <Stars count={outcome.stars()}/> }
-    <span class="threats" title={describe(threats)}>
+    <span class="threats" data-tip={describe(threats)}>
       for threat in @faced { <ThreatIcon threat={threat}/> }
       <span class="forecast" class.sr-only={@faced.size > 1}>{describe(threats)}</span>
       if @faced.first() is some(threat) { <span>"{threats.against(threat)}"</span> }

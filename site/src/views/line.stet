@@ -41,7 +41,7 @@ view Tolerance(slot: Slot, jar: Jar, threat: Threat) {
       <button
         class="small"
         aria-label="Test for {threat.name}"
-        title="A test uses up {fleas_per_test} fleas"
+        data-tip="A test uses up {fleas_per_test} fleas"
         disabled={jar.test_refusal(threat) is not none}
         on.click={session.run_test(slot, threat)}
       >
@@ -57,7 +57,7 @@ view Tolerance(slot: Slot, jar: Jar, threat: Threat) {
 
 view Breeding(slot: Slot, jar: Jar) {
   <div class="breeding">
-    <label title="Hunger brings resting eggs, but no clones will replace those who grow old">
+    <label data-tip="Hunger brings resting eggs, but no clones will replace those who grow old">
       <input
         type="checkbox"
         role="switch"
@@ -68,7 +68,7 @@ view Breeding(slot: Slot, jar: Jar) {
     </label>
     <select
       aria-label="Father of the resting eggs"
-      title="New males rinse out the eggs that are already in the jar"
+      data-tip="New males rinse out the eggs that are already in the jar"
       value={jar.father_name()}
       on.change={session.bring_males(slot, value)}
     >

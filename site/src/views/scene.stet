@@ -53,7 +53,7 @@ view CoringSpots() {
       <button
         class="plain"
         aria-label="Take a core at spot {column + 1}"
-        title="Take a core: {@mud.buried_under(column).with_noun("egg", "eggs")} here"
+        data-tip="Take a core: {@mud.buried_under(column).with_noun("egg", "eggs")} here"
         on.click={session.take_core(column)}
       >
         if @mud.holes.last()?.column == column {

@@ -54,3 +54,14 @@ test "the basin is empty while it's dry, and its water turns green once nobody g
     later.close()
   }
 }
+
+test "a spot's tip says how many eggs a core there brings up" {
+  game = Game(4)
+  count = game.fountain.mud.eggs.count(egg => egg.column == 2)
+  tab = open_game(game)
+  tab.hover("Take a core at spot 3")
+  wait(1s)
+  expect tab.is_visible("Take a core: {count} eggs here")
+  tab.click("Take a core at spot 3")
+  expect tab.count(css(".sample i")) == count
+}
