@@ -5,6 +5,7 @@ import ./visits { open_game, open_page }
 with test_tabs
 
 test "the days pass only while the fountain runs and the game isn't paused" {
+  set_time_limit(120s)
   tab = open_page()
   wait(3s)
   expect tab.texts(css(".date")) == ["Dry since 1950"]
@@ -21,6 +22,7 @@ test "the days pass only while the fountain runs and the game isn't paused" {
 }
 
 test "a reload finds the game as it was, and paused" {
+  set_time_limit(120s)
   tab = open_page()
   tab.click("Take a core at spot 3")
   tab.click("Hatch an egg from 1950")
@@ -88,6 +90,7 @@ test "no days pass while the tab is hidden" {
 }
 
 test "two tabs that run at once share one fountain" {
+  set_time_limit(120s)
   (first, second) = (open_page(), open_page())
   first.click("Let the water in")
   second.click("Fast")

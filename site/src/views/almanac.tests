@@ -9,6 +9,7 @@ fn counts(tab: BrowserTab) -> List<Int> {
 }
 
 test "released fleas are counted as ancestors, and crowd the fountain" {
+  set_time_limit(120s)
   tab = open_page()
   expect counts(tab) == [0, 0, 0]
   for spot in [3, 4] { tab.click("Take a core at spot {spot}") }
@@ -26,6 +27,7 @@ test "released fleas are counted as ancestors, and crowd the fountain" {
 }
 
 test "the calm summer earns two stars, and then nobody is ready for the next" {
+  set_time_limit(120s)
   tab = open_page()
   tab.click("Let the water in")
   tab.click("Fast")

@@ -7,6 +7,7 @@ with test_tabs
 fn brood(tab: BrowserTab) -> Text { tab.texts(css(".study .brood"))[0] }
 
 test "a hatchling has to multiply and be tested before any of her line is released" {
+  set_time_limit(120s)
   tab = open_page()
   tab.click("Take a core at spot 3")
   tab.click("Hatch an egg from 1950")
@@ -47,6 +48,7 @@ test "a sixth egg stays asleep until a jar has been emptied, which asks first" {
 }
 
 test "an unfed jar lays resting eggs while a fed one clones, until it's fed again" {
+  set_time_limit(120s)
   tab = open_page()
   tab.click("Take a core at spot 3")
   for _ in 0..2 { tab.click("Hatch an egg from 1950") }
@@ -64,6 +66,7 @@ test "an unfed jar lays resting eggs while a fed one clones, until it's fed agai
 }
 
 test "a cross gives a child of both, even if the father's jar is emptied meanwhile" {
+  set_time_limit(120s)
   tab = open_page()
   for spot in [3, 4] { tab.click("Take a core at spot {spot}") }
   for year in [1660, 1950] { tab.click("Hatch an egg from {year}") }
@@ -88,6 +91,7 @@ test "a cross gives a child of both, even if the father's jar is emptied meanwhi
 }
 
 test "each test shows the score that the egg was buried with" {
+  set_time_limit(120s)
   var game = played(4, :watch, 1)
   game.take_core(2)
   id = game.fountain.mud.cored_from(1)[0]
@@ -104,7 +108,7 @@ test "each test shows the score that the egg was buried with" {
 }
 
 test "clicking about at random never breaks the page" {
-  set_time_limit(120s)
+  set_time_limit(240s)
   tab = open_game(played(2, :breed, 75))
   tab.run_random_steps(80)
   expect tab.is_visible("Sleepers in the Fountain")

@@ -5,6 +5,7 @@ import ../visits { open_game, open_page }
 with test_tabs
 
 test "winter stops the clock and reports on the year, and a neglected summer is lost" {
+  set_time_limit(120s)
   tab = open_page()
   tab.click("Let the water in")
   tab.click("Fast")

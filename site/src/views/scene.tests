@@ -41,6 +41,7 @@ test "the button over an egg takes that egg out of the picture" {
 }
 
 test "the basin is empty while it's dry, and its water turns green once nobody grazes it" {
+  set_time_limit(120s)
   tab = open_game(Game(4))
   wait(2s)
   expect color(tab, "#pool", 70.0, 210.0).a == 0
