@@ -14,3 +14,15 @@ test "there's a swimmer inside the water for each flea, until she has gone and f
   for _ in 0..20 { school.follow(water, tank, 0.1) }
   expect school.swimmers.keys() == [4, 5]
 }
+
+test "a flea is drawn in her kin's color, carrying the brood that her water calls for" {
+  var water = Water(20, 100)
+  water.add(purebred(Levels {}, root: 1540), :hatched)
+  water.add(purebred(Levels {}, root: 1950), :poured, age: 5)
+  (hatchling, adult) = (copy water.fleas[0], copy water.fleas[1])
+  expect look_of(hatchling, water, 1950, Levels {}).color == kin_color(:ancestor)
+  expect look_of(hatchling, water, 1950, Levels {}).fullness == 0.0
+  expect look_of(adult, water, 1950, Levels {}).brood == :clones
+  water.set_food(10)
+  expect look_of(adult, water, 1950, Levels {}).brood == :resting_eggs
+}
