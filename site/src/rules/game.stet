@@ -5,7 +5,7 @@ import ./census { Census, Outcome, outcome_of, take_census }
 import ./fountain { Fountain }
 import ./genes { Genes, Levels, Threat, Year }
 import ./history { quiet_years }
-import ./jar { Jar, Source, Visitors }
+import ./jar { Jar, Source, Visitors, has_lost_egg }
 import ./mud { Column, follows }
 import ./refusal { Refusal }
 import ./seasons { Day, Season, days_in_year, forecast, season_of, threats_on, years_in_era }
@@ -165,10 +165,24 @@ pub fn Game.hatch(edit self, id: Size) -> Slot {
   spec egg = old @fountain.mud.eggs.get(id)
   claim succeeds == (egg?.stage == :cored and old @jars.any(jar => jar is none))
   claim if fails { identical(self, old self) }
+
+  // That egg is spent, and a jar that was free holds one flea with its genes.
   claim if succeeds {
-    old @jars[result] is none
-      and @jars[result]?.genes == egg?.genes
+    egg is some(spent)
       and @fountain.mud.eggs[id].stage == :hatched
+      and old @jars[result] is none
+      and @jars[result] is some(jar)
+      and jar.is_just_hatched(spent.genes)
+      and jar.source == :dug_up(@fountain.mud.layers[spent.layer].year)
+  }
+
+  // No other egg or jar is touched.
+  claim every other, sleeper in old @fountain.mud.eggs {
+    other == id or @fountain.mud.eggs[other] == sleeper
+  }
+
+  claim if succeeds {
+    every slot, jar in old @jars { slot == result or identical(@jars[slot], jar) }
   }
 
   slot = @free_slot()
@@ -180,6 +194,28 @@ pub fn Game.hatch(edit self, id: Size) -> Slot {
 
 // Hatches one of the resting eggs that were laid in a jar.
 pub fn Game.hatch_from_jar(edit self, parent: Slot) -> Slot {
+  claim succeeds
+    == (old @jars[parent] is some(jar) and jar.eggs.size > 0 and old @jars.any(it => it is none))
+  claim if fails { identical(self, old self) }
+
+  // A jar that was free holds one flea, who has the genes of the egg that her mother's jar has
+  // lost.
+  claim if succeeds {
+    old @jars[result] is none
+      and @jars[result] is some(daughter)
+      and old @jars[parent] is some(before)
+      and @jars[parent] is some(after)
+      and daughter.is_just_hatched(daughter.genes)
+      and has_lost_egg(before, after, daughter.genes)
+  }
+
+  // No other jar is touched.
+  claim if succeeds {
+    every slot, jar in old @jars {
+      slot == result or slot == parent or identical(@jars[slot], jar)
+    }
+  }
+
   slot = @free_slot()
   edit jar = @jars[parent] else fail Refusal.no_such_egg
   genes = jar.take_egg() else fail Refusal.no_such_egg

@@ -51,6 +51,34 @@ test "a starved jar lays resting eggs while the jar beside it goes on cloning" {
   expect fed.count() > 1 and fed.eggs.is_empty()
 }
 
+// A game whose only line, in the second jar, is a cross. So her two copies of a gene differ, and so
+// do the eggs that her own males have fathered.
+fn with_mixed_mother() -> Game {
+  var game = with_cores()
+  for layer in [1, 2] { _ = game.hatch(game.fountain.mud.cored_from(layer)[0]) }
+  game.bring_males(0, 1)
+  wait_days(edit game, 22)
+  game.empty_jar(1)
+  _ = game.hatch_from_jar(0)
+  game.empty_jar(0)
+  wait_days(edit game, 22)
+  game
+}
+
+fn jar_at(game: Game, slot: Slot) -> Jar { game.jars[slot] else panic("that jar is empty") }
+
+test "each egg that was laid in a jar hatches once, with its own genes and not its mother's" {
+  var game = with_mixed_mother()
+  mother = jar_at(game, 1)
+  expect mother.visitors is none and Set.of(mother.eggs).size == 3
+  for egg in reverse mother.eggs {
+    slot = game.hatch_from_jar(1)
+    expect jar_at(game, slot).water.fleas.map(flea => flea.genes) == [egg]
+  }
+
+  expect game.hatch_from_jar(1) fails Refusal.no_such_egg
+}
+
 test "the next era finds the player's layers under a new one" {
   var game = with_cores()
   for _ in 0..6 {

@@ -31,11 +31,16 @@ pub type Jar {
 pub Jar is Json
 
 pub fn Jar.new(name: Str, take source: Source, genes: Genes) -> Jar {
-  claim result.genes == genes and result.water.fleas.size == 1
+  claim result.is_just_hatched(genes) and result.source == source
 
   var water = Water(jar_room, most_food)
   water.add(genes, :hatched)
   Jar { name, source, genes, water }
+}
+
+// It holds one flea with those genes, who hasn't been tested and has laid nothing.
+pub spec fn Jar.is_just_hatched(self, genes: Genes) -> Bool {
+  @genes == genes and @water.fleas.size == 1 and @tested.is_empty() and @eggs.is_empty()
 }
 
 pub fn Jar.count(self) -> Size { @water.fleas.size }
@@ -89,9 +94,15 @@ pub fn Jar.father_name(self) -> Str {
 }
 
 pub fn Jar.take_egg(edit self) -> Genes? {
-  claim if result is some(genes) { old @eggs == @eggs + [genes] } else { old @eggs.is_empty() }
+  claim if result is some(genes) { has_lost_egg(old self, self, genes) }
+  claim if result is none { old @eggs.is_empty() and identical(self, old self) }
 
   @eggs.pop()
+}
+
+// Its newest egg, which had those genes, is gone. Nothing else has changed.
+pub spec fn has_lost_egg(before: Jar, after: Jar, genes: Genes) -> Bool {
+  before.eggs == after.eggs + [genes] and identical(after, Jar { ..before, eggs: after.eggs })
 }
 
 // A jar is indoors, where no threat reaches it.
