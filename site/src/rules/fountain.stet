@@ -4,7 +4,7 @@ import random { Rng }
 import ./genes { Genes, Levels }
 import ./history
 import ./mud { Column, Mud, columns, follows }
-import ./water { Flea, Water, most_food }
+import ./water { Flea, Water, most_food, only_gains }
 
 pub const fountain_room = 150
 const food_in_spring = 30
@@ -75,6 +75,11 @@ pub fn Fountain.pass_day(edit self, growth: Int, threats: Levels, edit rng: Rng)
 pub fn Fountain.freeze(edit self) { _ = @water.net(@water.fleas.size) }
 
 pub fn Fountain.pour_in(edit self, fleas: [Flea]) {
+  claim only_gains(old @water, @water) and @water.food == old @water.food
+  claim @water.fleas.size == old @water.fleas.size + fleas.size
+  claim every i, flea in fleas { @water.fleas[old @water.fleas.size + i].genes == flea.genes }
+  claim identical(@mud, old @mud)
+
   for flea in fleas { @water.add(flea.genes, :poured, age: flea.age) }
 }
 

@@ -9,6 +9,7 @@ import ./jar { Jar, Source, Visitors, has_lost_egg }
 import ./mud { Column, follows }
 import ./refusal { Refusal }
 import ./seasons { Day, Season, days_in_year, forecast, season_of, threats_on, years_in_era }
+import ./water { only_gains }
 
 pub const jar_count = 5
 pub const cores_in_year = 2
@@ -236,6 +237,20 @@ fn Game.start_line(edit self, slot: Slot, take source: Source, genes: Genes) {
 }
 
 pub fn Game.run_test(edit self, slot: Slot, threat: Threat) {
+  claim succeeds
+    == (old @jars[slot] is some(jar) and jar.count() > 3 and not jar.tested.has(threat))
+  claim if fails { identical(self, old self) }
+
+  // It uses up three fleas, and counts only for that threat and that line.
+  claim if succeeds {
+    old @jars[slot] is some(before)
+      and @jars[slot] is some(after)
+      and after.count() == before.count() - 3
+      and after.tested == before.tested + [threat]
+  }
+
+  claim every other, jar in old @jars { other == slot or identical(@jars[other], jar) }
+
   edit jar = @jars[slot] else fail Refusal.empty_jar
   jar.run_test(threat)
 }
@@ -248,15 +263,30 @@ pub fn Game.release_refusal(self, slot: Slot) -> Refusal? {
 
 // Returns how many fleas went into the fountain.
 pub fn Game.release(edit self, slot: Slot) -> Size {
-  // No line is released untested, and no flea is lost or gained on the way.
+  // No line is released untested, and a tested one is only refused for want of water or of fleas.
+  claim succeeds
+    == (old @jars[slot] is some(jar)
+      and not jar.tested.is_empty()
+      and jar.count() >= 2
+      and old @phase() == :running)
   claim if fails { identical(self, old self) }
+
+  // One flea stays behind, and none is lost or gained on the way.
   claim if succeeds {
     old @jars[slot] is some(before)
       and @jars[slot] is some(after)
-      and not before.tested.is_empty()
+      and after.count() == 1
       and after.count() == before.count() - result
       and @fountain.water.fleas.size == old @fountain.water.fleas.size + result
   }
+
+  // Those that arrive have the genes of the line that was tested, and no other flea is touched.
+  claim only_gains(old @fountain.water, @fountain.water)
+  claim every flea in @fountain.water.fleas[old @fountain.water.fleas.size..] {
+    flea.genes == old @jars[slot]?.genes
+  }
+
+  claim every other, jar in old @jars { other == slot or identical(@jars[other], jar) }
 
   if @release_refusal(slot) is some(reason) { fail reason }
   edit jar = @jars[slot] else fail Refusal.empty_jar

@@ -79,6 +79,28 @@ test "each egg that was laid in a jar hatches once, with its own genes and not i
   expect game.hatch_from_jar(1) fails Refusal.no_such_egg
 }
 
+test "released fleas have both copies of each gene, as the line that was tested does" {
+  var game = with_mixed_mother()
+  game.run_test(1, :heat)
+  line = jar_at(game, 1)
+  expect line.genes.from_mother != line.genes.from_father
+  natives = copy game.fountain.water.fleas
+  expect game.release(1) == line.count() - 1
+  expect game.fountain.water.fleas.map(flea => flea.genes)
+    == natives.map(flea => flea.genes) + List.filled(line.count() - 1, line.genes)
+}
+
+test "a tested line waits out the winter in its jar, and her daughters need tests of their own" {
+  var game = with_mixed_mother()
+  game.run_test(1, :heat)
+  daughter = game.hatch_from_jar(1)
+  wait_days(edit game, 16)
+  expect game.release(1) fails Refusal.no_water
+  game.begin_year()
+  expect game.release(daughter) fails Refusal.untested
+  expect game.release(1) > 0
+}
+
 test "the next era finds the player's layers under a new one" {
   var game = with_cores()
   for _ in 0..6 {

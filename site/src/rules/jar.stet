@@ -47,6 +47,15 @@ pub fn Jar.count(self) -> Size { @water.fleas.size }
 
 // The line's tolerance, if it has been tested.
 pub fn Jar.known(self, threat: Threat) -> Level? {
+  claim (result is none) == not @tested.has(threat)
+
+  // A score is true of every flea in the jar, and is that of her stronger copy of the gene.
+  claim if result is some(score) {
+    every flea in @water.fleas {
+      score == max(flea.genes.from_mother.against(threat), flea.genes.from_father.against(threat))
+    }
+  }
+
   if @tested.has(threat) { @genes.tolerance().against(threat) } else { none }
 }
 

@@ -60,6 +60,11 @@ pub fn Water.add(edit self, genes: Genes, arrival: Arrival, age: Int = 0) {
   @next_id += 1
 }
 
+// The fleas that were there still are, as they were, and the others come after them.
+pub spec fn only_gains(before: Water, after: Water) -> Bool {
+  before.fleas.size <= after.fleas.size and after.fleas[..before.fleas.size] == before.fleas
+}
+
 // Takes out the oldest fleas, and returns them.
 pub fn Water.net(edit self, count: Size) -> List<Flea> {
   require count <= @fleas.size
