@@ -78,10 +78,7 @@ pub fn Genes.kin(self, home_year: Year) -> Kin {
 
 // The genes of a resting egg, which unlike a clone has a father.
 pub fn cross(mother: Genes, father: Genes, edit rng: Rng) -> Genes {
-  claim every threat: Threat {
-    carries(mother, threat, result.from_mother.against(threat))
-      and carries(father, threat, result.from_father.against(threat))
-  }
+  claim is_child(result, mother, father)
 
   Genes {
     from_mother: mother.pass_on(edit rng),
@@ -91,8 +88,18 @@ pub fn cross(mother: Genes, father: Genes, edit rng: Rng) -> Genes {
   }
 }
 
-spec fn carries(parent: Genes, threat: Threat, level: Level) -> Bool {
-  level == parent.from_mother.against(threat) or level == parent.from_father.against(threat)
+// She has one copy of each gene from each parent, and the roots of both their families.
+pub spec fn is_child(child: Genes, mother: Genes, father: Genes) -> Bool {
+  carries(mother, child.from_mother)
+    and carries(father, child.from_father)
+    and child.oldest_root == min(mother.oldest_root, father.oldest_root)
+    and child.newest_root == max(mother.newest_root, father.newest_root)
+}
+
+spec fn carries(parent: Genes, passed: Levels) -> Bool {
+  (passed.heat == parent.from_mother.heat or passed.heat == parent.from_father.heat)
+    and (passed.fish == parent.from_mother.fish or passed.fish == parent.from_father.fish)
+    and (passed.salt == parent.from_mother.salt or passed.salt == parent.from_father.salt)
 }
 
 fn Genes.pass_on(self, edit rng: Rng) -> Levels {

@@ -1,7 +1,7 @@
 // A body of water and the fleas in it. The fountain and the jars all live by these rules.
 import json { Json }
 import random { Rng }
-import ./genes { Genes, Levels, cross }
+import ./genes { Genes, Levels, cross, is_child }
 
 pub const most_food = 100
 pub type Food = Int where 0 <= it <= most_food
@@ -46,9 +46,12 @@ pub fn Water.crowding_percent(self) -> Int { @fleas.size * 100 / @room }
 pub fn Water.is_crowded(self) -> Bool { @crowding_percent() >= crowded_percent }
 pub fn Water.is_hungry(self) -> Bool { @food < hungry_below }
 
+// It's at least four fifths full, or has under a quarter of its food.
+pub spec fn Water.is_bad(self) -> Bool { @fleas.size * 5 >= @room * 4 or @food < 25 }
+
 // What the females in this water are laying.
 pub fn Water.brood(self) -> Brood {
-  claim (result == :resting_eggs) == (@fleas.size * 5 >= @room * 4 or @food < 25)
+  claim (result == :resting_eggs) == @is_bad()
 
   if @is_crowded() or @is_hungry() { :resting_eggs } else { :clones }
 }
@@ -77,12 +80,12 @@ pub fn Water.net(edit self, count: Size) -> List<Flea> {
 // Returns the resting eggs that were laid. Their fathers are `visitors`, if there are any, and
 // otherwise the sons of this water's own females, which aren't counted among its fleas.
 pub fn Water.pass_day(edit self, threats: Levels, visitors: Genes?, edit rng: Rng) -> List<Genes> {
-  // In good water nobody lays a resting egg, and in bad water nobody is born.
-  claim old @brood() == :resting_eggs or result.is_empty()
-  claim old @brood() == :clones or (@fleas.size <= old @fleas.size and @next_id == old @next_id)
+  claim has_bred(old self, self)
+  claim @food == old @food
+  claim every egg in result { (old self).could_lay(egg, visitors) }
 
-  // Whoever is born is an exact copy of someone who was already here.
-  claim are_copies(@fleas, old @fleas)
+  // In bad water, each female whose brood is due lays an egg, and nobody lays two.
+  claim if old @is_bad() { old @count_due() <= result.size <= old @fleas.size }
 
   brood = @brood()
   mothers = @ripen(brood, edit rng)
@@ -99,6 +102,36 @@ pub fn Water.pass_day(edit self, threats: Levels, visitors: Genes?, edit rng: Rn
   eggs
 }
 
+// What a day does to a water's fleas. If it began bad, nobody is born. If it began good, each
+// female whose brood is due has a clone, for as long as there's room.
+pub spec fn has_bred(before: Water, after: Water) -> Bool {
+  births = after.next_id - before.next_id
+  space = before.room - before.fleas.size
+  (if before.is_bad() { births == 0 } else { min(before.count_due(), space) <= births <= space })
+    and after.fleas.size <= before.fleas.size + births
+    and after.room == before.room
+    and are_copies(after.fleas, before.fleas)
+}
+
+// The water is bad, and the egg is the child of a female in it. Its father is a visitor if there
+// are any, and otherwise comes from the same water.
+pub spec fn Water.could_lay(self, egg: Genes, visitors: Genes?) -> Bool {
+  @is_bad() and any mother in @fleas {
+    match visitors {
+      some(father) => is_child(egg, mother.genes, father)
+      none => any father in @fleas { is_child(egg, mother.genes, father.genes) }
+    }
+  }
+}
+
+// How many females will lay today whatever their luck. A few more may, by chance.
+pub spec fn Water.count_due(self) -> Int { @fleas.count(flea => is_due(flea, @brood())) }
+
+spec fn is_due(flea: Flea, brood: Brood) -> Bool {
+  flea.age + 1 >= adult_age and flea.ripeness + pace(flea.genes, brood) >= ripe
+}
+
+// Each has exactly the genes of one of the originals.
 spec fn are_copies(fleas: [Flea], originals: [Flea]) -> Bool {
   every flea in fleas {
     any original in originals { flea.genes == original.genes }
@@ -108,6 +141,7 @@ spec fn are_copies(fleas: [Flea], originals: [Flea]) -> Bool {
 // Ages every flea by a day, and returns those who are ready to lay.
 fn Water.ripen(edit self, brood: Brood, edit rng: Rng) -> List<Flea> {
   claim @fleas.size == old @fleas.size
+  claim (old @fleas).count(flea => is_due(flea, brood)) <= result.size <= @fleas.size
   claim are_copies(@fleas, old @fleas) and are_copies(result, old @fleas)
 
   var mothers = List<Flea>()
@@ -128,11 +162,16 @@ fn Water.ripen(edit self, brood: Brood, edit rng: Rng) -> List<Flea> {
 
 // Every tolerance has a price, so in easy years the plainest fleas outbreed the rest.
 fn pace(genes: Genes, brood: Brood) -> Int {
+  claim result >= 14  // So even the hardiest female lays every eight days.
+
   cloning = 42 - genes.tolerance().total() / 2
   if brood == :clones { cloning } else { cloning / 2 }
 }
 
 fn Water.add_clones(edit self, mothers: [Flea]) {
+  spec space = max(old @room - old @fleas.size, 0)
+  claim min(mothers.size, space) <= @next_id - old @next_id <= space
+  claim @fleas.size - old @fleas.size == @next_id - old @next_id
   claim are_copies(@fleas, old @fleas + mothers)
 
   clones_in_brood = if @food >= plenty { 2 } else { 1 }

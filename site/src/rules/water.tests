@@ -46,6 +46,16 @@ test "visiting males father the resting eggs" {
   expect eggs.map(egg => egg.tolerance()) == [Levels { heat: 8, fish: 7 }]
 }
 
+test "with no visitors, any line in the same water may be the father" {
+  var water = stocked(8, 10, Levels { heat: 8 })
+  for _ in 0..8 {
+    water.add(purebred(Levels { fish: 7 }), :poured, age: adult_age)
+  }
+
+  parents = live_for(edit water, 10).map(egg => (egg.from_mother.heat, egg.from_father.heat))
+  expect Set.of(parents) == Set.of([(0, 0), (0, 8), (8, 0), (8, 8)])
+}
+
 test "a threat spares all who can bear it, and wipes out those who are far short" {
   var hardy = stocked(16, 100, Levels { heat: 7 }), frail = stocked(16, 100, Levels { heat: 1 })
   _ = live_for(edit hardy, 12, Levels { heat: 7 })
