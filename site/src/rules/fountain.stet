@@ -3,8 +3,8 @@ import json { Json }
 import random { Rng }
 import ./genes { Genes, Levels }
 import ./history
-import ./mud { Column, Mud, columns, follows }
-import ./water { Flea, Water, most_food, only_gains }
+import ./mud { Column, Egg, Mud, columns, follows }
+import ./water { Flea, Water, has_bred, most_food, only_gains }
 
 pub const fountain_room = 150
 const food_in_spring = 30
@@ -59,16 +59,40 @@ spec fn shells(mud: Mud) -> Int { mud.eggs.count(egg => egg.stage == :hatched) }
 
 // The females lay by the water as it was when the day began, which is what the player last saw.
 pub fn Fountain.pass_day(edit self, growth: Int, threats: Levels, edit rng: Rng) {
-  claim old @water.brood() == :resting_eggs or @mud.eggs == old @mud.eggs
-  claim old @water.brood() == :clones or @water.fleas.size <= old @water.fleas.size
+  claim has_bred(old @water, @water)
+  claim has_sunk_from(old @water, old @mud, @mud)
+
+  // What's buried is what was laid today, and no egg is buried twice.
+  claim Water.pass_day.calls.size == 1
+  claim last Water.pass_day returned laid and are_among(@mud.eggs[old @mud.eggs.size..], laid)
 
   laid = @water.pass_day(threats, none, edit rng)
-  for genes in laid {
+  for at, genes in laid {
+    invariant are_among(@mud.eggs[old @mud.eggs.size..], laid[..at])
+
     if rng.chance(chance_to_sink) { @mud.bury(genes, rng.below(columns)) }
   }
 
   grazing = @water.fleas.size.ceil_div(fleas_per_food)
   @water.set_food((@water.food + growth - grazing).clamp(0, most_food))
+}
+
+spec fn are_among(eggs: [Egg], laid: [Genes]) -> Bool {
+  every genes: Genes {
+    eggs.count(egg => egg.genes == genes) <= laid.count(it => it == genes)
+  }
+}
+
+// The mud is as it was, but for new eggs in its top layer, which that water's females could lay.
+pub spec fn has_sunk_from(water: Water, before: Mud, after: Mud) -> Bool {
+  after.layers == before.layers
+    and before.eggs.size <= after.eggs.size
+    and after.eggs[..before.eggs.size] == before.eggs
+    and every egg in after.eggs[before.eggs.size..] {
+      egg.stage == :buried
+        and egg.layer == after.layers.size - 1
+        and water.could_lay(egg.genes, none)
+    }
 }
 
 // Only resting eggs live through the winter.

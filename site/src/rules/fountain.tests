@@ -45,6 +45,22 @@ test "fleas that eat their way through the food bury eggs in this year's layer" 
   expect fountain.mud.count_in(6) == fountain.mud.eggs.size - before > 0
 }
 
+test "a few of the eggs that are laid are buried, with a gene from each parent, all over the floor" {
+  var rng = random.new(5)
+  var fountain = Fountain(edit rng)
+  before = fountain.mud.eggs.size
+  lines = [purebred(Levels { heat: 8 }), purebred(Levels { fish: 7 })]
+  fountain.pour_in(List.filled_by(1000, id => Flea { id, genes: lines[id % 2], arrival: :poured }))
+
+  // In that time each female lays once, and 7 eggs in 100 sink.
+  for _ in 0..7 { fountain.pass_day(0, Levels {}, edit rng) }
+  sunk = fountain.mud.eggs[before..]
+  expect 50 <= sunk.size <= 90
+  expect Set.of(sunk.map(egg => egg.genes.tolerance()))
+    == Set.of([Levels { heat: 8 }, Levels { fish: 7 }, Levels { heat: 8, fish: 7 }])
+  expect Set.of(sunk.map(egg => egg.column)).size > 12
+}
+
 // How many are left after a summer of heat 7, of twenty who were released as it began.
 fn survivors(heat_tolerance: Int, seed: Int) -> Size {
   var rng = random.new(seed)

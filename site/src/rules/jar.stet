@@ -3,7 +3,7 @@ import json { Json }
 import random { Rng }
 import ./genes { Genes, Level, Levels, Threat, Year }
 import ./refusal { Refusal }
-import ./water { Flea, Water, most_food }
+import ./water { Flea, Water, has_bred, most_food }
 
 pub const jar_room = 20
 pub const fleas_per_test = 3
@@ -116,12 +116,30 @@ pub spec fn has_lost_egg(before: Jar, after: Jar, genes: Genes) -> Bool {
 
 // A jar is indoors, where no threat reaches it.
 pub fn Jar.pass_day(edit self, edit rng: Rng) {
-  // She goes by her own jar, whatever the fountain or the other jars are like.
-  claim old @water.brood() == :resting_eggs or @eggs == old @eggs
-  claim old @water.brood() == :clones or @count() <= old @count()
+  claim has_lived_a_day(old self, self)
+
+  // It keeps the eggs that were laid today, as far as it has room for them.
+  claim Water.pass_day.calls.size == 1
+  claim last Water.pass_day returned laid
+    and @eggs == old @eggs + laid[..min(laid.size, max(most_eggs - old @eggs.size, 0))]
 
   laid = @water.pass_day(Levels {}, @visitors?.genes, edit rng)
   for genes in laid {
     if @eggs.size < most_eggs { @eggs.push(genes) }
   }
+}
+
+// Its females have gone by their own water, whatever the fountain or the other jars are like.
+pub spec fn has_lived_a_day(before: Jar, after: Jar) -> Bool {
+  identical(after, Jar { ..before, water: after.water, eggs: after.eggs })
+    and has_bred(before.water, after.water)
+    and after.water.food == before.water.food
+    and before.eggs.size <= after.eggs.size
+    and after.eggs[..before.eggs.size] == before.eggs
+    and (every egg in after.eggs[before.eggs.size..] {
+      before.water.could_lay(egg, before.visitors?.genes)
+    })
+    and if before.water.is_bad() {
+      after.eggs.size >= min(before.eggs.size + before.water.count_due(), most_eggs)
+    }
 }
