@@ -2,14 +2,14 @@
 import json { Json }
 import random { Rng }
 import ./census { Census, Outcome, outcome_of, take_census }
-import ./fountain { Fountain }
+import ./fountain { Fountain, has_sunk_from }
 import ./genes { Genes, Levels, Threat, Year }
 import ./history { quiet_years }
-import ./jar { Jar, Source, Visitors, has_lost_egg }
+import ./jar { Jar, Source, Visitors, has_lived_a_day, has_lost_egg }
 import ./mud { Column, follows }
 import ./refusal { Refusal }
 import ./seasons { Day, Season, days_in_year, forecast, season_of, threats_on, years_in_era }
-import ./water { only_gains }
+import ./water { has_bred, only_gains }
 
 pub const jar_count = 5
 pub const cores_in_year = 2
@@ -59,6 +59,10 @@ fn Game.next_rng(edit self) -> Rng {
 }
 
 pub fn Game.phase(self) -> Phase {
+  claim (result == :dry) == (@year_number == 0)
+  claim (result == :running) == (@year_number > 0 and @day < 60)
+  claim (result == :over) == (@year_number == 6 and @day == 60)
+
   if @year_number == 0 { return :dry }
   if @day < days_in_year { return :running }
   if @year_number < years_in_era { :winter } else { :over }
@@ -127,16 +131,45 @@ pub fn Game.begin_year(edit self) {
 }
 
 pub fn Game.pass_day(edit self) {
+  spec is_running = old @phase() == :running
+  claim if is_running { @day == old @day + 1 } else { identical(self, old self) }
+
+  // Each jar goes by its own water, as it was when the day began.
+  claim if is_running {
+    every slot, jar in old @jars { has_lived_if_any(jar, @jars[slot]) }
+  }
+
+  // So does the fountain, though nobody in it outlives the year's last day.
+  claim has_sunk_from(old @fountain.water, old @fountain.mud, @fountain.mud)
+  claim if is_running and @day < days_in_year { has_bred(old @fountain.water, @fountain.water) }
+  claim if is_running and @day == days_in_year { @fountain.water.fleas.is_empty() }
+
+  // The fountain lives one day, from just as it was, and nothing else touches its mud.
+  claim before Fountain.pass_day(fountain) { identical(fountain, old @fountain) }
+  claim if is_running {
+    Fountain.pass_day.calls.size == 1
+      and every Fountain.pass_day(after) returned _ { identical(@fountain.mud, after.mud) }
+  }
+
   if @phase() != :running { return }
   var rng = @next_rng()
   @fountain.pass_day(@season().growth, @threats_today(), edit rng)
-  for edit place in @jars {
+  for at, edit place in @jars {
+    invariant every slot, jar in old @jars {
+      if slot < at { has_lived_if_any(jar, @jars[slot]) } else { identical(@jars[slot], jar) }
+    }
+
     if edit place is some(jar) { jar.pass_day(edit rng) }
   }
 
   @censuses.push(@census())
   @day += 1
   if @day == days_in_year { @fountain.freeze() }
+}
+
+spec fn has_lived_if_any(before: Jar?, after: Jar?) -> Bool {
+  jar = before else return after is none
+  after is some(later) and has_lived_a_day(jar, later)
 }
 
 // Generations pass, and the eggs that the player left become sleepers like the rest.
@@ -238,14 +271,14 @@ fn Game.start_line(edit self, slot: Slot, take source: Source, genes: Genes) {
 
 pub fn Game.run_test(edit self, slot: Slot, threat: Threat) {
   claim succeeds
-    == (old @jars[slot] is some(jar) and jar.count() > 3 and not jar.tested.has(threat))
+    == (old @jars[slot] is some(jar) and jar.water.fleas.size > 3 and not jar.tested.has(threat))
   claim if fails { identical(self, old self) }
 
   // It uses up three fleas, and counts only for that threat and that line.
   claim if succeeds {
     old @jars[slot] is some(before)
       and @jars[slot] is some(after)
-      and after.count() == before.count() - 3
+      and after.water.fleas.size == before.water.fleas.size - 3
       and after.tested == before.tested + [threat]
   }
 
@@ -267,7 +300,7 @@ pub fn Game.release(edit self, slot: Slot) -> Size {
   claim succeeds
     == (old @jars[slot] is some(jar)
       and not jar.tested.is_empty()
-      and jar.count() >= 2
+      and jar.water.fleas.size >= 2
       and old @phase() == :running)
   claim if fails { identical(self, old self) }
 
@@ -275,8 +308,8 @@ pub fn Game.release(edit self, slot: Slot) -> Size {
   claim if succeeds {
     old @jars[slot] is some(before)
       and @jars[slot] is some(after)
-      and after.count() == 1
-      and after.count() == before.count() - result
+      and after.water.fleas.size == 1
+      and after.water.fleas.size == before.water.fleas.size - result
       and @fountain.water.fleas.size == old @fountain.water.fleas.size + result
   }
 

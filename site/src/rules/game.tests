@@ -101,6 +101,24 @@ test "a tested line waits out the winter in its jar, and her daughters need test
   expect game.release(1) > 0
 }
 
+test "fed and roomy jars lay no resting egg in any season, even while the fountain starves" {
+  var game = with_cores(), hungry_days = 0
+  for day in 0..60 {
+    // A new hatchling every eight days never has time to crowd her jar.
+    if day % 8 == 0 {
+      game.empty_jar(0)
+      _ = game.hatch(cored_eggs(game)[0])
+    }
+
+    if game.fountain.water.is_hungry() { hungry_days += 1 }
+    game.pass_day()
+    expect jar_at(game, 0).eggs.is_empty()
+    if day % 8 == 3 { expect jar_at(game, 0).count() == 3 }
+  }
+
+  expect hungry_days > 0
+}
+
 test "the next era finds the player's layers under a new one" {
   var game = with_cores()
   for _ in 0..6 {

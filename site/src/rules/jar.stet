@@ -124,13 +124,17 @@ pub fn Jar.pass_day(edit self, edit rng: Rng) {
     and @eggs == old @eggs + laid[..min(laid.size, max(most_eggs - old @eggs.size, 0))]
 
   laid = @water.pass_day(Levels {}, @visitors?.genes, edit rng)
-  for genes in laid {
+  for at, genes in laid {
+    invariant @eggs == old @eggs + laid[..min(at, max(most_eggs - old @eggs.size, 0))]
+
     if @eggs.size < most_eggs { @eggs.push(genes) }
   }
 }
 
 // Its females have gone by their own water, whatever the fountain or the other jars are like.
 pub spec fn has_lived_a_day(before: Jar, after: Jar) -> Bool {
+  opaque
+
   identical(after, Jar { ..before, water: after.water, eggs: after.eggs })
     and has_bred(before.water, after.water)
     and after.water.food == before.water.food

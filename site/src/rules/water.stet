@@ -125,7 +125,9 @@ pub spec fn Water.could_lay(self, egg: Genes, visitors: Genes?) -> Bool {
 }
 
 // How many females will lay today whatever their luck. A few more may, by chance.
-pub spec fn Water.count_due(self) -> Int { @fleas.count(flea => is_due(flea, @brood())) }
+pub spec fn Water.count_due(self) -> Int {
+  @fleas.count(flea => is_due(flea, if @is_bad() { :resting_eggs } else { :clones }))
+}
 
 spec fn is_due(flea: Flea, brood: Brood) -> Bool {
   flea.age + 1 >= adult_age and flea.ripeness + pace(flea.genes, brood) >= ripe
@@ -163,6 +165,8 @@ fn Water.ripen(edit self, brood: Brood, edit rng: Rng) -> List<Flea> {
 // Every tolerance has a price, so in easy years the plainest fleas outbreed the rest.
 fn pace(genes: Genes, brood: Brood) -> Int {
   claim result >= 14  // So even the hardiest female lays every eight days.
+  claim never panics
+  claim terminates
 
   cloning = 42 - genes.tolerance().total() / 2
   if brood == :clones { cloning } else { cloning / 2 }
