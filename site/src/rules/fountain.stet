@@ -3,7 +3,7 @@ import json { Json }
 import random { Rng }
 import ./genes { Genes, Levels }
 import ./history
-import ./mud { Column, Egg, Mud, columns, follows }
+import ./mud { Column, Egg, Layer, Mud, columns, follows }
 import ./water { Flea, Water, has_bred, most_food, only_gains }
 
 pub const fountain_room = 150
@@ -27,6 +27,9 @@ pub fn Fountain.new(edit rng: Rng) -> Fountain {
 
 // The layer that the descendants come from, which is the newest that isn't the player's.
 pub fn Fountain.home_layer(self) -> Size {
+  claim every above in result + 1..@mud.layers.size { @mud.layers[above].past == :yours }
+  claim result == 0 or @mud.layers[result].past != :yours
+
   @mud.layers.find_last_where(layer => layer.past != :yours) else 0
 }
 
@@ -34,20 +37,19 @@ pub fn Fountain.home_layer(self) -> Size {
 pub fn Fountain.begin_spring(edit self, years_later: Int, summer: Levels, edit rng: Rng) {
   require years_later > 0
 
-  // Each flea that wakes has the genes of an egg that was buried until now, and is now spent.
-  claim every flea in @water.fleas[old @water.fleas.size..] {
-    any id, egg in old @mud.eggs {
-      egg.stage == :buried and @mud.eggs[id].stage == :hatched and flea.genes == egg.genes
-    }
-  }
-
-  // And no egg gives more than one.
-  claim @water.fleas.size - old @water.fleas.size == shells(@mud) - shells(old @mud)
+  claim has_woken(old self, self)
+  claim @mud.layers
+    == old @mud.layers
+      + [Layer { year: old @mud.top().year + years_later, past: :yours, threats: summer }]
 
   @mud.settle(years_later, :yours, summer)
   @water.set_food(food_in_spring)
   home = @home_layer()
   for id in 0..@mud.eggs.size {
+    invariant only_gains(old @water, @water)
+    invariant is_one_for_one(old self, self)
+    invariant wakes_only_the_newest(old @mud, @mud)
+
     egg = @mud.eggs[id]
     chance = chances_to_wake.get(@mud.layers.size - 1 - egg.layer) else 0.0
     if egg.stage != :buried or egg.layer < home or not rng.chance(chance) { continue }
@@ -55,7 +57,41 @@ pub fn Fountain.begin_spring(edit self, years_later: Int, summer: Levels, edit r
   }
 }
 
-spec fn shells(mud: Mud) -> Int { mud.eggs.count(egg => egg.stage == :hatched) }
+// What a spring does to the fleas and the eggs.
+pub spec fn has_woken(before: Fountain, after: Fountain) -> Bool {
+  only_gains(before.water, after.water)
+    and is_one_for_one(before, after)
+    and wakes_only_the_newest(before.mud, after.mud)
+}
+
+// The water gains one flea for each egg that's spent, with that egg's genes, and no other flea.
+spec fn is_one_for_one(before: Fountain, after: Fountain) -> Bool {
+  every genes: Genes {
+    fleas_with(after.water, genes) - fleas_with(before.water, genes)
+      == shells_with(after.mud, genes) - shells_with(before.mud, genes)
+  }
+}
+
+spec fn fleas_with(water: Water, genes: Genes) -> Int {
+  water.fleas.count(flea => flea.genes == genes)
+}
+
+spec fn shells_with(mud: Mud, genes: Genes) -> Int {
+  mud.eggs.count(egg => egg.stage == :hatched and egg.genes == genes)
+}
+
+// Each egg that has changed has hatched. It lay buried one or two layers down, with only the
+// player's own layers over it, so it was no ancestor.
+spec fn wakes_only_the_newest(before: Mud, after: Mud) -> Bool {
+  after.eggs.size == before.eggs.size and every id, egg in before.eggs {
+    if after.eggs[id] != egg {
+      egg.stage == :buried
+        and after.eggs[id].stage == :hatched
+        and after.layers.size - 3 <= egg.layer
+        and every above in egg.layer + 1..after.layers.size { after.layers[above].past == :yours }
+    }
+  }
+}
 
 // The females lay by the water as it was when the day began, which is what the player last saw.
 pub fn Fountain.pass_day(edit self, growth: Int, threats: Levels, edit rng: Rng) {

@@ -36,6 +36,18 @@ test "a second spring doesn't wake the same eggs, or those on the bench" (seed: 
   expect fountain.water.fleas.map(flea => flea.genes) == woken
 }
 
+test "an egg may wake in either of the next two springs, and after that it sleeps on" {
+  var rng = random.new(1)
+  var fountain = Fountain(edit rng), woken = List<Int>()
+  for _ in 0..4 {
+    fountain.begin_spring(1, Levels {}, edit rng)
+    woken.push(fountain.water.fleas.size)
+    fountain.freeze()
+  }
+
+  expect woken[0] > woken[1] > 0 and woken[2..] == [0, 0]
+}
+
 test "fleas that eat their way through the food bury eggs in this year's layer" {
   var rng = random.new(5)
   var fountain = in_first_spring(edit rng)

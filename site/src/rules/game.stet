@@ -2,7 +2,7 @@
 import json { Json }
 import random { Rng }
 import ./census { Census, Outcome, outcome_of, take_census }
-import ./fountain { Fountain, has_sunk_from }
+import ./fountain { Fountain, has_sunk_from, has_woken }
 import ./genes { Genes, Levels, Threat, Year }
 import ./history { quiet_years }
 import ./jar { Jar, Source, Visitors, has_lived_a_day, has_lost_egg }
@@ -121,6 +121,18 @@ pub fn Game.next_era_year(self) -> Int { @year_of(years_in_era - 1) + quiet_year
 
 // Lets the water in, or ends a winter. At any other time it does nothing.
 pub fn Game.begin_year(edit self) {
+  spec is_waiting = old @phase() is :dry | :winter
+  claim is_waiting or identical(self, old self)
+  claim has_woken(old @fountain, @fountain)
+  claim if is_waiting {
+    @year_number == old @year_number + 1
+      and @day == 0
+      and @fountain.mud.layers.size == old @fountain.mud.layers.size + 1
+  }
+
+  // Cores that were taken before the water came in count against the first year.
+  claim @cores_left == if old @phase() == :winter { 2 } else { old @cores_left }
+
   if @phase() is not (:dry | :winter) { return }
   var rng = @next_rng()
   years_later = if @year_number == 0 { dry_years } else { 1 }
@@ -186,7 +198,18 @@ pub fn Game.begin_next_era(edit self) {
 }
 
 pub fn Game.take_core(edit self, column: Column) {
+  claim succeeds
+    == (old @cores_left > 0
+      and any egg in old @fountain.mud.eggs { egg.column == column and egg.stage == :buried })
   claim if fails { identical(self, old self) } else { @cores_left == old @cores_left - 1 }
+
+  // It lifts out the eggs that are buried in that column, and no others.
+  claim if succeeds {
+    every id, egg in old @fountain.mud.eggs {
+      @fountain.mud.eggs[id].stage
+        == if egg.column == column and egg.stage == :buried { :cored } else { egg.stage }
+    }
+  }
 
   if @cores_left == 0 { fail Refusal.no_cores_left }
   if @fountain.mud.buried_under(column) == 0 { fail Refusal.barren_column }

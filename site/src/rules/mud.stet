@@ -58,7 +58,12 @@ spec fn is_same_egg(before: Egg, after: Egg) -> Bool {
 
 pub fn Mud.new(bottom: Layer) -> Mud { Mud { layers: [bottom], eggs: [], holes: [] } }
 
-pub fn Mud.top(self) -> Layer { @layers[@layers.size - 1] }
+pub fn Mud.top(self) -> Layer {
+  claim every layer in @layers { layer.year <= result.year }
+  claim @layers.has(result)
+
+  @layers[@layers.size - 1]
+}
 
 // Starts a new layer, `years_later` than the one on top.
 pub fn Mud.settle(edit self, years_later: Int, past: Past, threats: Levels) {
