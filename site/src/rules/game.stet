@@ -5,7 +5,7 @@ import ./census { Census, Outcome, outcome_of, take_census }
 import ./fountain { Fountain, has_sunk_from, has_woken }
 import ./genes { Genes, Levels, Threat, Year }
 import ./history { quiet_years }
-import ./jar { Jar, Source, Visitors, has_lived_a_day, has_lost_egg }
+import ./jar { Jar, Source, Visitors, gains_nothing, has_lived_a_day, has_lost_egg }
 import ./mud { Column, follows }
 import ./refusal { Refusal }
 import ./seasons { Day, Season, days_in_year, forecast, season_of, threats_on, years_in_era }
@@ -42,6 +42,34 @@ pub type Game {
 } where jars.size == jar_count and summers.size == years_in_era and 0 <= year_number <= years_in_era
   // No move can rewrite the mud's past.
   claim every pub method { follows(old @fountain.mud, @fountain.mud) }
+  // The rest keep other moves, including any that's added later, from going around the rules that
+  // the listed ones prove. First, a flea gets into the fountain in only three ways.
+  claim every pub method except [begin_year, pass_day, release] {
+    identical(@fountain.water, old @fountain.water)
+  }
+  // Eggs are buried only as time passes, and are moved only by a spring, a core or a hatching.
+  claim every pub method except [pass_day, begin_next_era] {
+    @fountain.mud.eggs.size == old @fountain.mud.eggs.size
+  }
+  claim every pub method except [begin_year, pass_day, begin_next_era, take_core, hatch] {
+    identical(@fountain.mud, old @fountain.mud)
+  }
+  // Only hatching starts a line, and only a day gives one more fleas or eggs.
+  claim every pub method except [pass_day, hatch, hatch_from_jar] {
+    every slot, place in @jars {
+      if place is some(after) {
+        old @jars[slot] is some(before) and gains_nothing(before, after)
+      }
+    }
+  }
+  // Only a test counts as one.
+  claim every pub method except [run_test] {
+    every slot, place in @jars {
+      if place is some(jar) {
+        jar.tested.is_empty() or jar.tested == old @jars[slot]?.tested
+      }
+    }
+  }
 
 pub Game is Json
 
@@ -186,6 +214,11 @@ spec fn has_lived_if_any(before: Jar?, after: Jar?) -> Bool {
 
 // Generations pass, and the eggs that the player left become sleepers like the rest.
 pub fn Game.begin_next_era(edit self) {
+  claim if old @phase() == :over { @phase() == :dry } else { identical(self, old self) }
+
+  // Every egg keeps, whether it's in the mud or in a core.
+  claim @fountain.mud.eggs[..old @fountain.mud.eggs.size] == old @fountain.mud.eggs
+
   if @phase() != :over { return }
   var rng = @next_rng()
   @fountain.pass_quiet_years(edit rng)
@@ -352,11 +385,22 @@ pub fn Game.release(edit self, slot: Slot) -> Size {
 }
 
 pub fn Game.set_fed(edit self, slot: Slot, is_fed: Bool) {
+  claim if @jars[slot] is some(jar) { jar.is_fed == is_fed and (jar.water.food >= 25) == is_fed }
+  claim every other, jar in old @jars { other == slot or identical(@jars[other], jar) }
+
   if edit @jars[slot] is some(jar) { jar.set_fed(is_fed) }
 }
 
 // Brings males from the jar at `from`, or with none, leaves the line to its own.
 pub fn Game.bring_males(edit self, slot: Slot, from: Slot?) {
+  claim if fails { identical(self, old self) }
+  claim if succeeds and @jars[slot] is some(jar) {
+    jar.visitors?.genes
+      == if from is some(other) and other != slot { old @jars[other]?.genes } else { none }
+  }
+
+  claim every other, jar in old @jars { other == slot or identical(@jars[other], jar) }
+
   var visitors: Visitors? = none
   if from is some(other) and other != slot {
     father = @jars[other] else fail Refusal.empty_jar

@@ -43,6 +43,13 @@ pub spec fn Jar.is_just_hatched(self, genes: Genes) -> Bool {
   @genes == genes and @water.fleas.size == 1 and @tested.is_empty() and @eggs.is_empty()
 }
 
+// It's the same line, with no more fleas than it had, and no egg that it didn't have.
+pub spec fn gains_nothing(before: Jar, after: Jar) -> Bool {
+  after.genes == before.genes
+    and after.water.fleas.size <= before.water.fleas.size
+    and (after.eggs == before.eggs or after.eggs.is_empty())
+}
+
 pub fn Jar.count(self) -> Size { @water.fleas.size }
 
 // The line's tolerance, if it has been tested.

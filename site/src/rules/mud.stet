@@ -38,7 +38,7 @@ pub type Mud {
 pub Mud is Json
 
 // The mud only ever grows. No layer moves, and no egg moves, changes its genes or comes back from
-// having hatched. New eggs never go under the layer that was on top.
+// having hatched or been dug up. New eggs never go under the layer that was on top.
 pub spec fn follows(before: Mud, after: Mud) -> Bool {
   before.layers.size <= after.layers.size
     and before.eggs.size <= after.eggs.size
@@ -54,6 +54,7 @@ spec fn is_same_egg(before: Egg, after: Egg) -> Bool {
     and after.layer == before.layer
     and after.column == before.column
     and (before.stage != :hatched or after.stage == :hatched)
+    and (before.stage != :cored or after.stage != :buried)
 }
 
 pub fn Mud.new(bottom: Layer) -> Mud { Mud { layers: [bottom], eggs: [], holes: [] } }
