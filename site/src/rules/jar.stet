@@ -1,7 +1,7 @@
 // A jar on the bench, which holds the clones of one hatched egg.
 import json { Json }
 import random { Rng }
-import ./genes { Genes, Level, Levels, Threat, Year }
+import ./genes { Genes, Level, Levels, Threat, Year, is_child }
 import ./refusal { Refusal }
 import ./water { Flea, Water, has_bred, most_food }
 
@@ -27,11 +27,24 @@ pub type Jar {
 }
   // So a test of a few fleas speaks for the whole jar.
   claim every flea in @water.fleas { flea.genes == @genes }
+  // This isn't claimed of every Jar, since a saved game that broke it would then be thrown away.
+  claim every pub method {
+    if (old self).is_as_labeled() { @is_as_labeled() }
+  }
 
 pub Jar is Json
 
+// It has at most three eggs, all by the father that the player is shown, and it's hungry only while
+// she leaves it unfed.
+spec fn Jar.is_as_labeled(self) -> Bool {
+  @eggs.size <= 3
+    and (every egg in @eggs { is_child(egg, @genes, @visitors?.genes else @genes) })
+    and (@water.food >= 25) == @is_fed
+}
+
 pub fn Jar.new(name: Str, take source: Source, genes: Genes) -> Jar {
   claim result.is_just_hatched(genes) and result.source == source
+  claim result.is_as_labeled() and result.is_fed and result.visitors is none
 
   var water = Water(jar_room, most_food)
   water.add(genes, :hatched)

@@ -47,6 +47,21 @@ test "short rations bring resting eggs, and feeding brings clones again" {
   expect jar.count() > before
 }
 
+test "an unfed line lives through its youth, and then dies out from old age" {
+  var jar = reared(0)
+  jar.set_fed(false)
+  wait_days(edit jar, 14)
+  expect jar.count() == 1
+  wait_days(edit jar, 100)
+  expect jar.count() == 0 and jar.eggs.size == 3
+}
+
+test "choosing the same males again keeps the eggs" {
+  var jar = reared(20)
+  jar.set_visitors(none)
+  expect jar.eggs.size == most_eggs
+}
+
 test "new males rinse out the old eggs, and father the next" {
   var jar = reared(20)
   expect jar.eggs.size == most_eggs
