@@ -11,6 +11,11 @@ pub const judging_starts = autumn_starts - 7
 pub data Census is Json { descendants: Size = 0, mixed: Size = 0, ancestors: Size = 0 }
 
 pub fn take_census(fleas: [Flea], home_year: Year) -> Census {
+  // Each flea is counted once, and is an heir if any of her family came from the home layer.
+  claim result.descendants + result.mixed + result.ancestors == fleas.size
+  claim result.descendants + result.mixed
+    == fleas.count(flea => flea.genes.newest_root >= home_year)
+
   Census {
     descendants: fleas.count(flea => flea.genes.kin(home_year) == :descendant),
     mixed: fleas.count(flea => flea.genes.kin(home_year) == :mixed),

@@ -4,7 +4,7 @@ import random { Rng }
 import ./genes { Genes, Levels }
 import ./history
 import ./mud { Column, Egg, Layer, Mud, columns, follows }
-import ./water { Flea, Water, has_bred, most_food, only_gains }
+import ./water { Flea, Water, has_bred, has_spared, most_food, only_gains }
 
 pub const fountain_room = 150
 const food_in_spring = 30
@@ -95,7 +95,7 @@ spec fn wakes_only_the_newest(before: Mud, after: Mud) -> Bool {
 
 // The females lay by the water as it was when the day began, which is what the player last saw.
 pub fn Fountain.pass_day(edit self, growth: Int, threats: Levels, edit rng: Rng) {
-  claim has_bred(old @water, @water)
+  claim has_bred(old @water, @water) and has_spared(old @water, @water, threats)
   claim has_sunk_from(old @water, old @mud, @mud)
 
   // What's buried is what was laid today, and no egg is buried twice.

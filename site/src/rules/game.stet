@@ -9,7 +9,7 @@ import ./jar { Jar, Source, Visitors, gains_nothing, has_lived_a_day, has_lost_e
 import ./mud { Column, follows }
 import ./refusal { Refusal }
 import ./seasons { Day, Season, days_in_year, forecast, season_of, threats_on, years_in_era }
-import ./water { has_bred, only_gains }
+import ./water { has_bred, has_spared, only_gains }
 
 pub const jar_count = 5
 pub const cores_in_year = 2
@@ -62,6 +62,13 @@ pub type Game {
       }
     }
   }
+  // There's one census for each day of the era so far, and none is rewritten.
+  claim every pub method {
+    if (old self).has_daily_censuses() { @has_daily_censuses() }
+  }
+  claim every pub method except [begin_next_era] {
+    old @censuses.size <= @censuses.size and @censuses[..old @censuses.size] == old @censuses
+  }
   // Only a test counts as one.
   claim every pub method except [run_test] {
     every slot, place in @jars {
@@ -73,7 +80,14 @@ pub type Game {
 
 pub Game is Json
 
+spec fn Game.has_daily_censuses(self) -> Bool {
+  @censuses.size == if @year_number == 0 { 0 } else { (@year_number - 1) * 60 + @day }
+}
+
 pub fn Game.new(seed: u32) -> Game {
+  claim result.phase() == :dry and result.has_daily_censuses()
+  claim result.fountain.water.fleas.is_empty() and result.jars.all(jar => jar is none)
+
   var rng = random.new(seed)
   Game { seed, fountain: Fountain(edit rng), jars: empty_bench(), summers: forecast(edit rng) }
 }
@@ -122,6 +136,16 @@ pub fn Game.count_ready(self, summer: Int) -> Size {
 }
 
 pub fn Game.outcome(self, summer: Int) -> Outcome? {
+  claim (result is none) == (@censuses.size < summer * 60 + 44)
+
+  // A star needs forty on every day of the summer's last week, and forty on each is enough.
+  claim if result is some(outcome) {
+    week = @censuses[summer * 60 + 37..summer * 60 + 44]
+    (outcome.stars() >= 1) == week.all(day => day.descendants + day.mixed + day.ancestors >= 40)
+      and (outcome.stars() == 2) == week.all(day => day.descendants + day.mixed >= 40)
+      and 0 <= outcome.stars() <= 2
+  }
+
   outcome_of(@censuses[min(summer * days_in_year, @censuses.size)..])
 }
 
@@ -181,8 +205,15 @@ pub fn Game.pass_day(edit self) {
 
   // So does the fountain, though nobody in it outlives the year's last day.
   claim has_sunk_from(old @fountain.water, old @fountain.mud, @fountain.mud)
-  claim if is_running and @day < days_in_year { has_bred(old @fountain.water, @fountain.water) }
+  claim if is_running and @day < days_in_year {
+    has_bred(old @fountain.water, @fountain.water)
+      and has_spared(old @fountain.water, @fountain.water, old @threats_today())
+  }
+
   claim if is_running and @day == days_in_year { @fountain.water.fleas.is_empty() }
+
+  // The day's census is of the fleas that it leaves alive.
+  claim if is_running and @day < days_in_year { @censuses == old @censuses + [@census()] }
 
   // The fountain lives one day, from just as it was, and nothing else touches its mud.
   claim before Fountain.pass_day(fountain) { identical(fountain, old @fountain) }

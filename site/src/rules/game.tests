@@ -119,6 +119,18 @@ test "fed and roomy jars lay no resting egg in any season, even while the founta
   expect hungry_days > 0
 }
 
+test "each year meets its own summer's threats, which also mark its layer" {
+  var game = Game(4)
+  for year in 0..6 {
+    game.begin_year()
+    expect game.threats_today() == Levels {}
+    wait_days(edit game, 30)
+    expect game.threats_today() == game.summers[year] == game.fountain.mud.top().threats
+    wait_days(edit game, 30)
+    expect game.fountain.water.fleas.is_empty()
+  }
+}
+
 test "the next era finds the player's layers under a new one" {
   var game = with_cores()
   for _ in 0..6 {

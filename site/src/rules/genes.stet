@@ -17,6 +17,8 @@ pub table Threat | label: Str {
 pub data Levels is Json { heat: Level = 0, fish: Level = 0, salt: Level = 0 }
 
 pub fn Levels.against(self, threat: Threat) -> Level {
+  claim [(Threat.heat, @heat), (Threat.fish, @fish), (Threat.salt, @salt)].has((threat, result))
+
   match threat {
     :heat => @heat
     :fish => @fish
@@ -37,6 +39,11 @@ pub data Genes is Json {
 
 // The stronger copy of each gene is the one that shows.
 pub fn Genes.tolerance(self) -> Levels {
+  claim carries(self, result)
+  claim every levels in [@from_mother, @from_father] {
+    result.heat >= levels.heat and result.fish >= levels.fish and result.salt >= levels.salt
+  }
+
   Levels {
     heat: max(@from_mother.heat, @from_father.heat),
     fish: max(@from_mother.fish, @from_father.fish),

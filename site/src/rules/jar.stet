@@ -3,7 +3,7 @@ import json { Json }
 import random { Rng }
 import ./genes { Genes, Level, Levels, Threat, Year, is_child }
 import ./refusal { Refusal }
-import ./water { Flea, Water, has_bred, most_food }
+import ./water { Flea, Water, has_bred, has_spared, most_food }
 
 pub const jar_room = 20
 pub const fleas_per_test = 3
@@ -157,6 +157,7 @@ pub spec fn has_lived_a_day(before: Jar, after: Jar) -> Bool {
 
   identical(after, Jar { ..before, water: after.water, eggs: after.eggs })
     and has_bred(before.water, after.water)
+    and has_spared(before.water, after.water, Levels {})
     and after.water.food == before.water.food
     and before.eggs.size <= after.eggs.size
     and after.eggs[..before.eggs.size] == before.eggs

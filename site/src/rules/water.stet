@@ -82,6 +82,7 @@ pub fn Water.net(edit self, count: Size) -> List<Flea> {
 pub fn Water.pass_day(edit self, threats: Levels, visitors: Genes?, edit rng: Rng) -> List<Genes> {
   claim has_bred(old self, self)
   claim @food == old @food
+  claim has_spared(old self, self, threats)
   claim every egg in result { (old self).could_lay(egg, visitors) }
 
   // In bad water, each female whose brood is due lays an egg, and nobody lays two.
@@ -111,6 +112,15 @@ pub spec fn has_bred(before: Water, after: Water) -> Bool {
     and after.fleas.size <= before.fleas.size + births
     and after.room == before.room
     and are_copies(after.fleas, before.fleas)
+}
+
+// Each flea who is under 14 days old, and is a match for every threat, has lived through the day.
+pub spec fn has_spared(before: Water, after: Water, threats: Levels) -> Bool {
+  every flea in before.fleas {
+    if flea.age < 14 and flea.genes.shortfall(threats) == 0 {
+      any later in after.fleas { later.id == flea.id and later.genes == flea.genes }
+    }
+  }
 }
 
 // The water is bad, and the egg is the child of a female in it. Its father is a visitor if there
@@ -143,6 +153,11 @@ spec fn are_copies(fleas: [Flea], originals: [Flea]) -> Bool {
 // Ages every flea by a day, and returns those who are ready to lay.
 fn Water.ripen(edit self, brood: Brood, edit rng: Rng) -> List<Flea> {
   claim @fleas.size == old @fleas.size
+  claim every i, flea in old @fleas {
+    @fleas[i] == Flea { ..flea, age: @fleas[i].age, ripeness: @fleas[i].ripeness }
+      and @fleas[i].age == flea.age + 1
+  }
+
   claim (old @fleas).count(flea => is_due(flea, brood)) <= result.size <= @fleas.size
   claim are_copies(@fleas, old @fleas) and are_copies(result, old @fleas)
 
@@ -176,7 +191,7 @@ fn Water.add_clones(edit self, mothers: [Flea]) {
   spec space = max(old @room - old @fleas.size, 0)
   claim min(mothers.size, space) <= @next_id - old @next_id <= space
   claim @fleas.size - old @fleas.size == @next_id - old @next_id
-  claim are_copies(@fleas, old @fleas + mothers)
+  claim only_gains(old self, self) and are_copies(@fleas, old @fleas + mothers)
 
   clones_in_brood = if @food >= plenty { 2 } else { 1 }
   for mother in mothers {
@@ -188,6 +203,9 @@ fn Water.add_clones(edit self, mothers: [Flea]) {
 
 fn Water.lose_the_dead(edit self, threats: Levels, edit rng: Rng) {
   claim @fleas.size <= old @fleas.size and are_copies(@fleas, old @fleas)
+  claim every flea in old @fleas {
+    if flea.age <= old_age and flea.genes.shortfall(threats) == 0 { @fleas.has(flea) }
+  }
 
   var survivors = List<Flea>()
   for flea in @fleas {
@@ -198,6 +216,8 @@ fn Water.lose_the_dead(edit self, threats: Levels, edit rng: Rng) {
 }
 
 fn daily_risk(flea: Flea, threats: Levels) -> F64 {
+  claim if flea.age <= old_age and flea.genes.shortfall(threats) == 0 { result == 0.0 }
+
   from_age = if flea.age > old_age { risk_in_old_age } else { 0.0 }
   min(from_age + risk_per_level * F64(flea.genes.shortfall(threats)), 0.9)
 }
