@@ -5,6 +5,7 @@ import widgets/dialog
 import widgets/toasts
 import widgets/tooltips
 import ./rules/advice { advice }
+import ./rules/game { Game }
 import ./session
 import ./views/almanac { Almanac }
 import ./views/bench { Bench }
@@ -13,6 +14,15 @@ import ./views/clock { Clock }
 import ./views/help { Help }
 import ./views/scene { Scene }
 import ./views/tray { Tray }
+
+// A line or a whole fountain is thrown away only once the player has said yes.
+claim before Game.empty_jar() { dialog.confirm returned true }
+claim before session.start_over() { dialog.confirm returned true }
+
+// Nothing else writes the saved game, and no move swaps it for a new one, in which eggs that have
+// hatched would be whole again.
+claim never uses Game.new except [session.new_game]
+claim never uses Storage.set except [session.play, session.start_over]
 
 view Page() {
   <div class="page dark">
