@@ -68,3 +68,18 @@ test "no ancestor knew two threats at once, until the player's own eggs have bec
   game.take_core(15)
   expect how_to_find(game, game.summers[5]).contains("Read the clues")
 }
+
+test "the advice doesn't give away whether an untested line can bear the summer" {
+  var verdicts = Set<Bool>(), advised = Set<Text>()
+  for column in 0..16 {
+    var game = Game(4)
+    game.begin_year()
+    game.take_core(column)
+    id = game.fountain.mud.cored_from(1).first() else continue
+    _ = game.hatch(id)
+    verdicts.add(game.fountain.mud.eggs[id].genes.can_bear(game.summers[1]))
+    advised.add(advice(game))
+  }
+
+  expect verdicts.size == 2 and advised.size == 1
+}

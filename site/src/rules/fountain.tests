@@ -48,6 +48,16 @@ test "an egg may wake in either of the next two springs, and after that it sleep
   expect woken[0] > woken[1] > 0 and woken[2..] == [0, 0]
 }
 
+test "those who wake in spring can clone, however bare the autumn left the water" {
+  var rng = random.new(5)
+  var fountain = in_first_spring(edit rng)
+  for _ in 0..30 { fountain.pass_day(0, Levels {}, edit rng) }
+  fountain.freeze()
+  expect fountain.water.food == 0
+  fountain.begin_spring(1, Levels {}, edit rng)
+  expect fountain.water.brood() == :clones
+}
+
 test "fleas that eat their way through the food bury eggs in this year's layer" {
   var rng = random.new(5)
   var fountain = in_first_spring(edit rng)

@@ -424,10 +424,11 @@ pub fn Game.set_fed(edit self, slot: Slot, is_fed: Bool) {
 
 // Brings males from the jar at `from`, or with none, leaves the line to its own.
 pub fn Game.bring_males(edit self, slot: Slot, from: Slot?) {
+  spec sire = if from is some(other) and other != slot { old @jars[other] } else { none }
+  claim succeeds == (from is none or from == slot or (sire?.water.fleas.size else 0) > 0)
   claim if fails { identical(self, old self) }
   claim if succeeds and @jars[slot] is some(jar) {
-    jar.visitors?.genes
-      == if from is some(other) and other != slot { old @jars[other]?.genes } else { none }
+    jar.visitors?.genes == sire?.genes and jar.visitors?.name == sire?.name
   }
 
   claim every other, jar in old @jars { other == slot or identical(@jars[other], jar) }
@@ -457,4 +458,9 @@ pub fn Game.suitors(self, jar: Jar) -> List<Text> {
   names
 }
 
-pub fn Game.empty_jar(edit self, slot: Slot) { @jars[slot] = none }
+pub fn Game.empty_jar(edit self, slot: Slot) {
+  claim @jars[slot] is none
+  claim every other, jar in old @jars { other == slot or identical(@jars[other], jar) }
+
+  @jars[slot] = none
+}

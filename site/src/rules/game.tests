@@ -148,6 +148,52 @@ test "the next era finds the player's layers under a new one" {
   expect game.census().descendants == game.fountain.water.fleas.size > 0
 }
 
+test "cored eggs keep into the next era, which has summers of its own" {
+  var game = with_cores()
+  (eggs, summers) = (cored_eggs(game), copy game.summers)
+  for _ in 0..6 {
+    wait_days(edit game, 60)
+    game.begin_year()
+  }
+
+  game.begin_next_era()
+  expect cored_eggs(game) == eggs and game.hatch(eggs[0]) == 0
+  expect game.summers != summers and game.cores_left == 2
+}
+
+// A father is chosen by name, and so is a jar that's to be emptied.
+test "no two lines have the same name, even once the names have run out" {
+  var game = with_mixed_mother(), names = List<Text>()
+  game.begin_year()
+  while names.size < 50 {
+    game.pass_day()
+    game.begin_year()
+    slot = game.hatch_from_jar(1) catch _ { continue }
+    names.push(jar_at(game, slot).name)
+    game.empty_jar(slot)
+  }
+
+  expect Set.of(names).size == 50 and names.has("Agnes 2") and names.has("Agnes 3")
+}
+
+test "a line that has died out can't be chosen as a father, but her visiting males stay" {
+  var game = with_cores()
+  for id in cored_eggs(game)[..3] { _ = game.hatch(id) }
+  game.bring_males(1, 0)
+  game.set_fed(0, false)
+  wait_days(edit game, 60)
+  expect jar_at(game, 0).count() == 0
+  expect game.suitors(jar_at(game, 1)) == ["Clara", "Agnes"]
+  expect game.suitors(jar_at(game, 2)) == ["Berta"]
+  expect game.bring_males(2, 0) fails Refusal.empty_jar
+}
+
+test "each game, and each of its days, has luck of its own" {
+  var game = Game(1), other = Game(2)
+  var rolls = [game.next_rng(), game.next_rng(), other.next_rng()]
+  expect Set.of([rolls[0].next(), rolls[1].next(), rolls[2].next()]).size == 3
+}
+
 type Move =
   | wait(u8)
   | core(Column)
@@ -186,4 +232,18 @@ test "a refused move changes nothing, and any game can be saved" (moves: List<Mo
   }
 
   expect json.try_decode<Game>(json.encode(game)) == game
+}
+
+// The test above seldom gets as far as a cross or a release, so this one starts among them.
+test "a game that's reloaded after every move goes just as one that isn't" (moves: List<Move>) {
+  var game = with_mixed_mother()
+  game.run_test(1, :heat)
+  _ = game.hatch_from_jar(1)
+  var reloaded = copy game
+  for move in moves {
+    make(edit game, move) catch _ {}
+    make(edit reloaded, move) catch _ {}
+    reloaded = json.decode<Game>(json.encode(reloaded))
+    expect reloaded == game
+  }
 }

@@ -19,6 +19,23 @@ test "a gene that a mother has once goes to about half of her eggs" {
   expect 450 < armored < 550
 }
 
+test "a father's three genes are passed on separately, so every mix is about as likely" {
+  var rng = random.new(1), mixes = Map<Levels, Int>()
+  plain = purebred(Levels {})
+  father = Genes { ..plain, from_mother: Levels { heat: 9, fish: 9, salt: 9 } }
+  for _ in 0..1600 {
+    mixes.get_or_insert(cross(plain, father, edit rng).tolerance(), 0) += 1
+  }
+
+  expect mixes.size == 8 and mixes.all((_, count) => 150 < count < 250)
+}
+
+test "a line can bear water that's one level beyond her, in all, and no more" {
+  genes = purebred(Levels { heat: 6, salt: 6 })
+  expect genes.can_bear(Levels { heat: 7, salt: 6 })
+  expect not genes.can_bear(Levels { heat: 7, salt: 7 }) and not genes.can_bear(Levels { heat: 8 })
+}
+
 test "kin is judged by the layer that was on top when the water returned" {
   var rng = random.new(1)
   (elder, native) = (purebred(Levels {}, root: 1540), purebred(Levels {}, root: 1950))

@@ -32,6 +32,21 @@ test "in good water a female makes exact copies of herself" {
   expect water.fleas.all(flea => flea.genes == purebred(Levels { salt: 6 }))
 }
 
+test "a brood has two clones when there's plenty of food, and otherwise one" {
+  for (food, count) in [(75, 3), (74, 2), (25, 2)] {
+    var water = stocked(1, food)
+    _ = live_for(edit water, 3)
+    expect water.fleas.size == count
+  }
+}
+
+test "in easy water a plain line outbreeds one that can bear everything" {
+  var plain = stocked(1, 50), hardy = stocked(1, 50, Levels { heat: 9, fish: 9, salt: 9 })
+  _ = live_for(edit plain, 10)
+  _ = live_for(edit hardy, 10)
+  expect plain.fleas.size > hardy.fleas.size > 1
+}
+
 test "in hungry or crowded water each female lays a resting egg instead" {
   for (count, food) in [(3, 10), (16, 100)] {
     var water = stocked(count, food)
