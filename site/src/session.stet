@@ -3,7 +3,7 @@ import storage
 import widgets/toasts
 import ./rules/game { Game, Slot }
 import ./rules/genes { Threat }
-import ./rules/mud { Column }
+import ./rules/mud { Column, follows }
 import ./rules/refusal { Refusal }
 
 pub table Speed | label: Str | day_length: Duration {
@@ -44,13 +44,20 @@ pub fn choose(slot: Slot) { @chosen = slot }
 
 // Every move goes through here. If it's refused, the player is told why.
 fn play<R: Owned>(move: pure fn(edit Game) -> R fails Refusal) -> ignorable R? {
-  answer = @saved.change(move) catch refusal {
+  answer = @saved.change((edit game) => make_move(edit game, move)) catch refusal {
     toasts.show(refusal.message, kind: :warning)
     return none
   }
 
   @revision += 1
   answer
+}
+
+// Game's claims cover its methods, but a move could also put a whole other game in its place.
+fn make_move<R: Owned>(edit game: Game, move: pure fn(edit Game) -> R fails Refusal) -> R {
+  claim follows(old game.fountain.mud, game.fountain.mud)
+
+  move(edit game)
 }
 
 // Nobody should lose a summer while they're looking at another tab.
