@@ -1,0 +1,86 @@
+// The rules are proved of a Game. These check that the page makes the move that was asked for, and
+// no other, by making it on a plain Game too and comparing that with the save.
+import json
+import test_tabs { BrowserTab, css, wait }
+import ./visits { open_game }
+
+with test_tabs
+
+fn saved_game(tab: BrowserTab) -> Game {
+  json.decode<Game>(tab.stored(:local, "fountain") else panic("nothing is saved"))
+}
+
+// Agnes, Berta and Clara hatched from different layers, that many days into the first year.
+fn with_three_lines(days: Int) -> Game {
+  var plain = Game(4)
+  plain.begin_year()
+  plain.take_core(2)
+  for layer in [1, 2, 5] { _ = plain.hatch(plain.fountain.mud.cored_from(layer)[0]) }
+  for _ in 0..days { plain.pass_day() }
+  plain
+}
+
+test "each control acts on the jar that's under the lens, and on nothing else" {
+  set_time_limit(120s)
+  var plain = with_three_lines(22)
+  tab = open_game(plain)
+  tab.click(css("[role=tab]", showing: "Berta"))
+  tab.click("Test for fish")
+  plain.run_test(1, :fish)
+  expect saved_game(tab) == plain
+  tab.click(css(".release"))
+  _ = plain.release(1)
+  expect saved_game(tab) == plain
+  tab.click("Feed")
+  plain.set_fed(1, false)
+  expect saved_game(tab) == plain
+  tab.click("Hatch an egg from this jar")
+  _ = plain.hatch_from_jar(1)
+  expect saved_game(tab) == plain
+
+  // The hatchling is now under the lens.
+  tab.type("Father of the resting eggs", "Clara")
+  plain.bring_males(3, 2)
+  expect saved_game(tab) == plain
+  tab.click("Empty jar")
+  tab.click("Empty it")
+  plain.empty_jar(3)
+  expect saved_game(tab) == plain
+}
+
+test "a year on the page is sixty of the game's days, and nothing else" {
+  set_time_limit(120s)
+  var plain = with_three_lines(0)
+  plain.set_fed(2, false)
+  tab = open_game(plain)
+  tab.click("Fast")
+  wait(16s)
+  for _ in 0..60 { plain.pass_day() }
+  expect saved_game(tab) == plain
+}
+
+// Saves a game as another tab would, just before this one has heard of it.
+fn save_elsewhere(tab: BrowserTab, plain: Game) {
+  tab.store(:local, "fountain", json.encode(plain), is_heard: false)
+}
+
+test "a tab that still shows an egg can't hatch it once another tab has" {
+  var plain = with_three_lines(0)
+  tab = open_game(plain)
+  _ = plain.hatch(plain.fountain.mud.cored_from(5)[0])
+  save_elsewhere(tab, plain)
+  tab.click("Hatch an egg from 1950")
+  expect tab.is_visible("That egg isn't there to hatch.")
+  expect saved_game(tab) == plain
+}
+
+test "a yes to emptying one line's jar spares the line that another tab has put there" {
+  var plain = with_three_lines(0)
+  tab = open_game(plain)
+  tab.click("Empty jar")
+  plain.empty_jar(0)
+  expect plain.hatch(plain.fountain.mud.cored_from(5)[0]) == 0
+  save_elsewhere(tab, plain)
+  tab.click("Empty it")
+  expect saved_game(tab) == plain
+}
