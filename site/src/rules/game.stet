@@ -129,7 +129,11 @@ pub fn Game.next_summer(self) -> Int? {
   none
 }
 
-pub fn Game.census(self) -> Census { take_census(@fountain.water.fleas, @home_year()) }
+pub fn Game.census(self) -> Census {
+  claim result.descendants + result.mixed + result.ancestors == @fountain.water.fleas.size
+
+  take_census(@fountain.water.fleas, @home_year())
+}
 
 pub fn Game.count_ready(self, summer: Int) -> Size {
   @fountain.water.fleas.count(flea => flea.genes.can_bear(@summers[summer]))

@@ -103,7 +103,8 @@ pub spec fn is_child(child: Genes, mother: Genes, father: Genes) -> Bool {
     and child.newest_root == max(mother.newest_root, father.newest_root)
 }
 
-spec fn carries(parent: Genes, passed: Levels) -> Bool {
+// Each of those levels is one of her two copies of that gene.
+pub spec fn carries(parent: Genes, passed: Levels) -> Bool {
   (passed.heat == parent.from_mother.heat or passed.heat == parent.from_father.heat)
     and (passed.fish == parent.from_mother.fish or passed.fish == parent.from_father.fish)
     and (passed.salt == parent.from_mother.salt or passed.salt == parent.from_father.salt)

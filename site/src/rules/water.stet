@@ -1,7 +1,7 @@
 // A body of water and the fleas in it. The fountain and the jars all live by these rules.
 import json { Json }
 import random { Rng }
-import ./genes { Genes, Levels, cross, is_child }
+import ./genes { Genes, Levels, carries, cross, is_child }
 
 pub const most_food = 100
 pub type Food = Int where 0 <= it <= most_food
@@ -85,15 +85,23 @@ pub fn Water.pass_day(edit self, threats: Levels, visitors: Genes?, edit rng: Rn
   claim has_spared(old self, self, threats)
   claim every egg in result { (old self).could_lay(egg, visitors) }
 
-  // In bad water, each female whose brood is due lays an egg, and nobody lays two.
+  // In bad water, each female whose brood is due lays an egg, and eggs never outnumber females.
   claim if old @is_bad() { old @count_due() <= result.size <= old @fleas.size }
+  claim every flea in old @fleas {
+    if old @is_bad() and is_due(flea, :resting_eggs) {
+      any egg in result { carries(flea.genes, egg.from_mother) }
+    }
+  }
 
   brood = @brood()
   mothers = @ripen(brood, edit rng)
   var eggs = List<Genes>()
   match brood {
     :clones => @add_clones(mothers)
-    :resting_eggs => for mother in mothers {
+    :resting_eggs => for at, mother in mothers {
+      invariant eggs.size == at
+      invariant every i in 0..at { carries(mothers[i].genes, eggs[i].from_mother) }
+
       father = visitors else (rng.choice(@fleas) else mother).genes
       eggs.push(cross(mother.genes, father, edit rng))
     }
@@ -103,8 +111,8 @@ pub fn Water.pass_day(edit self, threats: Levels, visitors: Genes?, edit rng: Rn
   eggs
 }
 
-// What a day does to a water's fleas. If it began bad, nobody is born. If it began good, each
-// female whose brood is due has a clone, for as long as there's room.
+// What a day does to a water's fleas. If it began bad, nobody is born. If it began good, there's
+// a birth for each female whose brood is due, for as long as there's room.
 pub spec fn has_bred(before: Water, after: Water) -> Bool {
   births = after.next_id - before.next_id
   space = before.room - before.fleas.size
@@ -143,10 +151,14 @@ spec fn is_due(flea: Flea, brood: Brood) -> Bool {
   flea.age + 1 >= adult_age and flea.ripeness + pace(flea.genes, brood) >= ripe
 }
 
-// Each has exactly the genes of one of the originals.
+// Each is one of the originals, with the genes that she had, or has exactly those of the one who
+// bore her.
 spec fn are_copies(fleas: [Flea], originals: [Flea]) -> Bool {
   every flea in fleas {
-    any original in originals { flea.genes == original.genes }
+    any original in originals {
+      flea.genes == original.genes
+        and (flea.id == original.id or flea.arrival == :born(original.id))
+    }
   }
 }
 
@@ -159,12 +171,13 @@ fn Water.ripen(edit self, brood: Brood, edit rng: Rng) -> List<Flea> {
   }
 
   claim (old @fleas).count(flea => is_due(flea, brood)) <= result.size <= @fleas.size
-  claim are_copies(@fleas, old @fleas) and are_copies(result, old @fleas)
+  claim every mother in result { @fleas.has(mother) }
+  claim every i, flea in old @fleas {
+    if is_due(flea, brood) { result.has(@fleas[i]) }
+  }
 
   var mothers = List<Flea>()
   for edit flea in @fleas {
-    invariant are_copies(@fleas, old @fleas) and are_copies(mothers, old @fleas)
-
     flea.age += 1
     if flea.age < adult_age { continue }
     flea.ripeness += pace(flea.genes, brood) + rng.below(10)
@@ -191,7 +204,12 @@ fn Water.add_clones(edit self, mothers: [Flea]) {
   spec space = max(old @room - old @fleas.size, 0)
   claim min(mothers.size, space) <= @next_id - old @next_id <= space
   claim @fleas.size - old @fleas.size == @next_id - old @next_id
-  claim only_gains(old self, self) and are_copies(@fleas, old @fleas + mothers)
+  claim only_gains(old self, self)
+  claim every flea in @fleas[old @fleas.size..] {
+    any mother in mothers {
+      flea.genes == mother.genes and flea.arrival == :born(mother.id)
+    }
+  }
 
   clones_in_brood = if @food >= plenty { 2 } else { 1 }
   for mother in mothers {
@@ -202,7 +220,7 @@ fn Water.add_clones(edit self, mothers: [Flea]) {
 }
 
 fn Water.lose_the_dead(edit self, threats: Levels, edit rng: Rng) {
-  claim @fleas.size <= old @fleas.size and are_copies(@fleas, old @fleas)
+  claim @fleas.size <= old @fleas.size and every flea in @fleas { (old @fleas).has(flea) }
   claim every flea in old @fleas {
     if flea.age <= old_age and flea.genes.shortfall(threats) == 0 { @fleas.has(flea) }
   }

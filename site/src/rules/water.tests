@@ -32,6 +32,14 @@ test "in good water a female makes exact copies of herself" {
   expect water.fleas.all(flea => flea.genes == purebred(Levels { salt: 6 }))
 }
 
+test "where two lines share a water, each clone has the genes of her own mother" {
+  var water = stocked(1, 50, Levels { salt: 6 })
+  water.add(purebred(Levels { heat: 6 }), :poured, age: adult_age)
+  _ = live_for(edit water, 3)
+  expect water.fleas[2..].map(flea => (flea.arrival, flea.genes.tolerance()))
+    == [(:born(0), Levels { salt: 6 }), (:born(1), Levels { heat: 6 })]
+}
+
 test "a brood has two clones when there's plenty of food, and otherwise one" {
   for (food, count) in [(75, 3), (74, 2), (25, 2)] {
     var water = stocked(1, food)
