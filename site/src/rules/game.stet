@@ -62,6 +62,17 @@ pub type Game {
       }
     }
   }
+  // A line's males and its feeding stay as the player chose them.
+  claim every pub method except [bring_males] {
+    every slot, place in old @jars {
+      if place is some(before) and @jars[slot] is some(after) { after.visitors == before.visitors }
+    }
+  }
+  claim every pub method except [set_fed] {
+    every slot, place in old @jars {
+      if place is some(before) and @jars[slot] is some(after) { after.is_fed == before.is_fed }
+    }
+  }
   // There's one census for each day of the era so far, and none is rewritten.
   claim every pub method {
     if (old self).has_daily_censuses() { @has_daily_censuses() }

@@ -44,16 +44,21 @@ spec fn Jar.is_as_labeled(self) -> Bool {
 
 pub fn Jar.new(name: Str, take source: Source, genes: Genes) -> Jar {
   claim result.is_just_hatched(genes) and result.source == source
-  claim result.is_as_labeled() and result.is_fed and result.visitors is none
+  claim result.is_as_labeled()
 
   var water = Water(jar_room, most_food)
   water.add(genes, :hatched)
   Jar { name, source, genes, water }
 }
 
-// It holds one flea with those genes, who hasn't been tested and has laid nothing.
+// It holds one flea with those genes. She's fed, has had no test or visitor, and has laid nothing.
 pub spec fn Jar.is_just_hatched(self, genes: Genes) -> Bool {
-  @genes == genes and @water.fleas.size == 1 and @tested.is_empty() and @eggs.is_empty()
+  @genes == genes
+    and @water.fleas.size == 1
+    and @is_fed
+    and @tested.is_empty()
+    and @visitors is none
+    and @eggs.is_empty()
 }
 
 // It's the same line, with no more fleas than it had, and no egg that it didn't have.

@@ -1,3 +1,4 @@
+import json
 import random
 import ./samples { purebred }
 
@@ -69,4 +70,11 @@ test "new males rinse out the old eggs, and father the next" {
   expect jar.take_egg() is none
   wait_days(edit jar, 5)
   expect jar.take_egg()?.tolerance() == Levels { heat: 8, fish: 7, salt: 1 }
+}
+
+test "a saved jar reads back, unless one of its fleas has other genes" {
+  saved = json.encode(reared(8))
+  expect json.try_decode<Jar>(saved) == reared(8)
+  (start, rest) = saved.cut_text(`"heat":8`)
+  expect json.try_decode<Jar>(start + `"heat":9` + (rest else panic("it has no such gene"))) is none
 }
