@@ -25,26 +25,57 @@ you left are the ancestors. The note above the jars suggests a next step, and "H
 
 ## The rules that it keeps
 
-These are proved of the code in site/src/rules, for every call that returns.
+These are proved of the moves on a `Game`, which are what the page calls, for every call that returns.
+A method that's added to it later can't make a flea, an egg or a test result either.
 
-- **A buried egg hatches only once, and keeps its genes.** No move in a game changes an egg's genes
-  or its place, or undoes its hatching. An egg that you hatch gives its jar just those genes. As many
-  fleas wake in spring as eggs are spent, and each has the genes of one of those eggs.
+- **A buried egg hatches only once, and keeps its genes.** No move changes an egg's genes or its
+  place, or undoes its hatching. An egg that you hatch is spent, and gives a free jar one flea with
+  just those genes. That goes for an egg that was laid in a jar, too. In spring, each egg that's spent
+  gives one flea with its genes. It lay at most two layers down, with only your own layers over it.
+- **An egg keeps the genes that it was laid with.** The eggs that a day buries, or leaves in a jar, are
+  among those that were laid in that water that day, and none is kept twice. Each has one copy of
+  each gene from a female in that water, and one from its father. He's from the line that you chose,
+  or else from the same water.
 - **Newer mud lies above older mud.** The layers' years always rise toward the surface, no move
   changes a layer that has settled, and no egg is buried under the top one.
-- **A female goes by her own water.** While her jar or the fountain is at least 80% full, or has
-  under 25% food, nobody is born in it. Otherwise no resting egg is laid in it.
-- **Clones are exact.** A day adds no new genes to a water, and all of a jar's fleas have the same
-  ones. Crossing two sets of genes takes one copy of each gene from each.
-- **No line is released before it has had a test,** and the fountain gains as many fleas as the jar
-  loses.
+- **A female goes by her own water,** as it was when the day began. If her jar or the fountain was at
+  least 80% full, or had under 25% food, nobody is born in it, and each female whose brood is due lays
+  a resting egg. Otherwise no resting egg is laid in it, and there's a birth for each brood that's due,
+  while there's room. A jar is hungry only while it's unfed.
+- **Clones are exact.** A clone has her own mother's genes, and all of a jar's fleas have the same ones.
+  So a test's score is true of them all.
+- **No line is released before it has had a test.** The fountain gains as many fleas as the jar loses,
+  and each has that line's genes. A tested line is refused only if the fountain isn't running, or the
+  jar has no flea to spare.
+- **A flea under 14 days old is safe up to her own scores,** and from every threat while she's in a
+  jar. But winter leaves none in the fountain.
+- **A summer's stars** go by the counts on all seven days of its last week, which count each flea once.
+
+These are proved of the page itself, by Stet's experimental model of pages.
+
+- A jar is emptied, or a new fountain started, only after a yes in a dialog.
+- Only a move or starting over writes the save, and no move puts back a game with earlier mud.
+
+Where the proofs stop:
+
+- They take a brood's ripeness, the day's threats and the descendants' year as the game works them out.
+  They say nothing of the odds, so they'd hold if no egg ever sank or woke.
+- The eggs of the old layers, and of the quiet years between eras, are made up and not laid.
+- They don't cover the browser's storage. A move can be lost between two tabs (see below), or on a
+  reload if there was no room to save it. An egg that it hatched is then whole again. A save can also
+  be edited by hand.
+- A save is checked each time that it's read, and is set aside if its layers are out of order or a
+  jar's fleas differ. Some indexes and sums are checked as the game runs, and not proved.
 
 These are only tested.
 
-- That females really do clone in good water and lay in bad, and that the right male is the father.
-- Who dies of what, the counts, the stars and the advice. Scripted players check the balance on a few
-  seeds: doing nothing loses every hard summer, an ancestor saves any single threat, and breeding can
-  win all twelve stars.
+- How soon a brood falls due and how large it is, how genes are dealt, and that eggs do sink and wake.
+- Who dies of a threat or of age, the seasons and their food, the two cores a year, the lines' names,
+  who counts as a descendant, the era's total of stars, and the advice.
+- The balance, by scripted players on a few seeds: doing nothing loses every hard summer, an ancestor
+  saves any single threat, and breeding can win all twelve stars.
+- That each control makes the move that it names, on the right jar, and that the clock only passes
+  days. Page tests compare the save with a plain `Game` that made the same moves.
 - Saving, and all that the page shows. Page tests read back its figures, and some pixels of the mud,
   the water and the chart. The drawings of fleas, jars and weather were checked by eye.
 
