@@ -70,6 +70,18 @@ test "no days pass while the help is open, and starting over asks first" {
   expect tab.texts(css(".date")) == ["Dry since 1950"]
 }
 
+test "no days pass while a question covers the Pause button, and they go on once it's answered" {
+  tab = open_page()
+  tab.click("Take a core at spot 3")
+  tab.click("Hatch an egg from 1950")
+  tab.click("Let the water in")
+  tab.click("Empty jar")
+  wait(3s)
+  tab.click("Cancel")
+  wait(1100ms)
+  expect tab.texts(css(".date")) == ["Spring 2027, day 2"]
+}
+
 test "the page fits a phone, and the clock stays in reach at the bench" {
   tab = open_game(played(2, :breed, 272))
   tab.resize(360, 740)
