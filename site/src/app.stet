@@ -19,6 +19,9 @@ import ./views/tray { Tray }
 claim before Game.empty_jar() { dialog.confirm returned true }
 claim before session.start_over() { dialog.confirm returned true }
 
+// Every question is asked in the way that holds the clock.
+claim never uses dialog.confirm except [session.confirm]
+
 // Nothing else writes the saved game, and no move swaps it for a new one, in which eggs that have
 // hatched would be whole again.
 claim never uses Game.new except [session.new_game]

@@ -1,5 +1,6 @@
 // The game that's being played, and the clock that moves it on.
 import storage
+import widgets/dialog
 import widgets/toasts
 import ./rules/game { Game, Slot }
 import ./rules/genes { Threat }
@@ -25,6 +26,8 @@ pub var revision = 0
 
 pub var is_reading_help = false
 var is_in_view = true
+var open_questions = 0
+live is_attending = @is_in_view and not @is_reading_help and @open_questions == 0
 
 // The jar that's under the lens.
 pub var chosen: Slot = 0
@@ -41,6 +44,13 @@ pub fn start_over() {
 pub fn set_speed(wanted: Speed) { @speed = wanted }
 pub fn show_help(is_shown: Bool) { @is_reading_help = is_shown }
 pub fn choose(slot: Slot) { @chosen = slot }
+
+// Asks before something is thrown away. The question covers the Pause button, so it holds the clock.
+pub fn confirm(question: Str, detail: Str, accept: Str) -> Bool {
+  @open_questions += 1
+  _answered = on_exit(() => @open_questions -= 1)
+  await dialog.confirm(question, detail: detail, accept: accept, is_destructive: true)
+}
 
 // Every move goes through here. If it's refused, the player is told why.
 fn play<R: Owned>(move: pure fn(edit Game) -> R fails Refusal) -> ignorable R? {
@@ -69,7 +79,7 @@ task watch_visibility {
 }
 
 task pass_days {
-  run while @speed != :paused and @is_in_view and not @is_reading_help and @game.phase() == :running
+  run while @speed != :paused and @is_attending and @game.phase() == :running
   restart on @speed
 
   loop {
