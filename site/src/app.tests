@@ -1,3 +1,4 @@
+import json
 import test_tabs { css, wait }
 import ./rules/players { played }
 import ./visits { open_game, open_page }
@@ -80,6 +81,19 @@ test "no days pass while a question covers the Pause button, and they go on once
   tab.click("Cancel")
   wait(1100ms)
   expect tab.texts(css(".date")) == ["Spring 2027, day 2"]
+}
+
+test "the days go on after a question whose jar has gone meanwhile" {
+  var game = played(4, :breed, 1)
+  tab = open_game(game)
+  tab.click("Play")
+  tab.click("Empty jar")
+  game.empty_jar(0)
+  tab.store(:local, "fountain", json.encode(game))
+  wait(3s)
+  tab.click("Cancel")
+  wait(1100ms)
+  expect tab.texts(css(".date")) == ["Spring 2027, day 3"]
 }
 
 test "the page fits a phone, and the clock stays in reach at the bench" {

@@ -45,7 +45,7 @@ pub fn set_speed(wanted: Speed) { @speed = wanted }
 pub fn show_help(is_shown: Bool) { @is_reading_help = is_shown }
 pub fn choose(slot: Slot) { @chosen = slot }
 
-// Asks before something is thrown away. The question covers the Pause button, so it holds the clock.
+// Asks before something is thrown away. No days pass meanwhile, since Pause is out of reach.
 pub fn confirm(question: Str, detail: Str, accept: Str) -> Bool {
   @open_questions += 1
   _answered = on_exit(() => @open_questions -= 1)

@@ -60,11 +60,10 @@ view Notes() {
 }
 
 fn start_over() {
-  is_sure = await dialog.confirm(
+  is_sure = await session.confirm(
     "Start a new fountain?",
-    detail: "This one's mud, and every egg that you've added to it, will be lost.",
-    accept: "Start over",
-    is_destructive: true,
+    "This one's mud, and every egg that you've added to it, will be lost.",
+    "Start over",
   )
 
   if is_sure { session.start_over() }

@@ -1,6 +1,5 @@
 // What's known of the line in one jar, and what can be done with it.
 import icons { Icon }
-import widgets/dialog
 import ../rules/game { Slot }
 import ../rules/genes { Threat, top_level }
 import ../rules/jar { Jar, fleas_per_test }
@@ -105,11 +104,10 @@ view Parting(slot: Slot, jar: Jar) {
 }
 
 fn discard(slot: Slot, name: Text) {
-  is_sure = await dialog.confirm(
+  is_sure = await session.confirm(
     "Empty {name}'s jar?",
-    detail: "Her egg can't hatch again, and any resting eggs in the jar go too.",
-    accept: "Empty it",
-    is_destructive: true,
+    "Her egg can't hatch again, and any resting eggs in the jar go too.",
+    "Empty it",
   )
 
   if is_sure { session.empty_jar(slot, name) }
