@@ -56,3 +56,12 @@ test "the ending counts the era's stars and eggs, and the next era digs in the s
   tab.click("Hatch an egg from 2032")
   expect tab.texts(css(".portrait .kin")) == ["Ancestor"]
 }
+
+test "returning in a later era asks before it empties the jars" {
+  tab = open_game(played(2, :breed, 360))
+  tab.click("Return in 2199")
+  expect tab.texts(css(".jar-label"))[1] == "Ines 18"
+  tab.click("Cancel")
+  expect tab.texts(css(".date")) == ["Winter 2032"]
+  expect tab.texts(css(".jar-label"))[1] == "Ines 18"
+}
