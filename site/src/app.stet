@@ -17,6 +17,7 @@ import ./views/tray { Tray }
 
 // A line or a whole fountain is thrown away only once the player has said yes.
 claim before Game.empty_jar() { dialog.confirm returned true }
+claim before Game.begin_next_era() { dialog.confirm returned true }
 claim before session.start_over() { dialog.confirm returned true }
 
 // Every question is asked in the way that holds the clock.

@@ -62,6 +62,14 @@ pub type Game {
       }
     }
   }
+  // Only these throw a line away, and app.stet claims that the page asks before each of them.
+  claim every pub method except [empty_jar, begin_next_era] {
+    every slot, place in old @jars {
+      if place is some(before) {
+        @jars[slot] is some(after) and after.name == before.name and after.genes == before.genes
+      }
+    }
+  }
   // A line's males and its feeding stay as the player chose them.
   claim every pub method except [bring_males] {
     every slot, place in old @jars {
