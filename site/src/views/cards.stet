@@ -88,8 +88,18 @@ view Ending() {
       "Your era leaves {@game.legacy().size.with_noun("egg", "eggs")} asleep in the mud. "
       "{@game.hardy_legacy()} of them could bear heat, fish and salt all at once."
     </p>
-    <button class="primary" on.click={session.begin_next_era()}>
+    <button class="primary" on.click={await leave_era()}>
       "Return in {@game.next_era_year()}"
     </button>
   </Card>
+}
+
+fn leave_era() {
+  is_sure = await session.confirm(
+    "Leave your jars behind?",
+    "Any fleas and eggs in them will be lost. The eggs in the mud and in your cores will keep.",
+    "Leave them",
+  )
+
+  if is_sure { session.begin_next_era() }
 }

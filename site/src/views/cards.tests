@@ -49,6 +49,7 @@ test "the ending counts the era's stars and eggs, and the next era digs in the s
   expect tab.texts(css(".score")) == ["12 of 12 stars"]
   expect tab.has_text(css(".legacy"), "leaves {left.size} eggs asleep in the mud. {hardy} of them")
   tab.click("Return in 2199")
+  tab.click("Leave them")
   expect tab.texts(css(".date")) == ["Dry since 2122"]
   expect tab.texts(css(".jar-label")).all(label => label == "Empty")
   tab.click("Take a core at spot 16")
