@@ -84,3 +84,14 @@ test "a yes to emptying one line's jar spares the line that another tab has put 
   tab.click("Empty it")
   expect saved_game(tab) == plain
 }
+
+test "choosing a father whose jar another tab has emptied is refused, and the cross stays" {
+  var plain = with_three_lines(0)
+  plain.bring_males(0, 1)
+  tab = open_game(plain)
+  plain.empty_jar(2)
+  save_elsewhere(tab, plain)
+  tab.type("Father of the resting eggs", "Clara")
+  expect saved_game(tab).jars[0]?.visitors?.name == "Berta"
+  expect tab.is_visible("That line is no longer on the bench.")
+}
