@@ -95,3 +95,33 @@ test "choosing a father whose jar another tab has emptied is refused, and the cr
   expect saved_game(tab).jars[0]?.visitors?.name == "Berta"
   expect tab.is_visible("That line is no longer on the bench.")
 }
+
+test "no control of a line that has gone acts on the line that has taken her jar" {
+  set_time_limit(120s)
+  var plain = with_three_lines(22)
+  for slot in [0, 1] { plain.run_test(slot, :heat) }
+  shown = copy plain
+
+  // Dido is as ready for each move as Agnes was.
+  plain.empty_jar(0)
+  expect plain.hatch_from_jar(1) == 0
+  for _ in 0..22 { plain.pass_day() }
+  plain.run_test(0, :heat)
+
+  tab = open_game(shown)
+  var acted = List<Text>()
+  for control in ["Test for fish", "Feed", "father", "Hatch an egg from this jar", "release"] {
+    tab.store(:local, "fountain", json.encode(shown))
+    save_elsewhere(tab, plain)
+    match control {
+      "father" => tab.type("Father of the resting eggs", "Clara")
+      "release" => tab.click(css(".release"))
+      else => tab.click(control)
+    }
+
+    if saved_game(tab) != plain { acted.push(control) }
+    tab.click(css("[role=tab]:first-child"))
+  }
+
+  expect acted == []
+}
