@@ -101,20 +101,22 @@ pub fn take_core(column: Column) {
 
 pub fn hatch(id: Size) { @chosen = play((edit game) => game.hatch(id)) else @chosen }
 
-pub fn hatch_from_jar(slot: Slot) {
-  @chosen = play((edit game) => game.hatch_from_jar(slot)) else @chosen
+// These take a line's name and not her place, since another tab may have put a new line in her jar.
+pub fn hatch_from_jar(line: Str) {
+  @chosen = play((edit game) => game.hatch_from_jar(game.slot_of(line))) else @chosen
 }
 
-pub fn set_fed(slot: Slot, is_fed: Bool) { play((edit game) => game.set_fed(slot, is_fed)) }
-
-pub fn bring_males(slot: Slot, name: Str) {
-  play((edit game) => game.bring_males(slot, game.slot_of(name)))
+pub fn set_fed(line: Str, is_fed: Bool) {
+  play((edit game) => game.set_fed(game.slot_of(line), is_fed))
 }
 
-pub fn run_test(slot: Slot, threat: Threat) { play((edit game) => game.run_test(slot, threat)) }
-pub fn release(slot: Slot) { play((edit game) => game.release(slot)) }
-
-// The player was asked about the line by name, so any other line is left alone.
-pub fn empty_jar(slot: Slot, name: Str) {
-  play((edit game) => if game.jars[slot]?.name == name { game.empty_jar(slot) })
+pub fn bring_males(line: Str, father: Str) {
+  play((edit game) => game.bring_males(game.slot_of(line), game.slot_of(father)))
 }
+
+pub fn run_test(line: Str, threat: Threat) {
+  play((edit game) => game.run_test(game.slot_of(line), threat))
+}
+
+pub fn release(line: Str) { play((edit game) => game.release(game.slot_of(line))) }
+pub fn empty_jar(line: Str) { play((edit game) => game.empty_jar(game.slot_of(line))) }

@@ -468,8 +468,11 @@ pub fn Game.bring_males(edit self, slot: Slot, from: Slot?) {
 
 pub fn Game.lines(self) -> List<Jar> { @jars.filter_map(jar => jar) }
 
-pub fn Game.slot_of(self, name: Str) -> Slot? {
-  Slot.of(try @jars.find_where(jar => jar?.name == name))
+pub fn Game.slot_of(self, name: Str) -> Slot {
+  claim succeeds == @jars.any(jar => jar?.name == name)
+  claim if succeeds { @jars[result]?.name == name }
+
+  @jars.find_where(jar => jar?.name == name) else fail Refusal.no_such_line
 }
 
 // The other lines that could father a jar's eggs. Males that are already visiting stay, even if

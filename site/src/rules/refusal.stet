@@ -5,6 +5,7 @@ pub table Refusal | message: Str {
   barren_column   | "No eggs lie under that spot. Try another."
   no_such_egg     | "That egg isn't there to hatch."
   no_free_jar     | "Every jar is in use. Empty one first."
+  no_such_line    | "That line is no longer on the bench."
   empty_jar       | "That jar has no fleas in it."
   already_tested  | "That line has had this test."
   too_few_to_test | "A test uses three fleas, and one has to stay behind."

@@ -19,16 +19,16 @@ pub view Line(slot: Slot, jar: Jar) {
         }
       </p>
     </hgroup>
-    for threat in Threat.all { <Tolerance slot={slot} jar={jar} threat={threat}/> }
+    for threat in Threat.all { <Tolerance jar={jar} threat={threat}/> }
   </div>
   <div class="care">
     <Gauges water={jar.water}/>
-    <Breeding slot={slot} jar={jar}/>
+    <Breeding jar={jar}/>
     <Parting slot={slot} jar={jar}/>
   </div>
 }
 
-view Tolerance(slot: Slot, jar: Jar, threat: Threat) {
+view Tolerance(jar: Jar, threat: Threat) {
   <div class="tolerance {threat.name}">
     <span class="threat"><ThreatIcon threat={threat}/>{threat.label}</span>
     if jar.known(threat) is some(level) {
@@ -42,7 +42,7 @@ view Tolerance(slot: Slot, jar: Jar, threat: Threat) {
         aria-label="Test for {threat.name}"
         data-tip="A test uses up {fleas_per_test} fleas"
         disabled={jar.test_refusal(threat) is not none}
-        on.click={session.run_test(slot, threat)}
+        on.click={session.run_test(jar.name, threat)}
       >
         if jar.count() > fleas_per_test {
           "Test {fleas_per_test} fleas"
@@ -54,14 +54,14 @@ view Tolerance(slot: Slot, jar: Jar, threat: Threat) {
   </div>
 }
 
-view Breeding(slot: Slot, jar: Jar) {
+view Breeding(jar: Jar) {
   <div class="breeding">
     <label data-tip="Hunger brings resting eggs, but no clones will replace those who grow old">
       <input
         type="checkbox"
         role="switch"
         checked={jar.is_fed}
-        on.change={session.set_fed(slot, checked)}
+        on.change={session.set_fed(jar.name, checked)}
       />
       "Feed"
     </label>
@@ -69,7 +69,7 @@ view Breeding(slot: Slot, jar: Jar) {
       aria-label="Father of the resting eggs"
       data-tip="New males rinse out the eggs that are already in the jar"
       value={jar.father_name()}
-      on.change={session.bring_males(slot, value)}
+      on.change={session.bring_males(jar.name, value)}
     >
       <option value={jar.name}>"Her own males"</option>
       for name in session.game.suitors(jar) { <option value={name}>"Cross with {name}"</option> }
@@ -78,7 +78,7 @@ view Breeding(slot: Slot, jar: Jar) {
       class="small"
       aria-label="Hatch an egg from this jar"
       disabled={jar.eggs.is_empty()}
-      on.click={session.hatch_from_jar(slot)}
+      on.click={session.hatch_from_jar(jar.name)}
     >
       if jar.eggs.is_empty() { "No eggs yet" } else { "Hatch 1 of {jar.eggs.size}" }
     </button>
@@ -94,21 +94,21 @@ view Parting(slot: Slot, jar: Jar) {
       <button disabled>"Release"</button>
       <small class="muted why-not">{reason.message}</small>
     } else {
-      <button class="primary release" on.click={session.release(slot)}>
+      <button class="primary release" on.click={session.release(jar.name)}>
         <Icon name={icons.droplets}/>
         "Release {(jar.count() - 1).with_noun("flea", "fleas")}"
       </button>
     }
-    <button class="ghost end" on.click={await discard(slot, jar.name)}>"Empty jar"</button>
+    <button class="ghost end" on.click={await discard(jar.name)}>"Empty jar"</button>
   </div>
 }
 
-fn discard(slot: Slot, name: Text) {
+fn discard(name: Text) {
   is_sure = await session.confirm(
     "Empty {name}'s jar?",
     "Her egg can't hatch again, and any resting eggs in the jar go too.",
     "Empty it",
   )
 
-  if is_sure { session.empty_jar(slot, name) }
+  if is_sure { session.empty_jar(name) }
 }
