@@ -1,4 +1,5 @@
 import test_tabs { BrowserTab, css, wait }
+import ../rules/game { Game }
 import ../rules/players { played }
 import ../visits { open_game, open_page }
 
@@ -112,4 +113,24 @@ test "clicking about at random never breaks the page" {
   tab = open_game(played(2, :breed, 75))
   tab.run_random_steps(80)
   expect tab.is_visible("Sleepers in the Fountain")
+}
+
+// Agnes is being crossed with Berta, whose own jar has been emptied.
+fn with_last_males(days: Int) -> Game {
+  var game = played(4, :watch, 1)
+  game.take_core(2)
+  for layer in [1, 2] { _ = game.hatch(game.fountain.mud.cored_from(layer)[0]) }
+  game.bring_males(0, 1)
+  game.empty_jar(1)
+  for _ in 0..days { game.pass_day() }
+  game
+}
+
+test "an arrow key in the list of fathers asks before it loses a cross's eggs or its last males" {
+  (days, eggs) = each((0, "No eggs yet"), (22, "Hatch 1 of 3"))
+  tab = open_game(with_last_males(days))
+  tab.press_in("Father of the resting eggs", "up")
+  expect tab.texts(css("option")) == ["Her own males", "Cross with Berta"]
+  tab.click("Cancel")
+  expect tab.value("Father of the resting eggs") == "Berta" and tab.is_visible(eggs)
 }
