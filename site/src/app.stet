@@ -20,6 +20,11 @@ claim before Game.empty_jar() { dialog.confirm returned true }
 claim before Game.begin_next_era() { dialog.confirm returned true }
 claim before session.start_over() { dialog.confirm returned true }
 
+// So are a jar's eggs, and visiting males who are the last of their line.
+claim before Game.bring_males(game, slot, _) {
+  dialog.confirm returned true or game.has_nothing_to_lose(slot)
+}
+
 // Every question is asked in the way that holds the clock.
 claim never uses dialog.confirm except [session.confirm]
 

@@ -70,6 +70,14 @@ pub type Game {
       }
     }
   }
+  // Besides those, only hatching one or changing their father takes eggs from a jar.
+  claim every pub method except [empty_jar, begin_next_era, hatch_from_jar, bring_males] {
+    every slot, place in old @jars {
+      if place is some(before) and @jars[slot] is some(after) {
+        before.eggs.size <= after.eggs.size and after.eggs[..before.eggs.size] == before.eggs
+      }
+    }
+  }
   // A line's males and its feeding stay as the player chose them.
   claim every pub method except [bring_males] {
     every slot, place in old @jars {
@@ -464,6 +472,17 @@ pub fn Game.bring_males(edit self, slot: Slot, from: Slot?) {
   }
 
   if edit @jars[slot] is some(jar) { jar.set_visitors(visitors) }
+}
+
+// New males would cost that jar nothing. It has no eggs, and any visitors could be brought again.
+pub spec fn Game.has_nothing_to_lose(self, slot: Slot) -> Bool {
+  jar = @jars[slot] else return true
+  jar.eggs.is_empty()
+    and if jar.visitors is some(males) {
+      any place in @jars {
+        place is some(home) and home.name == males.name and home.count() > 0
+      }
+    }
 }
 
 pub fn Game.lines(self) -> List<Jar> { @jars.filter_map(jar => jar) }
