@@ -114,6 +114,23 @@ pub fn bring_males(line: Str, father: Str) {
   play((edit game) => game.bring_males(game.slot_of(line), game.slot_of(father)))
 }
 
+pub type MalesOutcome = brought | refused | needs_a_yes
+
+// Brings them only if that loses nothing in the newest saved game.
+pub fn try_males(line: Str, father: Str) -> MalesOutcome {
+  outcome = play((edit game) => {
+    (slot, from) = (game.slot_of(line), game.slot_of(father))
+    if game.has_nothing_to_lose(slot) {
+      game.bring_males(slot, from)
+      MalesOutcome.brought
+    } else {
+      MalesOutcome.needs_a_yes
+    }
+  })
+
+  outcome else :refused
+}
+
 pub fn run_test(line: Str, threat: Threat) {
   play((edit game) => game.run_test(game.slot_of(line), threat))
 }

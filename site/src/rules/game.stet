@@ -475,14 +475,11 @@ pub fn Game.bring_males(edit self, slot: Slot, from: Slot?) {
 }
 
 // New males would cost that jar nothing. It has no eggs, and any visitors could be brought again.
-pub spec fn Game.has_nothing_to_lose(self, slot: Slot) -> Bool {
+pub fn Game.has_nothing_to_lose(self, slot: Slot) -> Bool {
   jar = @jars[slot] else return true
-  jar.eggs.is_empty()
-    and if jar.visitors is some(males) {
-      any place in @jars {
-        place is some(home) and home.name == males.name and home.count() > 0
-      }
-    }
+  if not jar.eggs.is_empty() { return false }
+  males = jar.visitors else return true
+  @jars.any(place => place is some(home) and home.name == males.name and home.count() > 0)
 }
 
 pub fn Game.lines(self) -> List<Jar> { @jars.filter_map(jar => jar) }

@@ -188,6 +188,20 @@ test "a line that has died out can't be chosen as a father, but her visiting mal
   expect game.bring_males(2, 0) fails Refusal.empty_jar
 }
 
+test "a change of males is costly once the jar has eggs, or its visitors' own line has died out" {
+  var game = with_cores()
+  for id in cored_eggs(game)[..3] { _ = game.hatch(id) }
+  game.bring_males(1, 0)
+  expect game.has_nothing_to_lose(0) and game.has_nothing_to_lose(1)
+  game.set_fed(0, false)
+  wait_days(edit game, 60)
+  expect not game.has_nothing_to_lose(2)
+
+  // Hatching her eggs leaves only the males to lose.
+  for _ in 0..3 { game.empty_jar(game.hatch_from_jar(1)) }
+  expect jar_at(game, 1).eggs.is_empty() and not game.has_nothing_to_lose(1)
+}
+
 test "each game, and each of its days, has luck of its own" {
   var game = Game(1), other = Game(2)
   var rolls = [game.next_rng(), game.next_rng(), other.next_rng()]

@@ -88,6 +88,7 @@ test "a cross gives a child of both, even if the father's jar is emptied meanwhi
   tab.click(css("[role=tab]", showing: "Berta"))
   expect tab.is_visible("Hatch 1 of 2")
   tab.type("Father of the resting eggs", "Berta")
+  tab.click("Change them")
   expect tab.is_visible("No eggs yet")
 }
 
@@ -133,4 +134,13 @@ test "an arrow key in the list of fathers asks before it loses a cross's eggs or
   expect tab.texts(css("option")) == ["Her own males", "Cross with Berta"]
   tab.click("Cancel")
   expect tab.value("Father of the resting eggs") == "Berta" and tab.is_visible(eggs)
+}
+
+test "males whose own line is still on the bench are changed with no question" {
+  var game = with_last_males(0)
+  game.bring_males(0, game.hatch(game.fountain.mud.cored_from(5)[0]))
+  tab = open_game(game)
+  expect tab.value("Father of the resting eggs") == "Clara"
+  tab.type("Father of the resting eggs", "Agnes")
+  expect tab.count(css("dialog")) == 0 and tab.value("Father of the resting eggs") == "Agnes"
 }

@@ -69,7 +69,7 @@ view Breeding(jar: Jar) {
       aria-label="Father of the resting eggs"
       data-tip="New males rinse out the eggs that are already in the jar"
       value={jar.father_name()}
-      on.change={session.bring_males(jar.name, value)}
+      on.change={await change_father(jar.name, value)}
     >
       <option value={jar.name}>"Her own males"</option>
       for name in session.game.suitors(jar) { <option value={name}>"Cross with {name}"</option> }
@@ -101,6 +101,17 @@ view Parting(slot: Slot, jar: Jar) {
     }
     <button class="ghost end" on.click={await discard(jar.name)}>"Empty jar"</button>
   </div>
+}
+
+fn change_father(name: Text, father: Text) {
+  if session.try_males(name, father) != :needs_a_yes { return }
+  is_sure = await session.confirm(
+    "Change the males in {name}'s jar?",
+    "Any resting eggs in it will be rinsed out. Visiting males will leave, and can't come back if their own line has gone.",
+    "Change them",
+  )
+
+  if is_sure { session.bring_males(name, father) }
 }
 
 fn discard(name: Text) {
