@@ -66,3 +66,13 @@ test "returning in a later era asks before it empties the jars" {
   expect tab.texts(css(".date")) == ["Winter 2032"]
   expect tab.texts(css(".jar-label"))[1] == "Ines 18"
 }
+
+test "eggs that a core has brought up no longer lie under the ice" {
+  game = played(4, :watch, 60)
+  laid = game.fountain.mud.eggs.filter(egg => egg.layer == 6)
+  lifted = laid.count(egg => egg.column == 1)
+  expect lifted > 0
+  tab = open_game(game)
+  tab.click("Take a core at spot 2")
+  expect tab.texts(css(".laid"))[0].starts_with("{laid.size - lifted} new eggs lie under the ice.")
+}
