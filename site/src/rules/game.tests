@@ -261,3 +261,17 @@ test "a game that's reloaded after every move goes just as one that isn't" (move
     expect reloaded == game
   }
 }
+
+test "the buried eggs come to the same number by layer, by spot and by era" (moves: List<Move>) {
+  var game = with_cores()
+  wait_days(edit game, 60)
+  game.begin_year()
+  for move in moves {
+    make(edit game, move) catch _ {}
+  }
+
+  mud = game.fountain.mud
+  by_layer = List.filled_by(mud.layers.size, layer => Int(mud.count_in(layer)))
+  expect by_layer.sum() == List.filled_by(16, column => Int(mud.buried_under(column))).sum()
+  expect by_layer[game.fountain.home_layer() + 1..].sum() == game.legacy().size
+}
