@@ -64,7 +64,7 @@ test "fleas that eat their way through the food bury eggs in this year's layer" 
   before = fountain.mud.eggs.size
   for _ in 0..30 { fountain.pass_day(0, Levels {}, edit rng) }
   expect fountain.water.is_hungry()
-  expect fountain.mud.count_in(6) == fountain.mud.eggs.size - before > 0
+  expect fountain.mud.buried_in(6) == fountain.mud.eggs.size - before > 0
 }
 
 test "a few of the eggs that are laid are buried, with a gene from each parent, all over the floor" {

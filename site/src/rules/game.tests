@@ -271,7 +271,7 @@ test "the buried eggs come to the same number by layer, by spot and by era" (mov
   }
 
   mud = game.fountain.mud
-  by_layer = List.filled_by(mud.layers.size, layer => Int(mud.count_in(layer)))
+  by_layer = List.filled_by(mud.layers.size, layer => Int(mud.buried_in(layer)))
   expect by_layer.sum() == List.filled_by(16, column => Int(mud.buried_under(column))).sum()
   expect by_layer[game.fountain.home_layer() + 1..].sum() == game.legacy().size
 }

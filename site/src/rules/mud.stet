@@ -84,7 +84,9 @@ pub fn Mud.buried_under(self, column: Column) -> Size {
   @eggs.count(egg => egg.column == column and egg.stage == :buried)
 }
 
-pub fn Mud.count_in(self, layer: Size) -> Size { @eggs.count(egg => egg.layer == layer) }
+pub fn Mud.buried_in(self, layer: Size) -> Size {
+  @eggs.count(egg => egg.layer == layer and egg.stage == :buried)
+}
 
 // The ids of a layer's eggs that have been brought up and are waiting to hatch.
 pub fn Mud.cored_from(self, layer: Size) -> List<Int> {

@@ -58,7 +58,7 @@ view WinterReport() {
     <Stars count={outcome.stars()}/>
     <Tally outcome={outcome}/>
     <p class="laid">
-      "{@mud.count_in(@mud.layers.size - 1).with_noun("new egg lies", "new eggs lie")} under the ice. "
+      "{@mud.buried_in(@mud.layers.size - 1).with_noun("new egg lies", "new eggs lie")} under the ice. "
       "Next summer brings {describe(@game.summers[@summer + 1])}."
     </p>
     <button class="primary" on.click={session.begin_year()}>"Begin spring"</button>
