@@ -83,3 +83,14 @@ test "the advice doesn't give away whether an untested line can bear the summer"
 
   expect verdicts.size == 2 and advised.size == 1
 }
+
+test "an unfed hatchling needs food before she can be tested, and not just a few days" {
+  var game = Game(4)
+  game.begin_year()
+  game.take_core(2)
+  hatch_from(edit game, 1)
+  game.set_fed(0, false)
+  expect advice(game) == "2028 brings heat. Feed Agnes, or her line will die out."
+  game.set_fed(0, true)
+  expect advice(game).contains("Give Agnes a few days")
+}
