@@ -94,3 +94,41 @@ test "an unfed hatchling needs food before she can be tested, and not just a few
   game.set_fed(0, true)
   expect advice(game).contains("Give Agnes a few days")
 }
+
+// Whether the advice has the player wait for something that this jar, left alone, can never give.
+fn is_false_hope(text: Str, jar: Jar) -> Bool {
+  can_clone = jar.count() > 0 and not jar.water.is_hungry()
+  can_bear = "{jar.name} can bear it. Release her line"
+  if text.contains("Give {jar.name} a few days") { return not can_clone }
+  if text.contains("{can_bear} that spring") { return not can_clone }
+  if text.contains("{can_bear} soon") { return not can_clone and jar.count() < 2 }
+  text.contains("{jar.name} will lay") and jar.count() == 0
+}
+
+test "the advice never waits on a jar that can't deliver, whichever is starved and whenever" {
+  (starved, starved_on) = (each(0..3), each(0, 8, 26, 34, 52))
+  keeps_daughter = each(true, false)
+  var game = Game(4)
+  game.begin_year()
+  game.take_core(2)
+  for layer in [1, 5] { hatch_from(edit game, layer) }
+  game.bring_males(1, 0)
+  for day in 0..100 {
+    game.begin_year()
+    if day >= starved_on { game.set_fed(starved, false) }
+
+    // At most one daughter is kept, and the other eggs are hatched and thrown out.
+    if keeps_daughter and game.jars[2] is none {
+      _ = game.hatch_from_jar(1) catch _ {}
+    } else {
+      game.empty_jar(game.hatch_from_jar(1) catch _ { 4 })
+    }
+
+    for slot in 0..3 {
+      game.run_test(slot, :heat) catch _ {}
+    }
+
+    expect not game.lines().any(jar => is_false_hope(advice(game), jar))
+    game.pass_day()
+  }
+}
