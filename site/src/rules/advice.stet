@@ -50,10 +50,12 @@ fn plan_for(game: Game, summer: Int) -> Text {
   }
 
   if is_this_year {
+    if not best.is_fed and best.pour_refusal() is not none { return how_to_revive(best) }
     return "{best.name} can bear it. Release her line soon, so that it has time to multiply."
   }
 
   if not heirs.is_empty() {
+    if not best.is_fed { return how_to_revive(best) }
     return "{best.name} can bear it. Release her line that spring, since only eggs outlast a winter."
   }
 
@@ -106,8 +108,11 @@ fn how_to_test(jar: Jar, threat: Threat, level: Int) -> Text {
     return "Test {jar.name} for {threat.name}. A score of {level} is safe."
   }
 
+  if not jar.is_fed { return how_to_revive(jar) }
   "Give {jar.name} a few days to clone herself, and then test her for {threat.name}."
 }
+
+fn how_to_revive(jar: Jar) -> Text { "Feed {jar.name}, or her line will die out." }
 
 fn how_to_cross(game: Game, ancestor: Jar) -> Text {
   lines = game.lines()
@@ -115,6 +120,7 @@ fn how_to_cross(game: Game, ancestor: Jar) -> Text {
     visitors = jar.visitors else continue
     if jar.name != ancestor.name and visitors.name != ancestor.name { continue }
     if jar.eggs.is_empty() {
+      if jar.count() == 0 { continue }
       return "{jar.name} will lay resting eggs once her jar is crowded or hungry."
     }
 
