@@ -29,3 +29,12 @@ test "a second core in the same hole is refused and costs nothing, and a third i
   expect tab.is_visible("You've taken this year's cores. You'll have more next spring.")
   expect tab.texts(css(".egg-count"))[0] == "6 eggs"
 }
+
+test "cores that are spent before the water comes in aren't promised back for that spring" {
+  tab = open_page()
+  for spot in [3, 4, 5] { tab.click("Take a core at spot {spot}") }
+  expect tab.is_visible("You've taken this year's cores. You'll have more once winter is over.")
+  tab.click("Let the water in")
+  expect tab.texts(css(".date")) == ["Spring 2027, day 1"]
+  expect tab.texts(css(".cores-left")) == ["0 cores left this year"]
+}
