@@ -1,7 +1,7 @@
 // The reasons why a move may be refused, in the words that the player sees.
 
 pub table Refusal | message: Str {
-  no_cores_left   | "You've taken this year's cores. You'll have more next spring."
+  no_cores_left   | "You've taken this year's cores. You'll have more once winter is over."
   barren_column   | "No eggs lie under that spot. Try another."
   no_such_egg     | "That egg isn't there to hatch."
   no_free_jar     | "Every jar is in use. Empty one first."

@@ -26,7 +26,7 @@ test "a second core in the same hole is refused and costs nothing, and a third i
   expect tab.texts(css(".cores-left")) == ["1 core left this year"]
   tab.click("Take a core at spot 4")
   tab.click("Take a core at spot 5")
-  expect tab.is_visible("You've taken this year's cores. You'll have more next spring.")
+  expect tab.is_visible("You've taken this year's cores. You'll have more once winter is over.")
   expect tab.texts(css(".egg-count"))[0] == "6 eggs"
 }
 
