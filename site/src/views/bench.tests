@@ -144,3 +144,15 @@ test "males whose own line is still on the bench are changed with no question" {
   tab.type("Father of the resting eggs", "Agnes")
   expect tab.count(css("dialog")) == 0 and tab.value("Father of the resting eggs") == "Agnes"
 }
+
+test "the keyboard gets the warning about hunger that the mouse does" {
+  warning = "Hunger brings resting eggs, but no clones will replace those who grow old"
+  tab = open_game(with_last_males(0))
+  tab.press_in("Father of the resting eggs", "shift+tab")
+  wait(1s)
+  expect tab.is_focused("Feed") and tab.is_visible(warning)
+  tab.press("tab")
+  tab.hover(css(".breeding label"))
+  wait(1s)
+  expect tab.is_visible(warning)
+}
