@@ -124,3 +124,12 @@ test "two tabs that run at once share one fountain" {
   expect first.texts(css(".date")) == ["Winter 2027"]
   expect first.texts(css(".story-card p")) == second.texts(css(".story-card p"))
 }
+
+test "each tip is on a control that the keyboard reaches" {
+  tab = open_game(played(4, :breed, 1))
+  expect tab.count(css(".study [data-tip]")) > 0
+
+  // The forecast's tips only name its icons, as the summers with one threat do in plain sight.
+  mouse_only = "[data-tip]:not(button, input, select, .threats, :has(input[data-tip]))"
+  expect tab.texts(css(mouse_only)) == []
+}
