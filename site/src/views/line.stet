@@ -6,6 +6,8 @@ import ../rules/jar { Jar, fleas_per_test }
 import ../session
 import ./parts { Gauges, ThreatIcon }
 
+const hunger_tip = "Hunger brings resting eggs, but no clones will replace those who grow old"
+
 pub view Line(slot: Slot, jar: Jar) {
   live kin = jar.genes.kin(session.game.home_year())
 
@@ -56,10 +58,12 @@ view Tolerance(jar: Jar, threat: Threat) {
 
 view Breeding(jar: Jar) {
   <div class="breeding">
-    <label data-tip="Hunger brings resting eggs, but no clones will replace those who grow old">
+    // The label's tip is for the pointer, and the switch's for the keyboard.
+    <label data-tip={hunger_tip}>
       <input
         type="checkbox"
         role="switch"
+        data-tip={hunger_tip}
         checked={jar.is_fed}
         on.change={session.set_fed(jar.name, checked)}
       />
