@@ -55,6 +55,16 @@ test "the game can be played when its save is damaged, or there's no room to sav
   expect tab.texts(css(".date")) == ["Spring 2027, day 4"]
 }
 
+const unreadable = "Your saved fountain couldn't be read, so this is a new one."
+
+test "a player whose save is damaged is told that this isn't her fountain" {
+  tab = open_page()
+  expect not tab.is_visible(unreadable)
+  tab.store(:local, "fountain", "\{\"seed\":")
+  tab.reload()
+  expect tab.is_visible(unreadable)
+}
+
 test "no days pass while the help is open, and starting over asks first" {
   tab = open_page()
   tab.click("Let the water in")
