@@ -65,6 +65,23 @@ test "a player whose save is damaged is told that this isn't her fountain" {
   expect tab.is_visible(unreadable)
 }
 
+test "whatever is wrong with a save, the page says so, and its text is kept" {
+  (sound, damaged) = each(
+    (`"seed"`, `"newer_seed"`),
+    (`"year":1540`, `"year":1999`),
+    (`"stage":"buried"`, `"stage":"frozen"`),
+    (`"year_number":1`, `"year_number":7`),
+  )
+
+  game = played(4, :breed, 1)
+  text = json.encode(game).replace(sound, damaged)
+  tab = open_game(game)
+  tab.store(:local, "fountain", text)
+  expect tab.is_visible(unreadable)
+  tab.click("Take a core at spot 3")
+  expect not tab.is_visible(unreadable) and tab.stored(:local, "fountain.unread") == text
+}
+
 test "no days pass while the help is open, and starting over asks first" {
   tab = open_page()
   tab.click("Let the water in")
