@@ -32,6 +32,7 @@ h1, h2, h3, p, dl, dd { margin: 0; }
 /* The page is only as wide as lets the fountain and the almanac fit the window's height. */
 .page { max-width: clamp(1280px, (100vh - 266px) * 960 / 660 + 496px, 1800px); margin: 0 auto; padding: 0 20px 12px; }
 .page > header { position: sticky; top: 0; z-index: 1; background: var(--background); display: flex; flex-wrap: wrap; align-items: center; gap: 8px 14px; padding: 10px 0; }
+.page > .alert { margin-bottom: 10px; }
 h1 { margin-inline-end: auto; font-size: 1.65rem; font-weight: 400; font-style: italic; color: var(--gold); }
 h2, h3 { font-family: var(--font-heading); }
 h2 { font-size: 1.15rem; font-weight: 500; }

@@ -40,6 +40,11 @@ view Page() {
       <Clock/>
       <Help/>
     </header>
+    if session.is_save_unreadable {
+      <p class="alert warning" role="alert">
+        "Your saved fountain can't be read. Your next move will replace it with this one."
+      </p>
+    }
     <main>
       <div class="outdoors">
         <div class="stage">

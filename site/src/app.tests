@@ -55,7 +55,8 @@ test "the game can be played when its save is damaged, or there's no room to sav
   expect tab.texts(css(".date")) == ["Spring 2027, day 4"]
 }
 
-const unreadable = "Your saved fountain couldn't be read, so this is a new one."
+const unreadable =
+  "Your saved fountain can't be read. Your next move will replace it with this one."
 
 test "a player whose save is damaged is told that this isn't her fountain" {
   tab = open_page()
@@ -78,7 +79,7 @@ test "whatever is wrong with a save, the page says so, and its text is kept" {
   tab = open_game(game)
   tab.store(:local, "fountain", text)
   expect tab.is_visible(unreadable)
-  tab.click("Take a core at spot 3")
+  tab.click("Feed")
   expect not tab.is_visible(unreadable) and tab.stored(:local, "fountain.unread") == text
 }
 

@@ -18,6 +18,7 @@ var first_game = new_game()
 // Every move is made on the newest saved game, so two tabs can't each hatch the same egg.
 live saved = storage.slot("fountain", @first_game, on.outside_change: @revision += 1)
 pub live game = @saved.value
+pub live is_save_unreadable = @saved.is_unreadable
 
 pub var speed = Speed.paused
 
