@@ -161,3 +161,12 @@ test "each tip is on a control that the keyboard reaches" {
   mouse_only = "[data-tip]:not(button, input, select, .threats, :has(input[data-tip]))"
   expect tab.texts(css(mouse_only)) == []
 }
+
+test "Pause stops the days, even if another window had set them going" {
+  (first, second) = (open_page(), open_page())
+  first.click("Let the water in")
+  wait(2100ms)
+  second.click("Pause")
+  wait(3s)
+  expect second.texts(css(".date")) == ["Spring 2027, day 3"]
+}
