@@ -170,3 +170,29 @@ test "Pause stops the days, even if another window had set them going" {
   wait(3s)
   expect second.texts(css(".date")) == ["Spring 2027, day 3"]
 }
+
+// A move can't be overwritten by a day if the days have stopped before it's made.
+test "as soon as a player touches one window, no other saves anything" {
+  set_time_limit(120s)
+  (first, second) = (open_game(played(4, :breed, 1)), open_page())
+  for touch in ["pointer", "key", "key in a dialog"] {
+    if touch == "key in a dialog" { second.click("How to play") }
+    first.click("Fast")
+    wait(600ms)
+    if touch == "pointer" {
+      second.point_at(css("h1"), 5.0, 5.0)
+      second.pointer_down()
+    } else {
+      second.key_down("shift")
+    }
+
+    saved = second.stored(:local, "fountain")
+    wait(1s)
+    expect second.stored(:local, "fountain") == saved
+    expect first.is_visible("Paused. Click to go on.")
+    if touch == "pointer" { second.pointer_up() } else { second.key_up("shift") }
+  }
+
+  // Each touch came after two days.
+  expect second.texts(css(".date")) == ["Spring 2027, day 8"]
+}
