@@ -143,12 +143,14 @@ test "no days pass while the tab is hidden" {
   expect tab.texts(css(".date")) == ["Spring 2027, day 3"]
 }
 
-test "two tabs that run at once share one fountain" {
+test "two tabs that are both set going share one fountain, and one clock" {
   set_time_limit(120s)
   (first, second) = (open_page(), open_page())
   first.click("Let the water in")
   second.click("Fast")
-  wait(14s)
+  wait(14100ms)
+  expect first.texts(css(".date")) == ["Autumn 2027, day 57"]
+  wait(1s)
   expect first.texts(css(".date")) == ["Winter 2027"]
   expect first.texts(css(".story-card p")) == second.texts(css(".story-card p"))
 }

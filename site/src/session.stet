@@ -1,4 +1,5 @@
 // The game that's being played, and the clock that moves it on.
+import browser
 import storage
 import widgets/dialog
 import widgets/toasts
@@ -76,6 +77,18 @@ task watch_visibility {
   loop {
     @is_in_view = Window.is_visible()
     await Window.wait_for(["visibilitychange"])
+  }
+}
+
+// A browser has no lock on its storage, so a day that another window saved could overwrite a move
+// made in this one. Its clock is stopped at the press, which comes a moment before the move.
+task pause_other_windows {
+  channel = BroadcastChannel("fountain")
+  window.on_pointerdown(_ => channel.post_message(none), capture: true)
+  window.on_keydown(_ => channel.post_message(none), capture: true)
+  loop {
+    _ = await channel.next_message()
+    @speed = :paused
   }
 }
 
