@@ -137,7 +137,11 @@ pub fn Fountain.freeze(edit self) { _ = @water.net(@water.fleas.size) }
 pub fn Fountain.pour_in(edit self, fleas: [Flea]) {
   claim only_gains(old @water, @water) and @water.food == old @water.food
   claim @water.fleas.size == old @water.fleas.size + fleas.size
-  claim every i, flea in fleas { @water.fleas[old @water.fleas.size + i].genes == flea.genes }
+  claim every i, flea in fleas {
+    poured = @water.fleas[old @water.fleas.size + i]
+    poured.genes == flea.genes and poured.age == flea.age
+  }
+
   claim identical(@mud, old @mud)
 
   for flea in fleas { @water.add(flea.genes, :poured, age: flea.age) }

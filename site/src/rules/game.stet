@@ -163,6 +163,9 @@ pub fn Game.census(self) -> Census {
 }
 
 pub fn Game.count_ready(self, summer: Int) -> Size {
+  // They're at most one level short, over all of that summer's threats.
+  claim result == @fountain.water.fleas.count(flea => flea.genes.shortfall(@summers[summer]) <= 1)
+
   @fountain.water.fleas.count(flea => flea.genes.can_bear(@summers[summer]))
 }
 
@@ -359,6 +362,7 @@ pub fn Game.hatch_from_jar(edit self, parent: Slot) -> Slot {
       and @jars[parent] is some(after)
       and daughter.is_just_hatched(daughter.genes)
       and has_lost_egg(before, after, daughter.genes)
+      and daughter.source == :bred(before.name, before.visitors?.name else before.name)
   }
 
   // No other jar is touched.
@@ -435,6 +439,13 @@ pub fn Game.release(edit self, slot: Slot) -> Size {
   claim only_gains(old @fountain.water, @fountain.water)
   claim every flea in @fountain.water.fleas[old @fountain.water.fleas.size..] {
     flea.genes == old @jars[slot]?.genes
+  }
+
+  // Being poured makes nobody younger or older.
+  claim if succeeds and old @jars[slot] is some(jar) {
+    every i in 0..result {
+      @fountain.water.fleas[old @fountain.water.fleas.size + i].age == jar.water.fleas[i].age
+    }
   }
 
   claim every other, jar in old @jars { other == slot or identical(@jars[other], jar) }

@@ -98,6 +98,7 @@ pub fn Mud.cored_from(self, layer: Size) -> List<Int> {
 // Lifts out all the eggs that are buried in one column, and no others.
 pub fn Mud.core(edit self, column: Column) {
   claim @eggs.size == old @eggs.size
+  claim @holes == old @holes + [Hole { column, layer_count: @layers.size }]
   claim every id, egg in old @eggs {
     @eggs[id].stage
       == if egg.column == column and egg.stage == :buried { :cored } else { egg.stage }

@@ -100,6 +100,12 @@ test "the right ancestor carries the fountain through any single threat" {
   expect play_era(u32(seed), :release_ancestors)[1..4] == [1, 1, 1]
 }
 
+test "an era's stars are those of its six summers, first to last" {
+  expect play_era(0, :release_ancestors)[..4] == [2, 1, 1, 1]
+  expect played(0, :release_ancestors, 240).stars() == 5
+  expect played(2, :breed, 360).stars() == 12
+}
+
 test "breeding the descendants with their ancestors can earn every star" {
   seed = each(1..9)
   expect play_era(u32(seed), :breed) == [2, 2, 2, 2, 2, 2]
