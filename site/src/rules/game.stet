@@ -78,6 +78,14 @@ pub type Game {
       }
     }
   }
+  // And only a day, a test or a release takes fleas from one.
+  claim every pub method except [pass_day, run_test, release] {
+    every slot, place in old @jars {
+      if place is some(before) and @jars[slot] is some(after) {
+        after.water.fleas == before.water.fleas
+      }
+    }
+  }
   // A line's males and its feeding stay as the player chose them.
   claim every pub method except [bring_males] {
     every slot, place in old @jars {
@@ -471,6 +479,16 @@ pub fn Game.bring_males(edit self, slot: Slot, from: Slot?) {
   claim if fails { identical(self, old self) }
   claim if succeeds and @jars[slot] is some(jar) {
     jar.visitors?.genes == sire?.genes and jar.visitors?.name == sire?.name
+  }
+
+  // Where the page asks no question, no egg is lost, and the males who leave have a living line.
+  claim if old @has_nothing_to_lose(slot) and old @jars[slot] is some(before) {
+    @jars[slot]?.eggs == before.eggs
+      and if before.visitors is some(males) {
+        any place in @jars {
+          place?.name == males.name and (place?.water.fleas.size else 0) > 0
+        }
+      }
   }
 
   claim every other, jar in old @jars { other == slot or identical(@jars[other], jar) }
