@@ -10,6 +10,19 @@ in the deeper layers, have met each of those before.
 
 It's written in Stet, whose pages are experimental. It has only been tried in Chromium.
 
+## Questions for the owner
+
+- **Must a hatched egg stay hatched when the browser fails?** A browser that's killed can lose its last
+  minute of saves. If its storage is full, the page says that it couldn't save and plays on, so a
+  reload or a second tab has the older game. Either way, an egg that had hatched is whole again. The
+  save grows by about 43 KB an era, so it would fill the storage by itself after some 110 eras. The
+  alternative is to move the save to IndexedDB, and to refuse a move that can't be saved.
+- **Should each of your own layers suit its summer?** It holds whatever was laid that year. So if a
+  summer was lost, none of its eggs may bear that threat, though its clue and a later era's advice
+  still point there. The alternative is to label a layer by what its eggs can bear.
+- **Should a later era's descendants come from your fleas?** Their eggs are made up afresh, with no
+  tolerance. The alternative is to breed them from the eggs that you left.
+
 ## How to play
 
 1. **Let the water in.** A day takes a second and a year 60 days. You can pause and still work.
@@ -45,15 +58,20 @@ A method that's added to it later can't make a flea, an egg or a test result eit
 - **Clones are exact.** A clone has her own mother's genes, and all of a jar's fleas have the same ones.
   So a test's score is true of them all.
 - **No line is released before it has had a test.** The fountain gains as many fleas as the jar loses,
-  and each has that line's genes. A tested line is refused only if the fountain isn't running, or the
-  jar has no flea to spare.
+  and each has that line's genes and keeps her age. A tested line is refused only if the fountain
+  isn't running, or the jar has no flea to spare.
+- **Nothing leaves a jar by accident.** A line goes only when you empty its jar or begin a later era.
+  Short of that, its eggs go only by hatching or a change of father, and its fleas only by a day, a
+  test or a release.
 - **A flea under 14 days old is safe up to her own scores,** and from every threat while she's in a
   jar. But winter leaves none in the fountain.
 - **A summer's stars** go by the counts on all seven days of its last week, which count each flea once.
 
 These are proved of the page itself, by Stet's experimental model of pages.
 
-- A jar is emptied, or a new fountain started, only after a yes in a dialog.
+- A jar is emptied, a later era begun, or a new fountain started, only after a yes in a dialog. So is a
+  change of father that would rinse out eggs, or send away males whose own line has gone. What the
+  dialog says is only tested.
 - Only a move or starting over writes the save, and no move puts back a game with earlier mud.
 
 Where the proofs stop:
@@ -61,35 +79,40 @@ Where the proofs stop:
 - They take a brood's ripeness, the day's threats and the descendants' year as the game works them out.
   They say nothing of the odds, so they'd hold if no egg ever sank or woke.
 - The eggs of the old layers, and of the quiet years between eras, are made up and not laid.
-- They don't cover the browser's storage. A move can be lost between two tabs (see below), or on a
-  reload if there was no room to save it. An egg that it hatched is then whole again. A save can also
-  be edited by hand.
-- A save is checked each time that it's read, and is set aside if its layers are out of order or a
-  jar's fleas differ. Some indexes and sums are checked as the game runs, and not proved.
+- They don't cover the browser's storage, which can lose a move (see the first question above). A save
+  can also be edited by hand.
+- A save is checked each time that it's read. If its layers are out of order or a jar's fleas differ,
+  the page says that it can't be read, and the next move sets it aside. Some indexes and sums are
+  checked as the game runs, and not proved.
 
 These are only tested.
 
 - How soon a brood falls due and how large it is, how genes are dealt, and that eggs do sink and wake.
 - Who dies of a threat or of age, the seasons and their food, the two cores a year, the lines' names,
-  who counts as a descendant, the era's total of stars, and the advice.
+  who counts as a descendant, the era's total of stars, the counts of buried eggs, and the advice.
 - The balance, by scripted players on a few seeds: doing nothing loses every hard summer, an ancestor
   saves any single threat, and breeding can win all twelve stars.
-- That each control makes the move that it names, on the right jar, and that the clock only passes
+- That each control makes the move that it names, on the right line, and that the clock only passes
   days. Page tests compare the save with a plain `Game` that made the same moves.
+- That the days stop for a dialog, a hidden tab or a touch in another window.
 - Saving, and all that the page shows. Page tests read back its figures, and some pixels of the mud,
   the water and the chart. The drawings of fleas, jars and weather were checked by eye.
 
 ## Choices that the brief left open
 
 - Every egg is alive, however old, and genes never mutate. Males aren't counted or drawn.
-- You get two cores a year. Their eggs keep for ever, even into the next era.
+- You get two cores a year, and any that you take while the fountain is dry are the first year's. Their
+  eggs keep for ever, even into the next era. Jars don't.
 - Most resting eggs in the fountain float away, and the rest sink into that year's layer. Spring wakes
   some from the two layers just below, but never an ancestor from the old mud.
 - Winter kills every flea in the fountain and takes no time. A jar holds three resting eggs, and one
-  that's left unfed dies out from old age.
+  that's left unfed dies out from old age. New males rinse out a jar's eggs.
 - The game is saved in the browser after each move, and reopens paused. Days don't pass in a hidden
-  tab. Tabs share one fountain, but a browser has no lock on its storage, so of two moves made in
-  different tabs within a few milliseconds, one may be lost.
+  tab, or behind a dialog.
+- Tabs share one fountain. A browser has no lock on its storage, so a click or a key in one pauses the
+  others, whose days could otherwise overwrite the move. That needs a few milliseconds' notice, so a
+  move that's made at the very instant of the first press can still be lost. A window that's only
+  watching says "Paused" while another runs.
 
 ## The code
 
