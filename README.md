@@ -60,7 +60,7 @@ A method that's added to it later can't make a flea, an egg or a test result eit
 - **No line is released before it has had a test.** The fountain gains as many fleas as the jar loses,
   and each has that line's genes and keeps her age. A tested line is refused only if the fountain
   isn't running, or the jar has no flea to spare.
-- **Nothing leaves a jar by accident.** A line goes only when you empty its jar or begin a later era.
+- **A line goes only when you empty its jar or begin a later era.**
   Short of that, its eggs go only by hatching or a change of father, and its fleas only by a day, a
   test or a release.
 - **A flea under 14 days old is safe up to her own scores,** and from every threat while she's in a
