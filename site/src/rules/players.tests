@@ -1,5 +1,8 @@
 // Three ways to play a whole era, which hold the game to its balance. The players look at an egg's
 // genes where a person would have to test a few.
+import codec
+import json
+import sha256 { sha256 }
 import ./game { Game, Slot }
 import ./genes { Genes, Levels, Threat }
 import ./mud { columns }
@@ -23,6 +26,15 @@ pub fn played(seed: u32, style: Style, days: Int) -> Game {
     }
   }
 
+  game
+}
+
+// The first spring after a whole era, with cores from spots 1 and 2.
+pub fn come_back(seed: u32, style: Style) -> Game {
+  var game = played(seed, style, 360)
+  game.begin_next_era()
+  game.begin_year()
+  take_cores(edit game, 0)
   game
 }
 
@@ -109,4 +121,16 @@ test "an era's stars are those of its six summers, first to last" {
 test "breeding the descendants with their ancestors can earn every star" {
   seed = each(1..9)
   expect play_era(u32(seed), :breed) == [2, 2, 2, 2, 2, 2]
+}
+
+// A save holds every egg, flea and census. So these change if the rules, the luck or its format do.
+test "the same seed and moves give the same save as they always have" {
+  (style, digest) = each(
+    (Style.watch, "a537b05c545995d4"),
+    (Style.release_ancestors, "bab989bb8bb00202"),
+    (Style.breed, "0691da75cd2c315b"),
+  )
+
+  saves = json.encode(played(0, style, 359)) + json.encode(come_back(0, style))
+  expect codec.hex(sha256(saves)[..8]) == digest
 }
