@@ -1,4 +1,4 @@
-import ./players { played }
+import ./players { come_back, played }
 
 fn wait_days(edit game: Game, days: Int) {
   for _ in 0..days { game.pass_day() }
@@ -131,4 +131,35 @@ test "the advice never waits on a jar that can't deliver, whichever is starved a
     expect not game.lines().any(jar => is_false_hope(advice(game), jar))
     game.pass_day()
   }
+}
+
+// Nobody helped in 2027 to 2032, which are layers 6 to 11, so every hard summer was lost.
+fn after_lost_era() -> Game { come_back(0, :watch) }
+
+const look_for_heat =
+  "2200 brings heat. Read the clues in your cores, and hatch an egg from a layer that knew heat."
+
+test "the advice doesn't count on a hatchling from a summer that was lost" {
+  var game = after_lost_era()
+  hatch_from(edit game, 11)
+  expect game.jars[0]?.source == :dug_up(2032)
+  expect advice(game) == look_for_heat
+}
+
+test "after a lost era, the advice still counts on a hatchling from the hot summers" {
+  var game = after_lost_era()
+  hatch_from(edit game, 1)
+  expect advice(game)
+    == "2200 brings heat. Give Agnes a few days to clone herself, and then test her for heat."
+}
+
+test "a summer that was lost is no match for a later one" {
+  var game = after_lost_era()
+  while game.outcome(3) is none {
+    game.begin_year()
+    game.pass_day()
+  }
+
+  expect advice(game)
+    == "2203 brings heat and salt. No old egg is a match for that. Cross your best lines, and test their daughters."
 }

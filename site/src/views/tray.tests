@@ -1,5 +1,6 @@
 import test_tabs { css }
-import ../visits { open_page }
+import ../rules/players { come_back }
+import ../visits { open_game, open_page }
 
 with test_tabs
 
@@ -37,4 +38,29 @@ test "cores that are spent before the water comes in aren't promised back for th
   tab.click("Let the water in")
   expect tab.texts(css(".date")) == ["Spring 2027, day 1"]
   expect tab.texts(css(".cores-left")) == ["0 cores left this year"]
+}
+
+test "a saved game's clues say which of its summers left eggs that can't bear them" {
+  tab = open_game(come_back(0, :watch))
+  expect tab.texts(css(".story small")) == [
+    "Leaves and wishing coins",
+    "Silt from a year of heat, fish and salt. Few of its eggs can bear that.",
+    "Silt from a year of heat and fish. Few of its eggs can bear that.",
+    "Silt from a year of fish. Few of its eggs can bear that.",
+    "Silt from a year of salt. Few of its eggs can bear that.",
+    "Silt from a year of heat. Few of its eggs can bear that.",
+    "Silt from a year of calm",
+    "Leaves and wishing coins",
+    "Baked clay, a little salty",
+    "Sea shells and a crust of salt",
+    "Fish scales and small bones",
+    "Olive pollen and fig seeds",
+    "Mason's chips, and little else",
+  ]
+
+  tab.click("Hatch an egg from 2032")
+  expect tab.texts(css(".source")) == ["From an egg laid in 2032"]
+  expect tab.texts(css(".advice")) == [
+    "2200 brings heat. Read the clues in your cores, and hatch an egg from a layer that knew heat.",
+  ]
 }
