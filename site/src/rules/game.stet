@@ -54,6 +54,17 @@ pub type Game {
   claim every pub method except [begin_year, pass_day, begin_next_era, take_core, hatch] {
     identical(@fountain.mud, old @fountain.mud)
   }
+  // So only a day's new eggs can change whether a layer is weak, and only while it's on top.
+  claim every pub method except [pass_day] {
+    every layer in 0..old @fountain.mud.layers.size {
+      @fountain.mud.is_weak(layer) == (old @fountain.mud).is_weak(layer)
+    }
+  }
+  claim every pub method {
+    every layer in 0..old @fountain.mud.layers.size - 1 {
+      @fountain.mud.is_weak(layer) == (old @fountain.mud).is_weak(layer)
+    }
+  }
   // Only hatching starts a line, and only a day gives one more fleas or eggs.
   claim every pub method except [pass_day, hatch, hatch_from_jar] {
     every slot, place in @jars {

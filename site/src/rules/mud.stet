@@ -95,6 +95,42 @@ pub fn Mud.cored_from(self, layer: Size) -> List<Int> {
     .filter(id => { @eggs[id].layer == layer and @eggs[id].stage == :cored })
 }
 
+// One of the player's own layers is weak if under a quarter of its eggs are within a level of its
+// summer. Every egg that was buried in it counts, wherever it is now.
+pub spec fn Mud.is_weak(self, layer: Int) -> Bool {
+  @layers[layer].past == :yours
+    and hardy_in(@eggs, layer, @layers[layer].threats) * 4 < laid_in(@eggs, layer)
+}
+
+spec fn laid_in(eggs: [Egg], layer: Int) -> Int { eggs.count(egg => egg.layer == layer) }
+
+spec fn hardy_in(eggs: [Egg], layer: Int, summer: Levels) -> Int {
+  eggs.count(egg => egg.layer == layer and egg.genes.shortfall(summer) <= 1)
+}
+
+// Whether each layer is weak. The page asks after every move, so this reads the eggs only once.
+pub fn Mud.weak_layers(self) -> List<Bool> {
+  claim result.size == @layers.size
+  claim every layer in 0..@layers.size { result[layer] == @is_weak(layer) }
+
+  // A calm year's layer is never weak, and nor is an old or a quiet one.
+  claim every i, layer in @layers {
+    if layer.threats == Levels {} or layer.past != :yours { not result[i] }
+  }
+
+  var laid = List.filled(@layers.size, 0), hardy = List.filled(@layers.size, 0)
+  for at, egg in @eggs {
+    invariant every i, layer in @layers {
+      laid[i] == laid_in(@eggs[..at], i) and hardy[i] == hardy_in(@eggs[..at], i, layer.threats)
+    }
+
+    laid[egg.layer] += 1
+    if egg.genes.can_bear(@layers[egg.layer].threats) { hardy[egg.layer] += 1 }
+  }
+
+  List.filled_by(@layers.size, i => @layers[i].past == :yours and hardy[i] * 4 < laid[i])
+}
+
 // Lifts out all the eggs that are buried in one column, and no others.
 pub fn Mud.core(edit self, column: Column) {
   claim @eggs.size == old @eggs.size
