@@ -3,7 +3,7 @@
 import ./game { Game }
 import ./genes { Levels, Threat }
 import ./jar { Jar, fleas_per_test }
-import ./mud { Layer }
+import ./mud { Layer, Mud, Stage }
 import ./seasons { describe, threats_in, years_in_era }
 
 // This many suited fleas are enough to refill the fountain.
@@ -65,6 +65,13 @@ fn plan_for(game: Game, summer: Int) -> Text {
 // A line is hopeful if it was bred, or comes from a layer that knew these threats, and no test has
 // ruled it out.
 fn is_hopeful(game: Game, jar: Jar, threats: Levels) -> Bool {
+  // Until she has had each test, a line that was dug up needs a layer to speak for her.
+  claim if result and missing_test(jar, threats) is not none and jar.source is :dug_up(year) {
+    every i, layer in game.fountain.mud.layers {
+      if layer.year == year { is_good_lead(game.fountain.mud, i, threats) }
+    }
+  }
+
   faced = threats_in(threats)
   known_shortfall = faced.sum(threat => {
     max(threats.against(threat) - (jar.known(threat) else threats.against(threat)), 0)
@@ -76,6 +83,22 @@ fn is_hopeful(game: Game, jar: Jar, threats: Levels) -> Bool {
     or game.fountain.mud.layers.any(layer => layer.year == year and has_known(layer, threats))
 }
 
+// That layer met all of those threats, and isn't weak.
+spec fn is_good_lead(mud: Mud, layer: Int, threats: Levels) -> Bool {
+  not mud.is_weak(layer) and every threat: Threat {
+    mud.layers[layer].threats.against(threat) >= threats.against(threat)
+  }
+}
+
+// An ancestor's egg from such a layer is at that stage.
+spec fn has_sleeper(game: Game, threats: Levels, stage: Stage) -> Bool {
+  any egg in game.fountain.mud.eggs {
+    egg.stage == stage
+      and egg.layer < game.fountain.home_layer()
+      and is_good_lead(game.fountain.mud, egg.layer, threats)
+  }
+}
+
 fn has_known(layer: Layer, threats: Levels) -> Bool {
   Threat.all.all(threat => layer.threats.against(threat) >= threats.against(threat))
 }
@@ -85,6 +108,11 @@ fn missing_test(jar: Jar, threats: Levels) -> Threat? {
 }
 
 fn how_to_find(game: Game, threats: Levels) -> Text {
+  // The player is sent to her cores, or else to the mud, just when there's a good lead there.
+  claim result.starts_with("Read the clues") == has_sleeper(game, threats, :cored)
+  claim result.starts_with("No old egg")
+    == not (has_sleeper(game, threats, :cored) or has_sleeper(game, threats, :buried))
+
   mud = game.fountain.mud
   home = game.fountain.home_layer()
   sleepers = mud.eggs.filter(egg => egg.layer < home and has_known(mud.layers[egg.layer], threats))

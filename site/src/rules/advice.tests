@@ -1,4 +1,7 @@
-import ./players { come_back, played }
+import json
+import ./history { clues }
+import ./players { Style, come_back, played }
+import ./samples { purebred }
 
 fn wait_days(edit game: Game, days: Int) {
   for _ in 0..days { game.pass_day() }
@@ -162,4 +165,68 @@ test "a summer that was lost is no match for a later one" {
 
   expect advice(game)
     == "2203 brings heat and salt. No old egg is a match for that. Cross your best lines, and test their daughters."
+}
+
+// The game that a save gives, once that part of it has been rewritten.
+fn rewritten(game: Game, before: Str, after: Str) -> Game {
+  json.decode<Game>(json.encode(game).replace(before, after))
+}
+
+test "a line from a weak layer counts for one of its threats only once she has been tested for it" {
+  var game = Game(4)
+  game.begin_year()
+  var mud = copy game.fountain.mud
+  mud.settle(1, :yours, Levels { heat: 7, fish: 7 })
+  for scores in [Levels { heat: 9 }, Levels { fish: 9 }] {
+    for _ in 0..4 { mud.bury(purebred(scores), 2) }
+  }
+
+  game = rewritten(game, json.encode(game.fountain.mud), json.encode(mud))
+  game.take_core(2)
+  hatch_from(edit game, 7)
+  wait_days(edit game, 8)
+  expect advice(game).starts_with("2028 brings heat. Read the clues")
+  game.run_test(0, :heat)
+  expect advice(game)
+    .starts_with("2028 brings heat. Agnes can bear it. Release her line that spring")
+}
+
+// The same game, had the year been calm for each layer whose clue warns of it.
+fn without_false_leads(game: Game) -> Game {
+  var save = json.encode(game)
+  for i, clue in clues(game.fountain.mud) {
+    layer = game.fountain.mud.layers[i]
+    eggs = game.fountain.mud.eggs.filter(egg => egg.layer == i)
+    hardy = eggs.count(egg => egg.genes.can_bear(layer.threats))
+    is_weak = layer.past == :yours and F64(hardy) < F64(eggs.size) / 4.0
+    expect clue.contains("Few of its eggs") == is_weak
+    if is_weak {
+      save = save.replace(json.encode(layer), json.encode(Layer { ..layer, threats: Levels {} }))
+    }
+  }
+
+  json.decode<Game>(save)
+}
+
+test "through two eras, whatever is hatched, the advice is as if each weak layer had been calm" {
+  (seed, style) = (u32(each(0..3)), each(Style.all))
+  var game = played(seed, style, 240)
+  for _ in 0..14 {
+    game.begin_next_era()
+    game.begin_year()
+    wait_days(edit game, 30)
+    game.take_core(game.fountain.mud.holes.size % 16) catch _ {}
+    calm = without_false_leads(game)
+    expect advice(game) == advice(calm)
+    for layer in 0..game.fountain.mud.layers.size {
+      if game.fountain.mud.cored_from(layer).is_empty() { continue }
+      expect advice_for_hatchling(game, layer) == advice_for_hatchling(calm, layer)
+    }
+  }
+}
+
+fn advice_for_hatchling(take game: Game, layer: Size) -> Text {
+  for slot in 0..5 { game.empty_jar(slot) }
+  hatch_from(edit game, layer)
+  advice(game)
 }

@@ -27,8 +27,17 @@ pub table title(past: Past) -> Str {
   :yours       => "Your time"
 }
 
-// What can be seen in a layer, which hints at what its fleas can bear.
-pub fn clue(layer: Layer) -> Text {
+// What can be seen in each layer, which hints at what its fleas can bear.
+pub fn clues(mud: Mud) -> List<Text> {
+  claim result.size == mud.layers.size
+  claim every layer, text in result {
+    text.ends_with(". Few of its eggs can bear that.") == mud.is_weak(layer)
+  }
+
+  mud.layers.map(layer => clue(layer))
+}
+
+fn clue(layer: Layer) -> Text {
   if layer.past != :yours { return relics(layer.past) }
   "{relics(layer.past)} from a year of {describe(layer.threats)}"
 }

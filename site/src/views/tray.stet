@@ -1,6 +1,6 @@
 // The eggs that cores have brought up, laid out by layer in the order that they lay in the mud.
 import ../art/strata { layer_color }
-import ../rules/history { clue, title }
+import ../rules/history { clues, title }
 import ../rules/mud { Layer }
 import ../session
 
@@ -8,6 +8,7 @@ const most_eggs_drawn = 8
 
 pub view Tray() {
   live mud = session.game.fountain.mud
+  live layer_clues = clues(@mud)
 
   <section id="tray" class="panel" aria-label="Your cores">
     <header>
@@ -19,13 +20,15 @@ pub view Tray() {
     <ol>
       for i, layer in reverse @mud.layers key layer.year {
         eggs = @mud.cored_from(i)
-        if layer.past != :yours or not eggs.is_empty() { <Slice layer={layer} eggs={eggs}/> }
+        if layer.past != :yours or not eggs.is_empty() {
+          <Slice layer={layer} clue={@layer_clues[i]} eggs={eggs}/>
+        }
       }
     </ol>
   </section>
 }
 
-view Slice(layer: Layer, eggs: List<Int>) {
+view Slice(layer: Layer, clue: Str, eggs: List<Int>) {
   live color = layer_color(layer)
 
   <li class="slice">
@@ -34,7 +37,7 @@ view Slice(layer: Layer, eggs: List<Int>) {
     </span>
     <span class="story">
       <b>"{layer.year} · {title(layer.past)}"</b>
-      <small class="muted">{clue(layer)}</small>
+      <small class="muted">{clue}</small>
     </span>
     if eggs.first() is some(id) {
       <small class="muted egg-count">{eggs.size.with_noun("egg", "eggs")}</small>
