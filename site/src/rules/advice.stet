@@ -62,8 +62,8 @@ fn plan_for(game: Game, summer: Int) -> Text {
   how_to_cross(game, best)
 }
 
-// A line is hopeful if it was bred, or comes from a layer that knew these threats, and no test has
-// ruled it out.
+// A line is hopeful if it was bred, or comes from a layer that knew these threats and isn't weak,
+// and no test has ruled it out.
 fn is_hopeful(game: Game, jar: Jar, threats: Levels) -> Bool {
   // Until she has had each test, a line that was dug up needs a layer to speak for her.
   claim if result and missing_test(jar, threats) is not none and jar.source is :dug_up(year) {
@@ -79,8 +79,9 @@ fn is_hopeful(game: Game, jar: Jar, threats: Levels) -> Bool {
 
   if jar.count() == 0 or known_shortfall > 1 { return false }
   :dug_up(year) = jar.source else return true
-  missing_test(jar, threats) is none
-    or game.fountain.mud.layers.any(layer => layer.year == year and has_known(layer, threats))
+  if missing_test(jar, threats) is none { return true }
+  mud = game.fountain.mud
+  mud.layers.find_where(layer => layer.year == year) is some(at) and good_leads(mud, threats)[at]
 }
 
 // That layer met all of those threats, and isn't weak.
@@ -99,6 +100,12 @@ spec fn has_sleeper(game: Game, threats: Levels, stage: Stage) -> Bool {
   }
 }
 
+// Whether each layer is worth trying against those threats.
+fn good_leads(mud: Mud, threats: Levels) -> List<Bool> {
+  is_weak = mud.weak_layers()
+  List.filled_by(mud.layers.size, i => not is_weak[i] and has_known(mud.layers[i], threats))
+}
+
 fn has_known(layer: Layer, threats: Levels) -> Bool {
   Threat.all.all(threat => layer.threats.against(threat) >= threats.against(threat))
 }
@@ -115,7 +122,8 @@ fn how_to_find(game: Game, threats: Levels) -> Text {
 
   mud = game.fountain.mud
   home = game.fountain.home_layer()
-  sleepers = mud.eggs.filter(egg => egg.layer < home and has_known(mud.layers[egg.layer], threats))
+  is_lead = good_leads(mud, threats)
+  sleepers = mud.eggs.filter(egg => egg.layer < home and is_lead[egg.layer])
   if sleepers.any(egg => egg.stage == :cored) {
     return "Read the clues in your cores, and hatch an egg from a layer that knew {describe(threats)}."
   }

@@ -34,12 +34,14 @@ pub fn clues(mud: Mud) -> List<Text> {
     text.ends_with(". Few of its eggs can bear that.") == mud.is_weak(layer)
   }
 
-  mud.layers.map(layer => clue(layer))
+  is_weak = mud.weak_layers()
+  List.filled_by(mud.layers.size, i => clue(mud.layers[i], is_weak[i]))
 }
 
-fn clue(layer: Layer) -> Text {
+fn clue(layer: Layer, is_weak: Bool) -> Text {
   if layer.past != :yours { return relics(layer.past) }
-  "{relics(layer.past)} from a year of {describe(layer.threats)}"
+  silt = "{relics(layer.past)} from a year of {describe(layer.threats)}"
+  if is_weak { "{silt}. Few of its eggs can bear that." } else { silt }
 }
 
 table relics(past: Past) -> Str {
