@@ -34,7 +34,7 @@ view Notes() {
     </dd>
     <dt>"Core"</dt>
     <dd>
-      "Click the mud to take one of the year's {cores_in_year} cores. Each layer's eggs suit the time when they were laid, and each egg hatches only once."
+      "Click the mud to take one of the year's {cores_in_year} cores. An old layer's eggs suit the time when they were laid. Your own layers hold whatever was laid that year, and the clue says so if few of those eggs can bear its summer. Each egg hatches only once."
     </dd>
     <dt>"Test"</dt>
     <dd>

@@ -64,3 +64,12 @@ test "a saved game's clues say which of its summers left eggs that can't bear th
     "2200 brings heat. Read the clues in your cores, and hatch an egg from a layer that knew heat.",
   ]
 }
+
+test "the help says that the player's own layers may not suit their summers" {
+  tab = open_page()
+  tab.click("How to play")
+  expect tab.has_text(
+    css("dialog.help"),
+    "the clue says so if few of those eggs can bear its summer",
+  )
+}
