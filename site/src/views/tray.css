@@ -18,6 +18,6 @@ li:first-child .sample { border-top: 3px solid var(--gold); border-radius: 3px 3
 li:last-child .sample { border-radius: 0 0 10px 10px; }
 i { width: 6px; height: 8px; border-radius: 50%; rotate: 25deg; background: #ffdf9e; box-shadow: 0 0 5px #ffd98a; }
 
-.story { display: grid; flex: 1; line-height: 1.15; }
+.story { display: grid; flex: 1; padding-block: 2px; line-height: 1.15; }
 b { font-weight: 500; }
 .egg-count { white-space: nowrap; }

@@ -73,3 +73,19 @@ test "the help says that the player's own layers may not suit their summers" {
     "the clue says so if few of those eggs can bear its summer",
   )
 }
+
+test "the longest clue can be read in full on a phone" {
+  tab = open_game(come_back(0, :watch))
+  tab.resize(320, 700)
+  row = ".slice:nth-child(2)"
+  words = css("{row} .story small")
+  expect tab.has_text(words, "heat, fish and salt. Few of its eggs can bear that.")
+  expect not tab.overflows_horizontally(words) and not tab.overflows_horizontally(css("#tray ol"))
+
+  // It wraps, and stays clear of what's beside and below it.
+  box = tab.bounding_box(words)
+  expect 40.0 < box.height < tab.bounding_box(css("#tray ol")).height
+  for neighbor in ["{row} .egg-count", "{row} button", "{row} + .slice"] {
+    expect not box.overlaps(tab.bounding_box(css(neighbor)))
+  }
+}
