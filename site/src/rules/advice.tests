@@ -230,3 +230,10 @@ fn advice_for_hatchling(take game: Game, layer: Size) -> Text {
   hatch_from(edit game, layer)
   advice(game)
 }
+
+test "the advice still counts on a hatchling from a summer whose eggs could bear it" {
+  var game = come_back(0, :release_ancestors)
+  hatch_from(edit game, 7)
+  expect clues(game.fountain.mud)[7] == "Silt from a year of heat"
+  expect advice(game).starts_with("2200 brings heat. Give Greta a few days")
+}

@@ -1,5 +1,5 @@
-import test_tabs { css }
-import ../rules/players { come_back }
+import test_tabs { css, wait }
+import ../rules/players { come_back, played }
 import ../visits { open_game, open_page }
 
 with test_tabs
@@ -88,4 +88,26 @@ test "the longest clue can be read in full on a phone" {
   for neighbor in ["{row} .egg-count", "{row} button", "{row} + .slice"] {
     expect not box.overlaps(tab.bounding_box(css(neighbor)))
   }
+}
+
+test "a settling layer's clue loses its warning once enough hardy eggs have sunk" {
+  set_time_limit(120s)
+  var game = played(0, :watch, 60)
+  for column in [0, 1] { game.take_core(column) }
+  hardy = game.fountain.mud.eggs.find_where(
+    egg => egg.stage == :cored and egg.genes.can_bear(game.summers[1])
+  )
+  slot = game.hatch(hardy else panic("no cored egg can bear heat"))
+  game.begin_year()
+  for _ in 0..14 { game.pass_day() }
+  game.run_test(slot, :heat)
+  _ = game.release(slot)
+  game.take_core(game.fountain.mud.eggs[game.fountain.mud.eggs.size - 1].column)
+
+  tab = open_game(game)
+  expect tab.texts(css(".story small"))[0]
+    == "Silt from a year of heat. Few of its eggs can bear that."
+  tab.click("Fast")
+  wait(12s)
+  expect tab.texts(css(".story small"))[0] == "Silt from a year of heat"
 }
