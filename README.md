@@ -10,24 +10,12 @@ in the deeper layers, have met each of those before.
 
 It's written in Stet, whose pages are experimental. It has only been tried in Chromium.
 
-## Questions for the owner
-
-- **Must a hatched egg stay hatched when the browser fails?** A browser that's killed can lose its last
-  minute of saves. If its storage is full, the page says that it couldn't save and plays on, so a
-  reload or a second tab has the older game. Either way, an egg that had hatched is whole again. The
-  save grows by about 43 KB an era, so it would fill the storage by itself after some 110 eras. The
-  alternative is to move the save to IndexedDB, and to refuse a move that can't be saved.
-- **Should each of your own layers suit its summer?** It holds whatever was laid that year. So if a
-  summer was lost, none of its eggs may bear that threat, though its clue and a later era's advice
-  still point there. The alternative is to label a layer by what its eggs can bear.
-- **Should a later era's descendants come from your fleas?** Their eggs are made up afresh, with no
-  tolerance. The alternative is to breed them from the eggs that you left.
-
 ## How to play
 
 1. **Let the water in.** A day takes a second and a year 60 days. You can pause and still work.
 2. **Click the mud** to take a core, and **hatch** one of its eggs in a jar. Each layer's relics hint
-   at what its fleas can bear.
+   at what its fleas can bear. Your own layers hold whatever was laid that year, and the clue says so
+   if few of those eggs can bear its summer.
 3. **Test** the line once it has cloned itself, since sisters differ. Then **release** it.
 4. **Cross** lines to combine what they can bear. A crowded or hungry jar lays resting eggs, and you
    choose their father.
@@ -66,6 +54,17 @@ A method that's added to it later can't make a flea, an egg or a test result eit
 - **A flea under 14 days old is safe up to her own scores,** and from every threat while she's in a
   jar. But winter leaves none in the fountain.
 - **A summer's stars** go by the counts on all seven days of its last week, which count each flea once.
+- **One of your own layers is weak if fewer than a quarter of its eggs can bear its summer,** which
+  means being at most one point short, over all of the threats together. Every egg that has been buried
+  in it counts, so no core, hatching or spring changes whether it's weak. Only a day can, while it's the
+  top layer. A calm year's layer is never weak, and nor is an old or a quiet one.
+
+These are proved of the clues, and of the two steps of the advice that go by a layer's threats.
+
+- A clue ends with "Few of its eggs can bear that." just when its layer is weak.
+- In looking for an egg, the advice points to your cores just when they hold an ancestor's from a layer
+  that knew the threats and isn't weak. It says that there's no match just when none is buried either.
+- It counts on a line from a weak layer only once she has been tested for each of the coming threats.
 
 These are proved of the page itself, by Stet's experimental model of pages.
 
@@ -79,8 +78,11 @@ Where the proofs stop:
 - They take a brood's ripeness, the day's threats and the descendants' year as the game works them out.
   They say nothing of the odds, so they'd hold if no egg ever sank or woke.
 - The eggs of the old layers, and of the quiet years between eras, are made up and not laid.
-- They don't cover the browser's storage, which can lose a move (see the first question above). A save
-  can also be edited by hand.
+- They don't cover the browser's storage. When the browser fails, the game goes back to its last save,
+  and a hatchling goes back into her egg along with everything else. A browser that's killed can lose
+  its last minute of saves. If its storage is full, the page warns that it couldn't save and plays on,
+  so a reload or a second tab has the older game. The save grows by about 43 KB an era, so it would
+  fill the storage by itself after some 110 eras. A save can also be edited by hand.
 - A save is checked each time that it's read. If its layers are out of order or a jar's fleas differ,
   the page says that it can't be read, and the next move sets it aside. Some indexes and sums are
   checked as the game runs, and not proved.
@@ -89,7 +91,10 @@ These are only tested.
 
 - How soon a brood falls due and how large it is, how genes are dealt, and that eggs do sink and wake.
 - Who dies of a threat or of age, the seasons and their food, the two cores a year, the lines' names,
-  who counts as a descendant, the era's total of stars, the counts of buried eggs, and the advice.
+  who counts as a descendant, the era's total of stars, and the counts of buried eggs.
+- The rest of the advice and of the clues' words. That includes which summer and which step the advice
+  picks, and that it does count on a tested line, or on one from a layer that suits.
+- That a seed and its moves go on giving the same eggs, fleas, stars and save.
 - The balance, by scripted players on a few seeds: doing nothing loses every hard summer, an ancestor
   saves any single threat, and breeding can win all twelve stars.
 - That each control makes the move that it names, on the right line, and that the clock only passes
@@ -105,6 +110,9 @@ These are only tested.
   eggs keep for ever, even into the next era. Jars don't.
 - Most resting eggs in the fountain float away, and the rest sink into that year's layer. Spring wakes
   some from the two layers just below, but never an ancestor from the old mud.
+- A later era's descendants are made up afresh, and not bred from your eggs, since the quiet years are
+  meant to leave them soft.
+- A weak layer's eggs can still be cored and hatched. A layer with no eggs isn't weak.
 - Winter kills every flea in the fountain and takes no time. A jar holds three resting eggs, and one
   that's left unfed dies out from old age. New males rinse out a jar's eggs.
 - The game is saved in the browser after each move, and reopens paused. Days don't pass in a hidden
