@@ -94,6 +94,7 @@ These are only tested.
   who counts as a descendant, the era's total of stars, and the counts of buried eggs.
 - The rest of the advice and of the clues' words. That includes which summer and which step the advice
   picks, and that it does count on a tested line, or on one from a layer that suits.
+- How the points that a flea is short add up over several threats.
 - That a seed and its moves go on giving the same eggs, fleas, stars and save.
 - The balance, by scripted players on a few seeds: doing nothing loses every hard summer, an ancestor
   saves any single threat, and breeding can win all twelve stars.

@@ -111,6 +111,9 @@ fn has_known(layer: Layer, threats: Levels) -> Bool {
 }
 
 fn missing_test(jar: Jar, threats: Levels) -> Threat? {
+  claim (result is none)
+    == every threat: Threat { threats.against(threat) == 0 or jar.tested.has(threat) }
+
   threats_in(threats).first_where(threat => jar.known(threat) is none)
 }
 
