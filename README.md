@@ -24,6 +24,26 @@ A summer earns a star if 40 fleas are alive through its last week, and a second 
 descendants or their children. After six summers you can return in a later era, when the eggs that
 you left are the ancestors. The note above the jars suggests a next step, and "How to play" has more.
 
+## The stud book
+
+The book lists every line that has hatched: those in jars in shelf order, and then the rest, newest
+first. Choosing one draws her family tree, back to her grandparents. The days stop while it's open.
+Entries outlast emptied jars, eras and reloads, and only a new fountain clears them. A save from
+before there was a book starts it with the lines in its jars.
+
+- **Gene copies** read as her stronger and then her weaker, each from the lowest to the highest that
+  it could be, as in "8 and 0–1". An egg from an old or a quiet layer has two equal copies. One from
+  your own layers, or a parent with no entry, could have any pair. A bred line has one from each
+  parent, and a test's score is her stronger. Knowledge passes only down the family.
+- **A score that's worked out** isn't a test. It looks different, and release still needs a real one.
+- **The chance of a cross** is that of an egg being at most one point short of a summer, with every
+  copy at its lowest and again at its highest. It's in whole percents, with halves rounded up. A jar
+  shows it for each father, for whichever hard summer you pick: at first the next, or else the last.
+- **The advice** gives one step, with names, and a cross comes with its chance. Once the coming summer
+  is provided for, it works toward later ones, and still says when to release. It asks for no test
+  whose score the book knows, unless release needs one. If a step needs a jar and none is free, it
+  names one to empty, which is never the only living line that's known to bear a summer to come.
+
 ## The rules that it keeps
 
 These are proved of the moves on a `Game`, which are what the page calls, for every call that returns.
