@@ -2,11 +2,13 @@
 import json { Json }
 import random { Rng }
 import ./census { Census, Outcome, outcome_of, take_census }
+import ./entry { Entry, entry_of }
 import ./fountain { Fountain, has_sunk_from, has_woken }
 import ./genes { Genes, Levels, Threat, Year }
 import ./history { quiet_years }
 import ./jar { Jar, Source, Visitors, gains_nothing, has_lived_a_day, has_lost_egg }
 import ./mud { Column, follows }
+import ./names { hatching_order, line_name }
 import ./refusal { Refusal }
 import ./seasons { Day, Season, days_in_year, forecast, season_of, threats_on, years_in_era }
 import ./water { has_bred, has_spared, only_gains }
@@ -14,11 +16,6 @@ import ./water { has_bred, has_spared, only_gains }
 pub const jar_count = 5
 pub const cores_in_year = 2
 const dry_years = 77
-
-const line_names: List<Text> = [
-  "Agnes", "Berta", "Clara", "Dido", "Edda", "Flora", "Greta", "Hilda", "Ines", "Juno", "Kira",
-  "Lotte", "Mabel", "Nell", "Orla", "Pia", "Rosa", "Sabine", "Thea", "Una", "Vera", "Wilma",
-]
 
 // A jar's place on the bench.
 pub type Slot = Int where 0 <= it < jar_count
@@ -39,6 +36,9 @@ pub type Game {
   pub readonly day: Day = 0,
   // There's one for each day of this era that has passed.
   pub readonly censuses: List<Census> = [],
+  // The stud book's entries for the lines that have left their jars. The rest are read off the
+  // jars.
+  former_lines: List<Entry> = [],
 } where jars.size == jar_count and summers.size == years_in_era and 0 <= year_number <= years_in_era
   // No move can rewrite the mud's past.
   claim every pub method { follows(old @fountain.mud, @fountain.mud) }
@@ -123,6 +123,8 @@ pub type Game {
       }
     }
   }
+  // The stud book loses nothing, and only those two moves write in it, as a line leaves her jar.
+  claim every pub method except [empty_jar, begin_next_era] { @former_lines == old @former_lines }
 
 pub Game is Json
 
@@ -133,6 +135,7 @@ spec fn Game.has_daily_censuses(self) -> Bool {
 pub fn Game.new(seed: u32) -> Game {
   claim result.phase() == :dry and result.has_daily_censuses()
   claim result.fountain.water.fleas.is_empty() and result.jars.all(jar => jar is none)
+  claim result.former_lines.is_empty()
 
   var rng = random.new(seed)
   Game { seed, fountain: Fountain(edit rng), jars: empty_bench(), summers: forecast(edit rng) }
@@ -303,7 +306,11 @@ pub fn Game.begin_next_era(edit self) {
   // Every egg keeps, whether it's in the mud or in a core.
   claim @fountain.mud.eggs[..old @fountain.mud.eggs.size] == old @fountain.mud.eggs
 
+  // So does every entry in the stud book.
+  claim if old @phase() == :over { @former_lines == old @former_lines + old @entries_in_jars() }
+
   if @phase() != :over { return }
+  @former_lines += @entries_in_jars()
   var rng = @next_rng()
   @fountain.pass_quiet_years(edit rng)
   @summers = forecast(edit rng)
@@ -404,9 +411,7 @@ fn Game.free_slot(self) -> Slot {
 }
 
 fn Game.start_line(edit self, slot: Slot, take source: Source, genes: Genes) {
-  name = line_names[@lines_hatched % line_names.size]
-  round = @lines_hatched / line_names.size + 1
-  @jars[slot] = Jar(if round == 1 { name } else { "{name} {round}" }, source, genes)
+  @jars[slot] = Jar(line_name(@lines_hatched), source, genes)
   @lines_hatched += 1
 }
 
@@ -544,5 +549,21 @@ pub fn Game.empty_jar(edit self, slot: Slot) {
   claim @jars[slot] is none
   claim every other, jar in old @jars { other == slot or identical(@jars[other], jar) }
 
+  // Her entry stays in the stud book, with all the others.
+  claim @former_lines
+    == if old @jars[slot] is some(jar) {
+      old @former_lines + [entry_of(jar, @fountain.mud)]
+    } else {
+      old @former_lines
+    }
+
+  if @jars[slot] is some(jar) { @former_lines.push(entry_of(jar, @fountain.mud)) }
   @jars[slot] = none
+}
+
+fn Game.entries_in_jars(self) -> List<Entry> { @lines().map(jar => entry_of(jar, @fountain.mud)) }
+
+// The stud book's entries as it lists them: the shelf's first, and then the rest, newest first.
+pub fn Game.entries(self) -> List<Entry> {
+  @entries_in_jars() + @former_lines.sorted_by(entry => hatching_order(entry.name)).reversed()
 }

@@ -123,14 +123,21 @@ test "breeding the descendants with their ancestors can earn every star" {
   expect play_era(u32(seed), :breed) == [2, 2, 2, 2, 2, 2]
 }
 
+// The save that was written before there was a stud book, which is the last thing in one.
+pub fn older_save(game: Game) -> Text {
+  save = json.encode(game)
+  (rest, _) = save.cut_text(`,"former_lines":`)
+  rest + "}"
+}
+
 // A save holds every egg, flea and census. So these change if the rules, the luck or its format do.
-test "the same seed and moves give the same save as they always have" {
+test "the same seed and moves give the same save as they always have, but for the book" {
   (style, digest) = each(
     (Style.watch, "a537b05c545995d4"),
     (Style.release_ancestors, "bab989bb8bb00202"),
     (Style.breed, "0691da75cd2c315b"),
   )
 
-  saves = json.encode(played(0, style, 359)) + json.encode(come_back(0, style))
+  saves = older_save(played(0, style, 359)) + older_save(come_back(0, style))
   expect codec.hex(sha256(saves)[..8]) == digest
 }
