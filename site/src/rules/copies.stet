@@ -1,0 +1,89 @@
+// What can be told of a line's two copies of each gene, from her parentage and her tests.
+import ./genes { Genes, Level, Threat, top_level }
+
+// A line's two copies of one gene.
+pub data Pair { stronger: Level, weaker: Level }
+
+pub fn pair_of(genes: Genes, threat: Threat) -> Pair {
+  (first, second) = (genes.from_mother.against(threat), genes.from_father.against(threat))
+  Pair { stronger: max(first, second), weaker: min(first, second) }
+}
+
+const any_pair = all_pairs()
+
+fn all_pairs() -> List<Pair> {
+  var pairs = List<Pair>()
+  for stronger in 0..=top_level {
+    for weaker in 0..=stronger { pairs.push(Pair { stronger, weaker }) }
+  }
+
+  pairs
+}
+
+// Every pair that a line could have. Their lowest and highest wouldn't do, since a mother with
+// 8 and 1 can't pass on a 5.
+pub type Possible { pairs: List<Pair> }
+
+pub fn anything() -> Possible { Possible { pairs: any_pair } }
+
+pub fn purebred() -> Possible {
+  Possible { pairs: any_pair.filter(pair => pair.stronger == pair.weaker) }
+}
+
+// She has one copy from each parent.
+pub fn bred_from(mother: Possible, father: Possible) -> Possible {
+  (hers, his) = (mother.passed_on(), father.passed_on())
+  Possible {
+    pairs: any_pair.filter(pair => {
+      (hers[pair.stronger] and his[pair.weaker]) or (his[pair.stronger] and hers[pair.weaker])
+    }),
+  }
+}
+
+// Whether she could pass on each level.
+fn Possible.passed_on(self) -> List<Bool> {
+  List.filled_by(top_level + 1, level => {
+    @pairs.any(pair => pair.stronger == level or pair.weaker == level)
+  })
+}
+
+// A test's score is her stronger copy.
+pub fn Possible.given(self, score: Level?) -> Possible {
+  Possible { pairs: @pairs.filter(pair => score is none or score == pair.stronger) }
+}
+
+// Each of a line's two copies of a gene, at the lowest and the highest that it could be.
+pub data Bounds { lowest: Pair, highest: Pair }
+
+// Only a save that was edited by hand can leave no pair possible, and then nothing is known.
+pub fn Possible.bounds(self) -> Bounds {
+  (stronger, weaker) = (@pairs.map(pair => pair.stronger), @pairs.map(pair => pair.weaker))
+  Bounds {
+    lowest: Pair { stronger: stronger.min() else 0, weaker: weaker.min() else 0 },
+    highest: Pair { stronger: stronger.max() else top_level, weaker: weaker.max() else top_level },
+  }
+}
+
+// The score that a test would give, if it could give only one.
+pub fn Bounds.score(self) -> Level? {
+  if @lowest.stronger == @highest.stronger { @lowest.stronger } else { none }
+}
+
+// Such as "8 and 0–1".
+pub fn Bounds.text(self) -> Text {
+  "{span(@lowest.stronger, @highest.stronger)} and {span(@lowest.weaker, @highest.weaker)}"
+}
+
+pub fn span(low: Int, high: Int) -> Text {
+  if low == high { "{low}" } else { "{low}–{high}" }
+}
+
+pub data Copies { heat: Bounds, fish: Bounds, salt: Bounds }
+
+pub fn Copies.against(self, threat: Threat) -> Bounds {
+  match threat {
+    :heat => @heat
+    :fish => @fish
+    :salt => @salt
+  }
+}

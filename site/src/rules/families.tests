@@ -1,0 +1,62 @@
+// The family that the stud book's tests share, reared in a real game.
+import json
+import ./game { Game, Slot }
+import ./genes { Level, Levels, Threat }
+import ./mud { Egg }
+import ./players { played }
+import ./samples { purebred }
+
+pub const heat_and_fish = Levels { heat: 7, fish: 7 }
+
+pub fn wait_days(edit game: Game, days: Int) {
+  for _ in 0..days {
+    game.begin_year()
+    game.pass_day()
+  }
+}
+
+// Hatches a line with those scores, from an egg that's slipped into that layer.
+pub fn hatch_made_up(edit game: Game, scores: Levels, layer: Size) -> Slot {
+  mud = game.fountain.mud
+  egg = Egg { genes: purebred(scores, mud.layers[layer].year), layer, column: 0, stage: :cored }
+  id = mud.eggs.size
+  save = json.encode(game).replace(json.encode(mud.eggs), json.encode(mud.eggs + [egg]))
+  game = json.decode<Game>(save)
+  game.hatch(id)
+}
+
+// Hatches an egg from that cross, and returns her jar's place.
+pub fn breed(edit game: Game, mother: Str, father: Str) -> Slot {
+  slot = game.slot_of(mother)
+  game.bring_males(slot, game.slot_of(father))
+  while game.jars[slot]?.eggs.is_empty() == true { wait_days(edit game, 1) }
+  game.hatch_from_jar(slot)
+}
+
+pub fn test_line(edit game: Game, name: Str, threats: [Threat]) {
+  slot = game.slot_of(name)
+  for threat in threats {
+    while (game.jars[slot]?.count() else 0) < 8 { wait_days(edit game, 1) }
+    game.run_test(slot, threat)
+  }
+}
+
+// Agnes, Berta and Dido are from old layers. Clara is Agnes × Berta, and Edda is Dido × Berta. They
+// fill the shelf in the order of their names, and none has had a test. The fifth summer brings heat
+// and fish. `salt` is the founders' score for that.
+pub fn untested_family(days_before: Int = 1, salt: Level = 0) -> Game {
+  var game = played(2, :watch, days_before)
+  _ = hatch_made_up(edit game, Levels { heat: 8, fish: 0, salt }, 1)
+  _ = hatch_made_up(edit game, Levels { heat: 1, fish: 2, salt }, 5)
+  _ = breed(edit game, "Agnes", "Berta")
+  _ = hatch_made_up(edit game, Levels { heat: 0, fish: 7, salt }, 2)
+  _ = breed(edit game, "Dido", "Berta")
+  game
+}
+
+// The three founders have been tested for heat and fish.
+pub fn family(days_before: Int = 1, salt: Level = 0) -> Game {
+  var game = untested_family(days_before: days_before, salt: salt)
+  for name in ["Agnes", "Berta", "Dido"] { test_line(edit game, name, [:heat, :fish]) }
+  game
+}
