@@ -1,7 +1,8 @@
 // The stud book, with what its entries tell of each line's genes.
+import ./chance { Chance, chance_to_bear }
 import ./copies { Copies, Possible, anything, bred_from, purebred }
 import ./entry { Entry }
-import ./genes { Threat }
+import ./genes { Levels, Threat }
 import ./names { hatching_order }
 
 // What each line could have of each gene, by her name.
@@ -40,4 +41,23 @@ pub fn Book.copies(self, name: Str) -> Copies {
     fish: look_up(@fish, name).bounds(),
     salt: look_up(@salt, name).bounds(),
   }
+}
+
+pub fn Book.chance(self, mother: Str, father: Str, threats: Levels) -> Chance {
+  chance_to_bear(@copies(mother), @copies(father), threats)
+}
+
+// The entries of those lines and of all their forebears, elders first.
+pub fn families_of(names: [Text], entries: [Entry]) -> List<Entry> {
+  var wanted = Set.of(names), found = List<Entry>()
+  for entry in reverse entries.sorted_by(entry => hatching_order(entry.name)) {
+    if not wanted.has(entry.name) { continue }
+    found.push(entry)
+    if entry.source is :bred(mother, father) {
+      wanted.add(mother)
+      wanted.add(father)
+    }
+  }
+
+  found.reversed()
 }

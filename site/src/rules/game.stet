@@ -1,6 +1,7 @@
 // A whole game, and the moves that a player can make in it.
 import json { Json }
 import random { Rng }
+import ./book { Book, families_of }
 import ./census { Census, Outcome, outcome_of, take_census }
 import ./entry { Entry, entry_of }
 import ./fountain { Fountain, has_sunk_from, has_woken }
@@ -176,6 +177,15 @@ pub fn Game.next_summer(self) -> Int? {
   }
 
   none
+}
+
+pub fn Game.hard_summers(self) -> List<Int> {
+  List.filled_by(years_in_era, summer => summer).filter(summer => @summers[summer] != Levels {})
+}
+
+// The next hard summer, or else the last.
+pub fn Game.summer_to_breed_for(self) -> Int {
+  @hard_summers().first_where(summer => @outcome(summer) is none) else years_in_era - 1
 }
 
 pub fn Game.census(self) -> Census {
@@ -567,3 +577,12 @@ fn Game.entries_in_jars(self) -> List<Entry> { @lines().map(jar => entry_of(jar,
 pub fn Game.entries(self) -> List<Entry> {
   @entries_in_jars() + @former_lines.sorted_by(entry => hatching_order(entry.name)).reversed()
 }
+
+// The entries that bear on the jars' lines and their visitors, elders first.
+pub fn Game.bench_entries(self) -> List<Entry> {
+  names = @lines().flat_map(jar => [jar.name, jar.father_name()])
+  families_of(names, @former_lines + @entries_in_jars())
+}
+
+// As much of the book as the jars need, since the whole of it grows with every era.
+pub fn Game.bench_book(self) -> Book { Book(@bench_entries()) }
