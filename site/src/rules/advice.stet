@@ -1,9 +1,11 @@
 // A suggestion for what to do next. It goes only by what the player can see, so it never gives away
 // an untested line's genes.
+import ./breeding { Cross, Step, jar_to_empty, lack, next_step }
 import ./game { Game }
 import ./genes { Levels, Threat }
 import ./jar { Jar, fleas_per_test }
-import ./mud { Layer, Mud, Stage }
+import ./leads { Lead, ancestor_lead, has_sleeper }
+import ./prospects { Prospect, prospects }
 import ./seasons { describe, threats_in, years_in_era }
 
 // This many suited fleas are enough to refill the fountain.
@@ -34,87 +36,85 @@ fn plan_for(game: Game, summer: Int) -> Text {
   is_this_year = summer + 1 == game.year_number
   if is_this_year and game.count_ready(summer) >= good_start { return "The fountain looks ready." }
 
-  // An heir is worth more than an ancestor, unless the summer is too near to wait for her test.
-  hopefuls = game.lines().filter(jar => is_hopeful(game, jar, threats))
-  heirs = hopefuls.filter(jar => jar.genes.kin(game.home_year()) != :ancestor)
-  proven = hopefuls.filter(jar => missing_test(jar, threats) is none)
-  best = heirs.first_where(jar => missing_test(jar, threats) is none)
-    else (if is_this_year { proven.first() } else { none })
-    else heirs.first()
-    else proven.first()
-    else hopefuls.first()
-    else return how_to_find(game, threats)
-
-  if missing_test(best, threats) is some(threat) {
-    return how_to_test(best, threat, threats.against(threat))
+  bench = prospects(game)
+  bearer = best_bearer(bench, threats, is_this_year)
+  if is_this_year and bearer is some(line) { return how_to_release(game, line.jar, threats) }
+  step = next_step(game, bench, threats) else {
+    line = bearer else return how_to_give_up(game, bench, summer)
+    if not line.jar.is_fed { return sentence(how_to_revive(line.jar)) }
+    release = "{line.jar.name} can bear it. Release her line that spring"
+    later =
+      later_plan(game, bench, summer) else return "{release}, since only eggs outlast a winter."
+    return "{release}. {later}"
   }
 
-  if is_this_year {
-    if not best.is_fed and best.pour_refusal() is not none { return how_to_revive(best) }
-    return "{best.name} can bear it. Release her line soon, so that it has time to multiply."
+  room = how_to_make_room(game, bench, step, threats)
+  words = how_to_take(game, step, threats)
+  if bearer is some(ancestor) {
+    name = ancestor.jar.name
+    is_begun = step is :run_test(_, _) or (step is :cross(cross) and cross.is_made())
+    if is_begun { return "{sentence(words)}{room}" }
+    her_step = words.replace("cross {name} with", "cross her with")
+    return "{name} can bear it, which is worth one star. For two, {her_step}{room}"
   }
 
-  if not heirs.is_empty() {
-    if not best.is_fed { return how_to_revive(best) }
-    return "{best.name} can bear it. Release her line that spring, since only eggs outlast a winter."
-  }
-
-  how_to_cross(game, best)
-}
-
-// A line is hopeful if it was bred, or comes from a layer that knew these threats and isn't weak,
-// and no test has ruled it out.
-fn is_hopeful(game: Game, jar: Jar, threats: Levels) -> Bool {
-  // Until she has had each test, a line that was dug up needs a layer to speak for her.
-  claim if result and missing_test(jar, threats) is not none and jar.source is :dug_up(year) {
-    every i, layer in game.fountain.mud.layers {
-      if layer.year == year { is_good_lead(game.fountain.mud, i, threats) }
+  match step {
+    :find_match(_) => "{how_to_find(game, threats)}{room}"
+    :find_parent(_, _) if ancestor_lead(game, threats) is none => {
+      "{how_to_find(game, threats)} {sentence(words)}{room}"
     }
+    else => "{sentence(words)}{room}"
   }
+}
 
-  faced = threats_in(threats)
-  known_shortfall = faced.sum(threat => {
-    max(threats.against(threat) - (jar.known(threat) else threats.against(threat)), 0)
+// An heir is worth more than an ancestor, unless the summer is too near to wait for her test.
+fn best_bearer(bench: [Prospect], threats: Levels, is_this_year: Bool) -> Prospect? {
+  bench.filter(line => line.is_known_to_bear(threats)).min_by(line => {
+    is_too_new = line.jar.tested.is_empty() and line.jar.count() <= fleas_per_test
+    (is_this_year and is_too_new, not line.is_heir, not line.jar.is_fed, -line.sure.total())
   })
-
-  if jar.count() == 0 or known_shortfall > 1 { return false }
-  :dug_up(year) = jar.source else return true
-  if missing_test(jar, threats) is none { return true }
-  mud = game.fountain.mud
-  mud.layers.find_where(layer => layer.year == year) is some(at) and good_leads(mud, threats)[at]
 }
 
-// That layer met all of those threats, and isn't weak.
-spec fn is_good_lead(mud: Mud, layer: Int, threats: Levels) -> Bool {
-  not mud.is_weak(layer) and every threat: Threat {
-    mud.layers[layer].threats.against(threat) >= threats.against(threat)
+fn how_to_release(game: Game, jar: Jar, threats: Levels) -> Text {
+  if jar.tested.is_empty() {
+    // Any test will do, so it may as well be one that tells something.
+    copies = game.bench_book().copies(jar.name)
+    threat = (threats_in(threats) + Threat.all).min_by(it => copies.against(it).score() is not none)
+      else panic("there are three threats")
+    return "{jar.name} can bear it, but release needs a real test. {sentence(how_to_test(jar, threat))}"
   }
+
+  if not jar.is_fed and jar.pour_refusal() is not none { return sentence(how_to_revive(jar)) }
+  "{jar.name} can bear it. Release her line soon, so that it has time to multiply."
 }
 
-// An ancestor's egg from such a layer is at that stage.
-spec fn has_sleeper(game: Game, threats: Levels, stage: Stage) -> Bool {
-  any egg in game.fountain.mud.eggs {
-    egg.stage == stage
-      and egg.layer < game.fountain.home_layer()
-      and is_good_lead(game.fountain.mud, egg.layer, threats)
+fn how_to_give_up(game: Game, bench: [Prospect], summer: Int) -> Text {
+  verdict = "No old egg is a match for that, and no cross is known to give one."
+  later = later_plan(game, bench, summer) else return verdict
+  "{verdict} {later}"
+}
+
+// A step for the first of the later summers that needs one. If that has to wait for cores, another
+// summer's can go ahead.
+fn later_plan(game: Game, bench: [Prospect], after: Int) -> Text? {
+  var waiting: Text? = none
+  for summer in after + 1..years_in_era {
+    (year, threats) = (game.year_of(summer), game.summers[summer])
+    step = next_step(game, bench, threats) else {
+      if best_bearer(bench, threats, false) is some(line) and not line.jar.is_fed {
+        return "For {year}, {how_to_revive(line.jar)}"
+      }
+
+      continue
+    }
+
+    room = how_to_make_room(game, bench, step, threats)
+    plan = "For {year}, {how_to_take(game, step, threats)}{room}"
+    if not step.waits_for_cores(game) { return plan }
+    if waiting is none { waiting = plan }
   }
-}
 
-// Whether each layer is worth trying against those threats.
-fn good_leads(mud: Mud, threats: Levels) -> List<Bool> {
-  is_weak = mud.weak_layers()
-  List.filled_by(mud.layers.size, i => not is_weak[i] and has_known(mud.layers[i], threats))
-}
-
-fn has_known(layer: Layer, threats: Levels) -> Bool {
-  Threat.all.all(threat => layer.threats.against(threat) >= threats.against(threat))
-}
-
-fn missing_test(jar: Jar, threats: Levels) -> Threat? {
-  claim (result is none)
-    == every threat: Threat { threats.against(threat) == 0 or jar.tested.has(threat) }
-
-  threats_in(threats).first_where(threat => jar.known(threat) is none)
+  waiting
 }
 
 fn how_to_find(game: Game, threats: Levels) -> Text {
@@ -123,16 +123,9 @@ fn how_to_find(game: Game, threats: Levels) -> Text {
   claim result.starts_with("No old egg")
     == not (has_sleeper(game, threats, :cored) or has_sleeper(game, threats, :buried))
 
-  mud = game.fountain.mud
-  home = game.fountain.home_layer()
-  is_lead = good_leads(mud, threats)
-  sleepers = mud.eggs.filter(egg => egg.layer < home and is_lead[egg.layer])
-  if sleepers.any(egg => egg.stage == :cored) {
+  lead = ancestor_lead(game, threats) else return "No old egg is a match for that."
+  if lead.is_cored {
     return "Read the clues in your cores, and hatch an egg from a layer that knew {describe(threats)}."
-  }
-
-  if not sleepers.any(egg => egg.stage == :buried) {
-    return "No old egg is a match for that. Cross your best lines, and test their daughters."
   }
 
   if game.cores_left == 0 {
@@ -142,36 +135,54 @@ fn how_to_find(game: Game, threats: Levels) -> Text {
   "The descendants have never met that, but their ancestors did. Click the mud to take a core."
 }
 
-fn how_to_test(jar: Jar, threat: Threat, level: Int) -> Text {
-  if jar.count() > fleas_per_test {
-    return "Test {jar.name} for {threat.name}. A score of {level} is safe."
-  }
-
-  if not jar.is_fed { return how_to_revive(jar) }
-  "Give {jar.name} a few days to clone herself, and then test her for {threat.name}."
-}
-
-fn how_to_revive(jar: Jar) -> Text { "Feed {jar.name}, or her line will die out." }
-
-fn how_to_cross(game: Game, ancestor: Jar) -> Text {
-  lines = game.lines()
-  for jar in lines {
-    visitors = jar.visitors else continue
-    if jar.name != ancestor.name and visitors.name != ancestor.name { continue }
-    if jar.eggs.is_empty() {
-      if jar.count() == 0 { continue }
-      return "{jar.name} will lay resting eggs once her jar is crowded or hungry."
+// This and the others that it calls have no capital, so that they can follow "For 2031, ".
+fn how_to_take(game: Game, step: Step, threats: Levels) -> Text {
+  match step {
+    :run_test(jar, threat) if jar.count() > fleas_per_test => {
+      "{how_to_test(jar, threat)} A score of {threats.against(threat)} is safe."
     }
-
-    return "Hatch one of the eggs in {jar.name}'s jar, to see what the cross has given."
+    :run_test(jar, threat) => how_to_test(jar, threat)
+    :cross(cross) => how_to_cross(cross)
+    :find_match(lead) => "{how_to_get(game, lead, "an egg")}."
+    :find_parent(lead, threat) =>
+      "{how_to_get(game, lead, "an egg")}, a layer that knew {threat.name}."
+    :find_descendant(lead) => "{how_to_get(game, lead, "a descendant")} to cross with."
   }
-
-  partners = lines.filter(jar => jar.count() > 0 and jar.genes.kin(game.home_year()) != :ancestor)
-  step = if partners.first() is some(heir) {
-    "cross her with {heir.name}"
-  } else {
-    "hatch a descendant from {game.home_year()} to cross her with"
-  }
-
-  "{ancestor.name} can bear it, which is worth one star. For two, {step}."
 }
+
+fn how_to_get(game: Game, lead: Lead, egg: Str) -> Text {
+  if lead.is_cored { return "hatch {egg} from {lead.year}" }
+  if game.cores_left > 0 { return "take a core, to find {egg} from {lead.year}" }
+  "wait for next spring's cores, to find {egg} from {lead.year}"
+}
+
+fn how_to_test(jar: Jar, threat: Threat) -> Text {
+  if jar.count() > fleas_per_test { return "test {jar.name} for {threat.name}." }
+  if not jar.is_fed { return how_to_revive(jar) }
+  "give {jar.name} a few days to clone herself, and then test her for {threat.name}."
+}
+
+fn how_to_revive(jar: Jar) -> Text { "feed {jar.name}, or her line will die out." }
+
+fn how_to_cross(cross: Cross) -> Text {
+  mother = cross.mother.name
+  if cross.has_eggs() { return "hatch one of the eggs in {mother}'s jar." }
+  if cross.is_made() {
+    return "{mother} will lay resting eggs once her jar is crowded or hungry."
+  }
+
+  odds = "An egg's chance of bearing {describe(cross.threats)} is {cross.chance.text()}."
+  "cross {mother} with {cross.father}. {odds}"
+}
+
+// This is empty unless the step hatches an egg and every jar is in use.
+fn how_to_make_room(game: Game, bench: [Prospect], step: Step, threats: Levels) -> Text {
+  mother = if step is :cross(cross) and cross.has_eggs() { some(cross.mother.name) } else { none }
+  needs_jar = mother is not none or step.lead()?.is_cored == true
+  if not needs_jar or game.jars.any(jar => jar is none) { return "" }
+  to_come = game.summers[(game.next_summer() else years_in_era)..]
+  spare = jar_to_empty(bench, to_come, threats, mother) else return ""
+  " To make room, first empty {spare.jar.name}'s jar."
+}
+
+fn sentence(words: Str) -> Text { words[..1].upper_ascii() + words[1..] }

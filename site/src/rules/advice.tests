@@ -1,5 +1,6 @@
 import json
 import ./history { clues }
+import ./mud { Layer }
 import ./players { Style, come_back, played }
 import ./samples { purebred }
 
@@ -164,7 +165,7 @@ test "a summer that was lost is no match for a later one" {
   }
 
   expect advice(game)
-    == "2203 brings heat and salt. No old egg is a match for that. Cross your best lines, and test their daughters."
+    == "2203 brings heat and salt. No old egg is a match for that. Hatch an egg from 1540, a layer that knew heat."
 }
 
 // The game that a save gives, once that part of it has been rewritten.

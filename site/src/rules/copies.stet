@@ -1,5 +1,5 @@
 // What can be told of a line's two copies of each gene, from her parentage and her tests.
-import ./genes { Genes, Level, Threat, top_level }
+import ./genes { Genes, Level, Levels, Threat, top_level }
 
 // A line's two copies of one gene.
 pub data Pair { stronger: Level, weaker: Level }
@@ -86,4 +86,9 @@ pub fn Copies.against(self, threat: Threat) -> Bounds {
     :fish => @fish
     :salt => @salt
   }
+}
+
+// The lowest that each of her scores could be.
+pub fn Copies.least_scores(self) -> Levels {
+  Levels { heat: @heat.lowest.stronger, fish: @fish.lowest.stronger, salt: @salt.lowest.stronger }
 }

@@ -26,6 +26,15 @@ pub fn Levels.against(self, threat: Threat) -> Level {
   }
 }
 
+// Just that one of them, with the others at 0.
+pub fn Levels.only(self, threat: Threat) -> Levels {
+  match threat {
+    :heat => Levels { heat: @heat }
+    :fish => Levels { fish: @fish }
+    :salt => Levels { salt: @salt }
+  }
+}
+
 pub fn Levels.total(self) -> Int { @heat + @fish + @salt }
 
 // A flea has two copies of each gene. Her roots are the years of the oldest and the newest of the

@@ -1,0 +1,86 @@
+// How the advice sizes up the lines on the bench. It goes by the stud book and the layers' clues.
+import ./book { Book }
+import ./copies { Bounds, Copies }
+import ./entry { Entry }
+import ./game { Game }
+import ./genes { Level, Levels, Threat, top_level }
+import ./jar { Jar }
+import ./leads { promise_of }
+import ./mud { Mud }
+import ./seasons { threats_in }
+
+// Her scores are at least `sure`, and there's reason to think that they could be `hoped`. An heir
+// is a descendant or a child of both, and so can earn the second star.
+pub data Prospect { jar: Jar, is_heir: Bool, sure: Levels, hoped: Levels }
+
+pub fn prospects(game: Game) -> List<Prospect> {
+  entries = game.bench_entries()
+  book = Book(entries)
+  hopes = hopes_of(entries, book, game.fountain.mud)
+  game.lines().map(jar => {
+    Prospect {
+      jar,
+      is_heir: jar.genes.kin(game.home_year()) != :ancestor,
+      sure: book.copies(jar.name).least_scores(),
+      hoped: hopes[jar.name],
+    }
+  })
+}
+
+// The book allows an untested line any score, but it's only worth looking for one that her layer or
+// her parents had. A parent with no entry might have had anything.
+fn hopes_of(elders_first: [Entry], book: Book, mud: Mud) -> Map<Text, Levels> {
+  anything = Levels { heat: top_level, fish: top_level, salt: top_level }
+  var hopes = Map<Text, Levels>()
+  for entry in elders_first {
+    promise = match entry.source {
+      :dug_up(year) => promise_of(mud, year)
+      :bred(mother, father) =>
+        best_of(hopes.get(mother) else anything, hopes.get(father) else anything)
+    }
+
+    hopes[entry.name] = within(book.copies(entry.name), promise)
+  }
+
+  hopes
+}
+
+fn within(copies: Copies, promise: Levels) -> Levels {
+  Levels {
+    heat: nearest_score(copies.heat, promise.heat),
+    fish: nearest_score(copies.fish, promise.fish),
+    salt: nearest_score(copies.salt, promise.salt),
+  }
+}
+
+fn nearest_score(bounds: Bounds, level: Level) -> Level {
+  max(bounds.lowest.stronger, min(level, bounds.highest.stronger))
+}
+
+pub fn best_of(first: Levels, second: Levels) -> Levels {
+  Levels {
+    heat: max(first.heat, second.heat),
+    fish: max(first.fish, second.fish),
+    salt: max(first.salt, second.salt),
+  }
+}
+
+pub fn Prospect.is_alive(self) -> Bool { @jar.count() > 0 }
+
+pub fn Prospect.is_known_to_bear(self, threats: Levels) -> Bool {
+  @is_alive() and can_bear(@sure, threats)
+}
+
+pub fn can_bear(scores: Levels, threats: Levels) -> Bool {
+  max(threats.heat - scores.heat, 0)
+      + max(threats.fish - scores.fish, 0)
+      + max(threats.salt - scores.salt, 0)
+    <= 1
+}
+
+// A test that could show her to be better than she's known to be.
+pub fn Prospect.open_test(self, threats: Levels) -> Threat? {
+  threats_in(threats).first_where(threat => {
+    @sure.against(threat) < min(@hoped.against(threat), threats.against(threat))
+  })
+}
