@@ -81,7 +81,9 @@ main { display: grid; grid-template-columns: minmax(0, 1fr) 440px; gap: 16px; al
 @media (max-width: 620px) {
   .page { padding: 0 8px 16px; }
   .page > header { gap: 2px 6px; padding: 6px 0; }
-  h1 { font-size: 1.4rem; }
+  h1 { flex: 1; font-size: 1.15rem; line-height: 1; }
+  .page > header > button { padding-inline: 6px; }
+  .page > header > button svg { display: none; }
   .date { flex: 1; font-size: 0.95rem; }
   .clock { flex-basis: 100%; order: 1; }
 }

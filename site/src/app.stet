@@ -13,6 +13,7 @@ import ./views/cards { Cards }
 import ./views/clock { Clock }
 import ./views/help { Help }
 import ./views/scene { Scene }
+import ./views/stud_book { StudBook }
 import ./views/tray { Tray }
 
 // A line or a whole fountain is thrown away only once the player has said yes.
@@ -38,6 +39,7 @@ view Page() {
     <header>
       <h1>"Sleepers in the Fountain"</h1>
       <Clock/>
+      <StudBook/>
       <Help/>
     </header>
     if session.is_save_unreadable {

@@ -27,9 +27,12 @@ pub var speed = Speed.paused
 pub var revision = 0
 
 pub var is_reading_help = false
+pub var is_reading_book = false
 var is_in_view = true
 var open_questions = 0
-live is_attending = @is_in_view and not @is_reading_help and @open_questions == 0
+
+live is_attending =
+  @is_in_view and not (@is_reading_help or @is_reading_book) and @open_questions == 0
 
 // The jar that's under the lens.
 pub var chosen: Slot = 0
@@ -45,6 +48,7 @@ pub fn start_over() {
 
 pub fn set_speed(wanted: Speed) { @speed = wanted }
 pub fn show_help(is_shown: Bool) { @is_reading_help = is_shown }
+pub fn show_book(is_shown: Bool) { @is_reading_book = is_shown }
 pub fn choose(slot: Slot) { @chosen = slot }
 
 // Asks before something is thrown away. No days pass meanwhile, since Pause is out of reach.

@@ -11,7 +11,7 @@ h3 { display: flex; flex-wrap: wrap; align-items: baseline; gap: 0 8px; font: 1.
 .pips i { flex: 1; height: 10px; border-radius: 2px; background: var(--accent); }
 .pips .lit { background: var(--threat); }
 
-.care { display: grid; grid-column: 1 / -1; gap: 8px; }
+.care { display: grid; grid-template-columns: minmax(0, 1fr); grid-column: 1 / -1; gap: 8px; }
 .breeding { display: grid; grid-template-columns: auto minmax(0, 1fr) 7.4em; align-items: center; gap: 10px; }
 .breeding select { width: 100%; }
 .parting { display: flex; align-items: center; gap: 8px; min-height: 34px; }

@@ -1,7 +1,8 @@
 // Small views that the fountain and the jars share.
 import icons { Icon }
 import ../rules/census { stars_in_summer }
-import ../rules/genes { Threat }
+import ../rules/copies { Bounds }
+import ../rules/genes { Level, Threat }
 import ../rules/water { Water, crowded_percent, hungry_below }
 
 pub view ThreatIcon(threat: Threat) {
@@ -12,6 +13,19 @@ pub view ThreatIcon(threat: Threat) {
       :salt => <Icon name={icons.sparkles}/>
     }
   </span>
+}
+
+// A tested score is solid, and one that the stud book has worked out is in a dashed ring.
+pub view Score(threat: Threat, tested: Level?, bounds: Bounds) {
+  if tested is some(level) {
+    <b class="score tested {threat.name}"><span class="sr-only">"tested "</span>"{level}"</b>
+  } else if bounds.score() is some(level) {
+    <em class="score worked-out {threat.name}">
+      <span class="sr-only">"worked out "</span>"{level}"
+    </em>
+  } else {
+    <span class="score muted"><span class="sr-only">"untested"</span></span>
+  }
 }
 
 pub view Stars(count: Int) {
