@@ -37,18 +37,26 @@ live is_attending =
 // The jar that's under the lens.
 pub var chosen: Slot = 0
 
+// The summer that crosses are judged by. A year that was picked in another era no longer counts.
+var picked_year: Int? = none
+pub live judged_summer =
+  @game.hard_summers().first_where(summer => @game.year_of(summer) == @picked_year)
+    else @game.summer_to_breed_for()
+
 fn new_game() -> Game { Game(u32(Random.below(1_000_000_000))) }
 
 pub fn start_over() {
   @saved.set(new_game())
   @revision += 1
   @chosen = 0
+  @picked_year = none
   @is_reading_help = false
 }
 
 pub fn set_speed(wanted: Speed) { @speed = wanted }
 pub fn show_help(is_shown: Bool) { @is_reading_help = is_shown }
 pub fn show_book(is_shown: Bool) { @is_reading_book = is_shown }
+pub fn judge_by(summer: Int) { @picked_year = @game.year_of(summer) }
 pub fn choose(slot: Slot) { @chosen = slot }
 
 // Asks before something is thrown away. No days pass meanwhile, since Pause is out of reach.

@@ -5,8 +5,10 @@ import ../art/glassware { draw_empty_jar, draw_jar, draw_lens, jar_width, lens_w
 import ../art/pen { animate }
 import ../art/school { School }
 import ../rules/game { Slot }
+import ../rules/genes { Threat }
 import ../session
 import ./line { Line }
+import ./parts { ThreatIcon }
 
 const slots: List<Slot> = [0, 1, 2, 3, 4]
 
@@ -54,6 +56,15 @@ view JarOnShelf(slot: Slot) {
   ></canvas>
   <span class="jar-label">
     if @jar is some(jar) { "{jar.name} " <small>"{jar.count()}"</small> } else { "Empty" }
+  </span>
+  <span class="jar-scores">
+    for threat in Threat.all {
+      if @jar?.known(threat) is some(level) {
+        <span class={threat.name}>
+          <ThreatIcon threat={threat}/><span class="sr-only">"{threat.name} "</span>"{level}"
+        </span>
+      }
+    }
   </span>
 }
 

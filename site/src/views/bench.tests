@@ -131,7 +131,7 @@ test "an arrow key in the list of fathers asks before it loses a cross's eggs or
   (days, eggs) = each((0, "No eggs yet"), (22, "Hatch 1 of 3"))
   tab = open_game(with_last_males(days))
   tab.press_in("Father of the resting eggs", "up")
-  expect tab.texts(css("option")) == ["Her own males", "Cross with Berta"]
+  expect tab.texts(css(".breeding option")) == ["Her own males", "Cross with Berta"]
   tab.click("Cancel")
   expect tab.value("Father of the resting eggs") == "Berta" and tab.is_visible(eggs)
 }

@@ -1,15 +1,19 @@
 // What's known of the line in one jar, and what can be done with it.
 import icons { Icon }
+import ../rules/book { Book }
+import ../rules/copies { Bounds }
 import ../rules/game { Slot }
 import ../rules/genes { Threat, top_level }
 import ../rules/jar { Jar, fleas_per_test }
+import ../rules/seasons { describe }
 import ../session
-import ./parts { Gauges, ThreatIcon }
+import ./parts { Gauges, Score, ThreatIcon }
 
 const hunger_tip = "Hunger brings resting eggs, but no clones will replace those who grow old"
 
 pub view Line(slot: Slot, jar: Jar) {
   live kin = jar.genes.kin(session.game.home_year())
+  live book = session.game.bench_book()
 
   <div class="portrait">
     <hgroup>
@@ -21,16 +25,19 @@ pub view Line(slot: Slot, jar: Jar) {
         }
       </p>
     </hgroup>
-    for threat in Threat.all { <Tolerance jar={jar} threat={threat}/> }
+    for threat in Threat.all {
+      <Tolerance jar={jar} threat={threat} bounds={@book.copies(jar.name).against(threat)}/>
+    }
   </div>
   <div class="care">
     <Gauges water={jar.water}/>
     <Breeding jar={jar}/>
+    <Chances jar={jar} book={@book}/>
     <Parting slot={slot} jar={jar}/>
   </div>
 }
 
-view Tolerance(jar: Jar, threat: Threat) {
+view Tolerance(jar: Jar, threat: Threat, bounds: Bounds) {
   <div class="tolerance {threat.name}">
     <span class="threat"><ThreatIcon threat={threat}/>{threat.label}</span>
     if jar.known(threat) is some(level) {
@@ -52,6 +59,7 @@ view Tolerance(jar: Jar, threat: Threat) {
           "Needs {fleas_per_test + 1} fleas"
         }
       </button>
+      if bounds.score() is not none { <Score threat={threat} tested={none} bounds={bounds}/> }
     }
   </div>
 }
@@ -86,6 +94,33 @@ view Breeding(jar: Jar) {
     >
       if jar.eggs.is_empty() { "No eggs yet" } else { "Hatch 1 of {jar.eggs.size}" }
     </button>
+  </div>
+}
+
+// These stand apart from the list of fathers, where a mere arrow key would bring new males.
+view Chances(jar: Jar, book: Book) {
+  live game = session.game
+  live threats = @game.summers[session.judged_summer]
+
+  <div class="chances">
+    <label>
+      "Chance that an egg bears"
+      <select value={session.judged_summer} on.change={session.judge_by(value)}>
+        for summer in @game.hard_summers() {
+          <option value={summer}>
+            "{@game.year_of(summer)}: {describe(@game.summers[summer])}"
+          </option>
+        }
+      </select>
+    </label>
+    <ul aria-label="Each father's chance">
+      for father in [jar.name] + @game.suitors(jar) {
+        <li aria-current={father == jar.father_name()}>
+          if father == jar.name { "Her own males " } else { "{father} " }
+          <b>{book.chance(jar.name, father, @threats).text()}</b>
+        </li>
+      }
+    </ul>
   </div>
 }
 
