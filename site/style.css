@@ -40,7 +40,8 @@ h2 { font-size: 1.15rem; font-weight: 500; }
 .date { font: 1.1rem var(--font-heading); font-variant-numeric: tabular-nums; }
 
 main { display: grid; grid-template-columns: minmax(0, 1fr) 440px; gap: 16px; align-items: start; }
-.outdoors, .indoors { display: grid; grid-template-columns: minmax(0, 1fr); gap: 10px; }
+.outdoors { display: grid; grid-template-columns: minmax(0, 1fr); gap: 10px; }
+.indoors { display: flex; flex-direction: column; gap: 10px; }
 
 .stage { position: relative; container-type: inline-size; }
 
@@ -48,7 +49,8 @@ main { display: grid; grid-template-columns: minmax(0, 1fr) 440px; gap: 16px; al
   display: flex;
   align-items: center;
   gap: 10px;
-  min-height: 56px;
+  /* There's room for four lines, so that the jars don't jump as the advice changes. */
+  min-height: 88px;
   padding: 6px 12px;
   border-radius: var(--radius);
   background: #efe3c6;
@@ -68,6 +70,12 @@ main { display: grid; grid-template-columns: minmax(0, 1fr) 440px; gap: 16px; al
 .kin-descendant { --kin: #a5ecf0; }
 .kin-mixed { --kin: #f9a8d4; }
 .kin-ancestor { --kin: #ffcf70; }
+
+/* Taking a core scrolls down to the cores, and the advice stays in view under the header. */
+@media (min-width: 981px) {
+  .advice { position: sticky; top: 52px; z-index: 1; box-shadow: 0 0 0 6px var(--background); }
+  .bench :is(button, input, select) { scroll-margin-top: 150px; }
+}
 
 @media (max-width: 980px) {
   main { grid-template-columns: minmax(0, 1fr); gap: 10px; }

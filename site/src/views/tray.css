@@ -1,4 +1,7 @@
-ol { margin: 0; padding: 0; list-style: none; max-height: 232px; overflow-y: auto; }
+ol { margin: 0; padding: 0; list-style: none; }
+.long { max-height: 228px; overflow-y: scroll; padding-inline-end: 4px; scrollbar-color: var(--gold) var(--muted); }
+.more { display: flex; align-items: center; justify-content: center; gap: 6px; padding-top: 5px; border-top: 1px solid var(--input); color: var(--gold); font-size: 0.92rem; line-height: 1.15; }
+.more :global(svg) { flex: none; }
 li { display: flex; align-items: center; gap: 10px; min-height: 35px; margin: 0; }
 
 /* The samples stack up into one glass tube. */

@@ -1,4 +1,5 @@
 // The eggs that cores have brought up, laid out by layer in the order that they lay in the mud.
+import icons { Icon }
 import ../art/strata { layer_color }
 import ../rules/history { clues, title }
 import ../rules/mud { Layer }
@@ -6,9 +7,16 @@ import ../session
 
 const most_eggs_drawn = 8
 
+// A list with more layers than this scrolls.
+const layers_in_view = 6
+
 pub view Tray() {
   live mud = session.game.fountain.mud
   live layer_clues = clues(@mud)
+  live listed = List
+    .filled_by(@mud.layers.size, i => (i, @mud.cored_from(i)))
+    .filter(((i, eggs)) => @mud.layers[i].past != :yours or not eggs.is_empty())
+  live is_long = @listed.size > layers_in_view
 
   <section id="tray" class="panel" aria-label="Your cores">
     <header>
@@ -17,14 +25,17 @@ pub view Tray() {
         "{session.game.cores_left.with_noun("core", "cores")} left this year"
       </p>
     </header>
-    <ol>
-      for i, layer in reverse @mud.layers key layer.year {
-        eggs = @mud.cored_from(i)
-        if layer.past != :yours or not eggs.is_empty() {
-          <Slice layer={layer} clue={@layer_clues[i]} eggs={eggs}/>
-        }
+    <ol class.long={@is_long} aria-label="Layers" tabindex={if @is_long { 0 } else { -1 }}>
+      for (i, eggs) in reverse @listed key @mud.layers[i].year {
+        <Slice layer={@mud.layers[i]} clue={@layer_clues[i]} eggs={eggs}/>
       }
     </ol>
+    if @is_long {
+      <p class="more">
+        <Icon name={icons.chevrons_down}/>
+        "{@listed.size} layers. Scroll the list for the oldest, back to {@mud.layers[0].year}."
+      </p>
+    }
   </section>
 }
 

@@ -111,3 +111,29 @@ test "a settling layer's clue loses its warning once enough hardy eggs have sunk
   wait(12s)
   expect tab.texts(css(".story small"))[0] == "Silt from a year of heat"
 }
+
+test "taking a core on a laptop shows the cores, and leaves the advice in view" {
+  tab = open_game(each(played(4, :watch, 1), played(2, :breed, 360)))
+  tab.resize(1366, 768)
+  tab.click(
+    if tab.is_visible("Return in 2199") {
+      "Take a core at spot 16"
+    } else {
+      "Take a core at spot 3"
+    }
+  )
+  wait(1s)
+  (header, advice) = (tab.bounding_box(css(".page > header")), tab.bounding_box(css(".advice")))
+  tray = tab.bounding_box(css("#tray"))
+  expect header.y + header.height <= advice.y + 0.5
+  expect advice.y + advice.height <= tray.y and tray.y + tray.height <= 768.5
+}
+
+test "a list of cores says so when it scrolls, and the keyboard reaches its oldest layer" {
+  expect open_page().count(css(".more")) == 0
+  tab = open_game(come_back(0, :watch))
+  expect tab.texts(css(".more")) == ["13 layers. Scroll the list for the oldest, back to 1410."]
+  tab.press_in(css("#tray ol"), "end")
+  wait(1s)
+  expect tab.bounding_box(css(".slice:last-child")).overlaps(tab.bounding_box(css("#tray ol")))
+}
