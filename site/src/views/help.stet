@@ -52,6 +52,18 @@ view Notes() {
     <dd>
       "A flea has two copies of each gene, and the stronger shows. An egg gets one from each parent by chance, so a mixed line's daughters differ. Test several."
     </dd>
+    <dt>"Book"</dt>
+    <dd>
+      "The stud book keeps every line that you've hatched, even once her jar is emptied. Choose one to see her family tree. For each threat it gives her stronger and weaker copy: “8 and 0–1” means that one is 8, and the other is 0 or 1. An egg from an old or a quiet layer has two equal copies, and testing a parent tells you about her offspring too. A score in a dashed ring is only worked out, and release still needs a real test."
+    </dd>
+    <dt>"Chance"</dt>
+    <dd>
+      "For each father, a jar shows the chance that an egg can bear the summer that you pick, which means being at most one point short in all. A range such as 50–100% means that the book doesn't know enough yet, and more tests may narrow it."
+    </dd>
+    <dt>"Advice"</dt>
+    <dd>
+      "The note with the feather gives one step at a time. Once the coming summer is provided for, it breeds for the later ones. The shelf shows each jar's tested scores."
+    </dd>
     <dt>"It's real"</dt>
     <dd>
       "Biologists have hatched water fleas from lake mud that's centuries old, and compared them with their living descendants. They call it resurrection ecology."
