@@ -113,15 +113,11 @@ test "a settling layer's clue loses its warning once enough hardy eggs have sunk
 }
 
 test "taking a core on a laptop shows the cores, and leaves the advice in view" {
-  tab = open_game(each(played(4, :watch, 1), played(2, :breed, 360)))
+  var game = played(2, :breed, each(0, 360))
+  game.begin_next_era()
+  tab = open_game(game)
   tab.resize(1366, 768)
-  tab.click(
-    if tab.is_visible("Return in 2199") {
-      "Take a core at spot 16"
-    } else {
-      "Take a core at spot 3"
-    }
-  )
+  tab.click("Take a core at spot 16")
   wait(1s)
   (header, advice) = (tab.bounding_box(css(".page > header")), tab.bounding_box(css(".advice")))
   tray = tab.bounding_box(css("#tray"))
