@@ -39,9 +39,10 @@ pub var chosen: Slot = 0
 
 // The summer that crosses are judged by. A year that was picked in another era no longer counts.
 var picked_year: Int? = none
-pub live judged_summer =
-  @game.hard_summers().first_where(summer => @game.year_of(summer) == @picked_year)
-    else @game.summer_to_breed_for()
+
+pub live judged_summer = @game.hard_summers()
+    .first_where(summer => @game.year_of(summer) == @picked_year)
+  else @game.summer_to_breed_for()
 
 fn new_game() -> Game { Game(u32(Random.below(1_000_000_000))) }
 

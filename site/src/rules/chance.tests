@@ -1,6 +1,7 @@
 import ./book { Book }
 import ./copies { Bounds, pair_of }
 import ./families { family, hatch_made_up, heat_and_fish, test_line }
+import ./follower { follow_era }
 import ./game { Game }
 import ./genes { Genes, Threat }
 import ./players { played }
@@ -59,7 +60,7 @@ fn gametes(genes: Genes) -> List<Levels> {
 }
 
 // A slow model, which makes all 64 eggs and asks each.
-pub fn true_ways(mother: Genes, father: Genes, threats: Levels) -> Int {
+fn counted_ways(mother: Genes, father: Genes, threats: Levels) -> Int {
   gametes(mother).sum(from_mother => {
     gametes(father)
       .count(from_father => Genes { ..mother, from_mother, from_father }.can_bear(threats))
@@ -71,7 +72,7 @@ test "known parents' chance is that of counting their eggs" (
   father: Genes,
   threats: Levels,
 ) {
-  ways = true_ways(mother, father, threats)
+  ways = counted_ways(mother, father, threats)
   expect chance_to_bear(exactly(mother), exactly(father), threats)
     == Chance { lowest: ways, highest: ways }
 }
@@ -88,4 +89,45 @@ test "the bench's book has all that the whole one has of its lines and their vis
 test "crosses are judged by the next hard summer, or else by the last" {
   (days, summer) = each((0, 1), (30, 1), (103, 1), (104, 2), (224, 4), (343, 5), (360, 5))
   expect played(2, :watch, days).summer_to_breed_for() == summer
+}
+
+// Checks the book against the genes of every line that `truth` has seen in a jar.
+fn check_book(game: Game, edit truth: Map<Text, Genes>) {
+  for jar in game.lines() { truth[jar.name] = jar.genes }
+  book = Book(game.entries())
+  expect game.entries().size == truth.size
+  for name, genes in truth {
+    for threat in Threat.all {
+      (shown, pair) = (book.copies(name).against(threat), pair_of(genes, threat))
+      expect shown.lowest.stronger <= pair.stronger <= shown.highest.stronger
+      expect shown.lowest.weaker <= pair.weaker <= shown.highest.weaker
+    }
+  }
+
+  (bench, threats) = (game.bench_book(), game.summers[game.day % 5 + 1])
+  for jar in game.lines() {
+    for father in [jar.name] + game.suitors(jar) {
+      chance = bench.chance(jar.name, father, threats)
+      expect chance == book.chance(jar.name, father, threats)
+      expect chance.lowest <= counted_ways(jar.genes, truth[father], threats) <= chance.highest
+    }
+  }
+}
+
+test "through two eras of breeding, the true copies and chances lie within the book's" {
+  set_time_limit(240s)
+  var game = Game(u32(each(0..4))), truth = Map<Text, Genes>()
+  for era in 0..2 {
+    // The second era has lines from the player's own layers, whose copies may differ.
+    for layer in [11, 10, 9][..era * 3] {
+      game.take_core(layer) catch _ {}
+      _ = game.hatch(game.fountain.mud.cored_from(layer).first() else continue)
+      check_book(game, edit truth)
+    }
+
+    follow_era(edit game, 4, (now, _) => check_book(now, edit truth))
+    game.begin_next_era()
+  }
+
+  expect game.entries().any(entry => entry.source is :dug_up(_) and not entry.is_purebred)
 }

@@ -34,3 +34,10 @@ pub fn entry_of(jar: Jar, mud: Mud) -> Entry {
     scores: Scores { heat: jar.known(:heat), fish: jar.known(:fish), salt: jar.known(:salt) },
   }
 }
+
+// The book never peeks, since it's made from entries alone, and untested genes don't show in one.
+pub proof fn never_peeks(jar: Jar, other: Jar, mud: Mud, other_mud: Mud) {
+  require jar.name == other.name and jar.source == other.source and mud.layers == other_mud.layers
+  require every threat: Threat { jar.known(threat) == other.known(threat) }
+  claim entry_of(jar, mud) == entry_of(other, other_mud)
+}

@@ -3,7 +3,7 @@ import ./book { Book }
 import ./copies { Bounds, Copies }
 import ./entry { Entry }
 import ./game { Game }
-import ./genes { Level, Levels, Threat, top_level }
+import ./genes { Genes, Level, Levels, Threat, top_level }
 import ./jar { Jar }
 import ./leads { promise_of }
 import ./mud { Mud }
@@ -72,6 +72,10 @@ pub fn Prospect.is_known_to_bear(self, threats: Levels) -> Bool {
 }
 
 pub fn can_bear(scores: Levels, threats: Levels) -> Bool {
+  claim every genes: Genes {
+    if genes.tolerance() == scores { result == genes.can_bear(threats) }
+  }
+
   max(threats.heat - scores.heat, 0)
       + max(threats.fish - scores.fish, 0)
       + max(threats.salt - scores.salt, 0)
