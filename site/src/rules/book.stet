@@ -39,6 +39,7 @@ pub proof fn never_lies(
     .holds(true_ways(truth[mother], truth[father], threats))
 
   book = Book(entries)
+  // Each parent's copies hold, and so their cross's chance does.
   holds_line(book, truth, mother)
   holds_line(book, truth, father)
   holds_true_chance(book.copies(mother), book.copies(father), truth[mother], truth[father], threats)
@@ -69,6 +70,7 @@ fn work_out(elders_first: [Entry], threat: Threat) -> Map<Text, Possible> {
 
   var known = Map<Text, Possible>()
   for entry in elders_first {
+    // Nothing true has been ruled out so far, and the step below carries that to her.
     invariant every truth: Map<Text, Genes> {
       if (every it in elders_first { is_true_to(it, truth) }) { allows(known, truth, threat) }
     }

@@ -175,10 +175,7 @@ proof fn counts_after(first: Int, fs: [Int], ss: [Int]) {
     == fs.count(gap => gap == 0) * count_last(first, ss)
       + fs.count(gap => gap == 1) * count_last(first + 1, ss)
 
-  if fs.size > 0 {
-    counts_after(first, fs[..fs.size - 1], ss)
-    counts_last(first + fs[fs.size - 1], ss)
-  }
+  if fs.size > 0 { counts_after(first, fs[..fs.size - 1], ss) }
 }
 
 proof fn counts_all(hs: [Int], fs: [Int], ss: [Int]) {
@@ -192,7 +189,6 @@ proof fn counts_all(hs: [Int], fs: [Int], ss: [Int]) {
     counts_all(hs[..hs.size - 1], fs, ss)
     counts_after(gap, fs, ss)
     counts_last(gap, ss)
-    counts_last(gap + 1, ss)
   }
 }
 

@@ -159,7 +159,4 @@ pub proof fn allows_child(
   require mother.allows(hers, threat) and father.allows(his, threat)
   require carries(hers, child.from_mother) and carries(his, child.from_father)
   claim bred_from(mother, father).allows(child, threat)
-
-  prove mother.could_pass(child.from_mother.against(threat))
-  prove father.could_pass(child.from_father.against(threat))
 }
