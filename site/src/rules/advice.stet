@@ -43,12 +43,12 @@ fn plan_for(game: Game, summer: Int) -> Text {
     line = bearer else return how_to_give_up(game, bench, summer)
     if not line.jar.is_fed { return sentence(how_to_revive(line.jar)) }
     release = "{line.jar.name} can bear it. Release her line that spring"
-    later =
-      later_plan(game, bench, summer) else return "{release}, since only eggs outlast a winter."
+    later = later_plan(game, bench, summer, line.jar.name)
+      else return "{release}, since only eggs outlast a winter."
     return "{release}. {later}"
   }
 
-  room = how_to_make_room(game, bench, step, threats)
+  room = how_to_make_room(game, bench, step, threats, bearer?.jar.name)
   words = how_to_take(game, step, threats)
   if bearer is some(ancestor) {
     name = ancestor.jar.name
@@ -90,13 +90,13 @@ fn how_to_release(game: Game, jar: Jar, threats: Levels) -> Text {
 
 fn how_to_give_up(game: Game, bench: [Prospect], summer: Int) -> Text {
   verdict = "No old egg is a match for that, and no cross is known to give one."
-  later = later_plan(game, bench, summer) else return verdict
+  later = later_plan(game, bench, summer, none) else return verdict
   "{verdict} {later}"
 }
 
 // A step for the first of the later summers that needs one. If that has to wait for cores, another
 // summer's can go ahead.
-fn later_plan(game: Game, bench: [Prospect], after: Int) -> Text? {
+fn later_plan(game: Game, bench: [Prospect], after: Int, bearer: Str?) -> Text? {
   var waiting: Text? = none
   for summer in after + 1..years_in_era {
     (year, threats) = (game.year_of(summer), game.summers[summer])
@@ -108,7 +108,7 @@ fn later_plan(game: Game, bench: [Prospect], after: Int) -> Text? {
       continue
     }
 
-    room = how_to_make_room(game, bench, step, threats)
+    room = how_to_make_room(game, bench, step, threats, bearer)
     plan = "For {year}, {how_to_take(game, step, threats)}{room}"
     if not step.waits_for_cores(game) { return plan }
     if waiting is none { waiting = plan }
@@ -175,13 +175,25 @@ fn how_to_cross(cross: Cross) -> Text {
   "cross {mother} with {cross.father}. {odds}"
 }
 
-// This is empty unless the step hatches an egg and every jar is in use.
-fn how_to_make_room(game: Game, bench: [Prospect], step: Step, threats: Levels) -> Text {
-  mother = if step is :cross(cross) and cross.has_eggs() { some(cross.mother.name) } else { none }
-  needs_jar = mother is not none or step.lead()?.is_cored == true
+// This is empty unless the step hatches an egg and every jar is in use. It spares `bearer`, the
+// line that the player is being told can bear the coming summer.
+fn how_to_make_room(
+  game: Game,
+  bench: [Prospect],
+  step: Step,
+  threats: Levels,
+  bearer: Str?,
+) -> Text {
+  var kept = List<Text>(), needs_jar = step.lead()?.is_cored == true
+  if bearer is some(name) { kept.push(name) }
+  if step is :cross(cross) and cross.has_eggs() {
+    kept.push(cross.mother.name)
+    needs_jar = true
+  }
+
   if not needs_jar or game.jars.any(jar => jar is none) { return "" }
   to_come = game.summers[(game.next_summer() else years_in_era)..]
-  spare = jar_to_empty(bench, to_come, threats, mother) else return ""
+  spare = jar_to_empty(bench, to_come, threats, kept) else return ""
   " To make room, first empty {spare.jar.name}'s jar."
 }
 

@@ -39,6 +39,7 @@ pub proof fn never_lies(
     .holds(true_ways(truth[mother], truth[father], threats))
 
   book = Book(entries)
+
   // Each parent's copies hold, and so their cross's chance does.
   holds_line(book, truth, mother)
   holds_line(book, truth, father)

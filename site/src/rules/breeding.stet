@@ -145,8 +145,8 @@ fn is_heir(game: Game, bench: [Prospect], jar: Jar, father: Str) -> Bool {
 pub fn Cross.is_made(self) -> Bool { @mother.father_name() == @father }
 pub fn Cross.has_eggs(self) -> Bool { @is_made() and not @mother.eggs.is_empty() }
 
-// The jar that would be missed least, apart from the one whose egg is to be hatched.
-pub fn jar_to_empty(bench: [Prospect], to_come: [Levels], aim: Levels, mother: Str?) -> Prospect? {
+// The jar that would be missed least, apart from those that the rest of the advice relies on.
+pub fn jar_to_empty(bench: [Prospect], to_come: [Levels], aim: Levels, kept: [Text]) -> Prospect? {
   // Any summer that she's known to bear has another living line that's known to bear it.
   claim if result is some(line) {
     every threats in to_come {
@@ -159,7 +159,7 @@ pub fn jar_to_empty(bench: [Prospect], to_come: [Levels], aim: Levels, mother: S
   }
 
   bench
-    .filter(line => line.jar.name != mother and not is_only_hope(line, bench, to_come))
+    .filter(line => not kept.has(line.jar.name) and not is_only_hope(line, bench, to_come))
     .min_by(line => loss_without(line, bench, to_come, aim))
 }
 

@@ -6,6 +6,7 @@ import ./families { family, hatch_made_up, test_line, wait_days }
 import ./follower { follow, follow_era }
 import ./game { Slot }
 import ./genes { Level }
+import ./mud { Egg }
 import ./players { come_back, played }
 
 // The same player's stars in each summer, over the same seeds, before the advice could breed. She
@@ -59,7 +60,7 @@ fn check_advice(game: Game, words: Str) {
     }
 
     if not text.contains("empty {name}'s jar") { continue }
-    expect not text.contains("eggs in {name}'s jar")
+    expect not text.contains("eggs in {name}'s jar") and not text.contains(". {name} can bear it")
     for summer in 0..years_in_era {
       if game.outcome(summer) is none { expect known_bearers(game, book, summer) != [jar.name] }
     }
@@ -173,4 +174,16 @@ test "the only line that's known to bear a later summer isn't named, though she'
   for name in ["Agnes", "Berta", "Clara"] { test_line(edit game, name, [:heat, :salt]) }
   for column in [3, 4] { game.take_core(column) }
   expect advice(game).ends_with("a layer that knew fish. To make room, first empty Clara's jar.")
+}
+
+test "with no egg left that could help, the advice says so, and looks to a later summer" {
+  var game = played(2, :watch, 1)
+  game.take_core(3)
+  for egg in game.fountain.mud.eggs.filter(it => it.layer == 2) {
+    spent = json.encode(Egg { ..egg, stage: :hatched })
+    game = json.decode<Game>(json.encode(game).replace(json.encode(egg), spent))
+  }
+
+  expect advice(game)
+    == "2028 brings fish. No old egg is a match for that, and no cross is known to give one. For 2029, hatch an egg from 1755."
 }

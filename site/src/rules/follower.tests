@@ -8,9 +8,10 @@ import ./mud { columns }
 // Makes the move that those words ask for. Returns false if they only say to wait.
 pub fn follow(edit game: Game, words: Str) -> Bool {
   text = words.lower_ascii()
-  names = game.lines().map(jar => jar.name)
-  for name in names {
-    if words.contains("empty {name}'s jar") { game.empty_jar(game.slot_of(name)) }
+  for name in game.lines().map(jar => jar.name) {
+    if not words.contains("empty {name}'s jar") { continue }
+    game.empty_jar(game.slot_of(name))
+    return true
   }
 
   if text.contains("take a core") {
