@@ -18,7 +18,8 @@ It's written in Stet, whose pages are experimental. It has only been tried in Ch
    if few of those eggs can bear its summer.
 3. **Test** the line once it has cloned itself, since sisters differ. Then **release** it.
 4. **Cross** lines to combine what they can bear. A crowded or hungry jar lays resting eggs, and you
-   choose their father.
+   choose their father. The jar shows each father's chances, and the **stud book** what each line can
+   pass on.
 
 A summer earns a star if 40 fleas are alive through its last week, and a second if 40 are the
 descendants or their children. After six summers you can return in a later era, when the eggs that
@@ -79,12 +80,27 @@ A method that's added to it later can't make a flea, an egg or a test result eit
   in it counts, so no core, hatching or spring changes whether it's weak. Only a day can, while it's the
   top layer. A calm year's layer is never weak, and nor is an old or a quiet one.
 
-These are proved of the clues, and of the two steps of the advice that go by a layer's threats.
+These are proved of the stud book.
+
+- **It never lies, so long as its entries are true.** Whatever genes fit the entries' layers, parents
+  and tests, each line's copies lie within what the book gives. So does a cross's chance, counted over
+  its 64 possible eggs, before it's rounded to the nearest percent. That a game's entries are true of
+  its lines, and that the ranges are no wider than they need be, are only tested.
+- **It never peeks.** It's worked out from entries alone. An entry has just her jar's name, source and
+  tested scores, and the kind of layer that she came from, whatever her untested genes are.
+- **It loses nothing.** Emptying a jar or beginning an era keeps each line's entry as it stood, and no
+  move changes or removes one that has been kept.
+
+These are proved of the clues, and of some steps of the advice.
 
 - A clue ends with "Few of its eggs can bear that." just when its layer is weak.
 - In looking for an egg, the advice points to your cores just when they hold an ancestor's from a layer
   that knew the threats and isn't weak. It says that there's no match just when none is buried either.
-- It counts on a line from a weak layer only once she has been tested for each of the coming threats.
+  An ancestor's layer that it names is never weak.
+- A weak layer gives it no reason to hope for any score. That a line from there then counts only by
+  her tests is only tested.
+- If the jar that it picks to empty has a living line that's known to bear one of the summers it's
+  given, so has another. That it's given the summers to come and the book's scores is only tested.
 
 These are proved of the page itself, by Stet's experimental model of pages.
 
@@ -101,8 +117,9 @@ Where the proofs stop:
 - They don't cover the browser's storage. When the browser fails, the game goes back to its last save,
   and a hatchling goes back into her egg along with everything else. A browser that's killed can lose
   its last minute of saves. If its storage is full, the page warns that it couldn't save and plays on,
-  so a reload or a second tab has the older game. The save grows by about 43 KB an era, so it would
-  fill the storage by itself after some 110 eras. A save can also be edited by hand.
+  so a reload or a second tab has the older game. The save grows by 43 to 80 KB an era, as the
+  fountain does badly or well, so it would fill the storage by itself after 60 to 110 eras. The stud
+  book is about 1 KB of each. A save can also be edited by hand.
 - A save is checked each time that it's read. If its layers are out of order or a jar's fleas differ,
   the page says that it can't be read, and the next move sets it aside. Some indexes and sums are
   checked as the game runs, and not proved.
@@ -113,7 +130,11 @@ These are only tested.
 - Who dies of a threat or of age, the seasons and their food, the two cores a year, the lines' names,
   who counts as a descendant, the era's total of stars, and the counts of buried eggs.
 - The rest of the advice and of the clues' words. That includes which summer and which step the advice
-  picks, and that it does count on a tested line, or on one from a layer that suits.
+  picks, and that it does count on a tested line, or on one from a layer that suits. A scripted player
+  reads just its words, and each is checked for a needless test or a jar that shouldn't be emptied.
+  She saves the first era's last summer on all of seeds 0 to 39, and no other summer's total is lower
+  than it was with the old advice.
+- The book's order, its family trees, and which summer a jar's chances are for at first.
 - How the points that a flea is short add up over several threats.
 - That a seed and its moves go on giving the same eggs, fleas, stars and save.
 - The balance, by scripted players on a few seeds: doing nothing loses every hard summer, an ancestor
@@ -134,6 +155,12 @@ These are only tested.
 - A later era's descendants are made up afresh, and not bred from your eggs, since the quiet years are
   meant to leave them soft.
 - A weak layer's eggs can still be cored and hatched. A layer with no eggs isn't weak.
+- The advice breeds for both stars. It hopes for an untested score only where the line's layer or a
+  parent gives reason to. A cross that's one step toward a harder summer comes with its chance for
+  just the threats that it can cover. When release needs a test, it asks in that summer's own year,
+  and for a score that the book doesn't know, if there is one.
+- A summer that's under way counts as the next, and as still to come. The summer that you pick for the
+  chances holds for every jar, until a reload or another era.
 - Winter kills every flea in the fountain and takes no time. A jar holds three resting eggs, and one
   that's left unfed dies out from old age. New males rinse out a jar's eggs.
 - The game is saved in the browser after each move, and reopens paused. Days don't pass in a hidden
@@ -147,11 +174,13 @@ These are only tested.
 
 | In site/src | |
 |-|-|
-| rules/ | The game, as plain values with their claims. Start with mud.stet, water.stet and game.stet. |
+| rules/ | The game, as plain values with their claims. Start with mud.stet, water.stet and game.stet. The stud book is in book.stet, and the advice in advice.stet and breeding.stet. |
 | art/ | The canvas drawings, which read the game and never change it. |
 | views/ | The controls around the drawings. |
 | session.stet | The saved game and its clock. Every move goes through `play`. |
 
-It uses Stet's look, icons, tabs, dialogs, toasts and tooltips. It leaves out extra/data_table, since
-the list of layers is a picture of a core and must never be sorted, and widgets/shortcuts, since
-every move is an ordinary control that the keyboard already reaches.
+It uses Stet's look, icons, tabs, dialogs, toasts and tooltips, and extra/data_table for the stud book.
+The list of layers isn't such a table, since it's a picture of a core and must never be sorted. It
+leaves out extra/tree_view, which is an outline to fold and select from, where a family tree is a
+chart of at most seven boxes. It leaves out widgets/shortcuts too, since every move is an ordinary
+control that the keyboard already reaches.
