@@ -97,8 +97,8 @@ These are proved of the clues, and of some steps of the advice.
 - In looking for an egg, the advice points to your cores just when they hold an ancestor's from a layer
   that knew the threats and isn't weak. It says that there's no match just when none is buried either.
   An ancestor's layer that it names is never weak.
-- A weak layer gives it no reason to hope for any score. That a line from there then counts only by
-  her tests is only tested.
+- It hopes for nothing from a weak layer's line beyond the scores that she's known to have. That its
+  steps go by those hopes is only tested.
 - If the jar that it picks to empty has a living line that's known to bear one of the summers it's
   given, so has another. That it's given the summers to come and the book's scores is only tested.
 

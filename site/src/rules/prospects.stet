@@ -4,7 +4,7 @@ import ./copies { Bounds, Copies }
 import ./entry { Entry }
 import ./game { Game }
 import ./genes { Genes, Level, Levels, Threat, top_level }
-import ./jar { Jar }
+import ./jar { Jar, Source }
 import ./leads { promise_of }
 import ./mud { Mud }
 import ./seasons { threats_in }
@@ -14,6 +14,15 @@ import ./seasons { threats_in }
 pub data Prospect { jar: Jar, is_heir: Bool, sure: Levels, hoped: Levels }
 
 pub fn prospects(game: Game) -> List<Prospect> {
+  // A line from a weak layer is hoped to be no better than she's known to be.
+  claim every line in result {
+    every i, layer in game.fountain.mud.layers {
+      if line.jar.source == :dug_up(layer.year) and game.fountain.mud.is_weak(i) {
+        line.hoped == line.sure
+      }
+    }
+  }
+
   entries = game.bench_entries()
   book = Book(entries)
   hopes = hopes_of(entries, book, game.fountain.mud)
@@ -22,34 +31,36 @@ pub fn prospects(game: Game) -> List<Prospect> {
       jar,
       is_heir: jar.genes.kin(game.home_year()) != :ancestor,
       sure: book.copies(jar.name).least_scores(),
-      hoped: hopes[jar.name],
+      hoped: within(book.copies(jar.name), promise(jar.source, hopes, game.fountain.mud)),
     }
   })
 }
 
-// The book allows an untested line any score, but it's only worth looking for one that her layer or
-// her parents had. A parent with no entry might have had anything.
 fn hopes_of(elders_first: [Entry], book: Book, mud: Mud) -> Map<Text, Levels> {
-  anything = Levels { heat: top_level, fish: top_level, salt: top_level }
   var hopes = Map<Text, Levels>()
   for entry in elders_first {
-    promise = match entry.source {
-      :dug_up(year) => promise_of(mud, year)
-      :bred(mother, father) =>
-        best_of(hopes.get(mother) else anything, hopes.get(father) else anything)
-    }
-
-    hopes[entry.name] = within(book.copies(entry.name), promise)
+    hopes[entry.name] = within(book.copies(entry.name), promise(entry.source, hopes, mud))
   }
 
   hopes
 }
 
-fn within(copies: Copies, promise: Levels) -> Levels {
+// The book allows an untested line any score, but it's only worth looking for one that her layer or
+// her parents had. A parent with no entry might have had anything.
+fn promise(source: Source, hopes: Map<Text, Levels>, mud: Mud) -> Levels {
+  anything = Levels { heat: top_level, fish: top_level, salt: top_level }
+  match source {
+    :dug_up(year) => promise_of(mud, year)
+    :bred(mother, father) =>
+      best_of(hopes.get(mother) else anything, hopes.get(father) else anything)
+  }
+}
+
+fn within(copies: Copies, wanted: Levels) -> Levels {
   Levels {
-    heat: nearest_score(copies.heat, promise.heat),
-    fish: nearest_score(copies.fish, promise.fish),
-    salt: nearest_score(copies.salt, promise.salt),
+    heat: nearest_score(copies.heat, wanted.heat),
+    fish: nearest_score(copies.fish, wanted.fish),
+    salt: nearest_score(copies.salt, wanted.salt),
   }
 }
 
@@ -84,6 +95,11 @@ pub fn can_bear(scores: Levels, threats: Levels) -> Bool {
 
 // A test that could show her to be better than she's known to be.
 pub fn Prospect.open_test(self, threats: Levels) -> Threat? {
+  claim (result is none) == every threat: Threat {
+    @sure.against(threat) >= threats.against(threat)
+      or @sure.against(threat) >= @hoped.against(threat)
+  }
+
   threats_in(threats).first_where(threat => {
     @sure.against(threat) < min(@hoped.against(threat), threats.against(threat))
   })
