@@ -45,6 +45,20 @@ before there was a book starts it with the lines in its jars.
   whose score the book knows, unless release needs one. If a step needs a jar and none is free, it
   names one to empty, which is never the only living line that's known to bear a summer to come.
 
+## Renaming a line
+
+"Rename" is by the name on a line's jar, and by the chosen line in the stud book. Any line with an
+entry can be renamed, at any time and at no cost. It starts with her present name, Enter confirms and
+Escape cancels. The days stop meanwhile.
+
+- **A name has 1 to 16 characters,** once the spaces at either end are dropped. Any other is refused,
+  with the reason. They're counted as a reader would, so an accented letter or an emoji is one.
+- **It's shown just as typed** wherever she's named, even at the start of a sentence. Only the shelf
+  and the trees may cut a long one short. It outlasts reloads and eras, but not a new fountain.
+- **It changes nothing in play,** nor the book's order, nor the name of the next line to hatch.
+- **Two lines may share a name.** The game still tells them apart, by the names that they hatched
+  with, but the page and the advice call them both the same until one is renamed.
+
 ## The rules that it keeps
 
 These are proved of the moves on a `Game`, which are what the page calls, for every call that returns.
