@@ -54,6 +54,26 @@ pub fn untested_family(days_before: Int = 1, salt: Level = 0) -> Game {
   game
 }
 
+// Just Agnes, Berta, Clara and Dido, of whom the founders have been tested for heat and fish. Dido's
+// males are visiting Clara's jar, which holds two eggs.
+pub fn four_lines() -> Game {
+  var game = played(2, :watch, 1)
+  _ = hatch_made_up(edit game, Levels { heat: 8, fish: 0 }, 1)
+  _ = hatch_made_up(edit game, Levels { heat: 1, fish: 2 }, 5)
+  clara = breed(edit game, "Agnes", "Berta")
+  dido = hatch_made_up(edit game, Levels { heat: 0, fish: 7 }, 2)
+  for name in ["Agnes", "Berta", "Dido"] { test_line(edit game, name, [:heat, :fish]) }
+
+  // New males rinse the jar, until there's a day on which just two eggs are laid.
+  while game.jars[clara]?.visitors is none or game.jars[clara]?.eggs.size != 2 {
+    game.bring_males(clara, none)
+    game.bring_males(clara, dido)
+    wait_days(edit game, 1)
+  }
+
+  game
+}
+
 // The three founders have been tested for heat and fish.
 pub fn family(days_before: Int = 1, salt: Level = 0) -> Game {
   var game = untested_family(days_before: days_before, salt: salt)

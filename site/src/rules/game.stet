@@ -9,7 +9,7 @@ import ./genes { Genes, Levels, Threat, Year }
 import ./history { quiet_years }
 import ./jar { Jar, Source, Visitors, gains_nothing, has_lived_a_day, has_lost_egg }
 import ./mud { Column, follows }
-import ./names { hatching_order, line_name }
+import ./names { Nicknames, hatching_order, line_name }
 import ./refusal { Refusal }
 import ./seasons { Day, Season, days_in_year, forecast, season_of, threats_on, years_in_era }
 import ./water { has_bred, has_spared, only_gains }
@@ -40,6 +40,8 @@ pub type Game {
   // The stud book's entries for the lines that have left their jars. The rest are read off the
   // jars.
   former_lines: List<Entry> = [],
+  // These are only for showing. Everything else here has the names that the lines hatched with.
+  pub readonly nicknames: Nicknames = Nicknames(),
 } where jars.size == jar_count and summers.size == years_in_era and 0 <= year_number <= years_in_era
   // No move can rewrite the mud's past.
   claim every pub method { follows(old @fountain.mud, @fountain.mud) }
@@ -576,6 +578,12 @@ fn Game.entries_in_jars(self) -> List<Entry> { @lines().map(jar => entry_of(jar,
 // The stud book's entries as it lists them: the shelf's first, and then the rest, newest first.
 pub fn Game.entries(self) -> List<Entry> {
   @entries_in_jars() + @former_lines.sorted_by(entry => hatching_order(entry.name)).reversed()
+}
+
+pub fn Game.rename(edit self, line: Str, typed: Str) {
+  has_entry = @jars.any(jar => jar?.name == line) or @former_lines.any(entry => entry.name == line)
+  if not has_entry { fail Refusal.no_entry }
+  @nicknames.give(line, typed)
 }
 
 // The entries that bear on the jars' lines and their visitors, elders first.

@@ -161,8 +161,8 @@ test "cored eggs keep into the next era, which has summers of its own" {
   expect game.summers != summers and game.cores_left == 2
 }
 
-// A father is chosen by name, and so is a jar that's to be emptied.
-test "no two lines have the same name, even once the names have run out" {
+// A father is chosen by that name, and so is a jar that's to be emptied.
+test "no two lines hatch with the same name, even once the names have run out" {
   var game = with_mixed_mother(), names = List<Text>()
   game.begin_year()
   while names.size < 50 {
@@ -218,6 +218,7 @@ type Move =
   | feed(Slot, Bool)
   | males(Slot, Slot?)
   | empty(Slot)
+  | rename(u8, Text)
   | go_on
 
 fn make(edit game: Game, move: Move) {
@@ -231,6 +232,7 @@ fn make(edit game: Game, move: Move) {
     :feed(slot, is_fed) => game.set_fed(slot, is_fed)
     :males(slot, from) => game.bring_males(slot, from)
     :empty(slot) => game.empty_jar(slot)
+    :rename(pick, typed) => game.rename(line_name(pick % 8), typed)
     :go_on => {
       game.begin_year()
       game.begin_next_era()
@@ -259,6 +261,22 @@ test "a game that's reloaded after every move goes just as one that isn't" (move
     make(edit reloaded, move) catch _ {}
     reloaded = json.decode<Game>(json.encode(reloaded))
     expect reloaded == game
+  }
+}
+
+test "the same moves give the same game, whatever the lines are called" (moves: List<Move>) {
+  var plain = with_mixed_mother()
+  plain.run_test(1, :heat)
+  var named = copy plain
+  for turn, move in moves {
+    // They swap names, share them, and take those of lines that are still to hatch.
+    for i, entry in named.entries() { named.rename(entry.name, line_name((turn + i / 2) % 8)) }
+    make(edit named, move) catch _ {}
+    if move is not :rename(_, _) {
+      make(edit plain, move) catch _ {}
+    }
+
+    expect Game { ..named, nicknames: Nicknames() } == plain
   }
 }
 

@@ -16,6 +16,7 @@ pub type Source = dug_up(year: Year) | bred(mother: Text, father: Text)
 pub data Visitors is Json { name: Text, genes: Genes }
 
 pub type Jar {
+  // She hatched with this, and no other line has it. To show her name, go through the nicknames.
   pub readonly name: Text,
   pub readonly source: Source,
   pub readonly genes: Genes,

@@ -1,4 +1,11 @@
 // The lines' names, which are given out in turn, and begin again with a number once they run out.
+// The rules know a line by that name for good. The player can give her a nickname, which is shown
+// in its place.
+import json { Json }
+import unicode
+import ./refusal { Refusal }
+
+pub const longest_name = 16
 
 const names: List<Text> = [
   "Agnes", "Berta", "Clara", "Dido", "Edda", "Flora", "Greta", "Hilda", "Ines", "Juno", "Kira",
@@ -15,6 +22,28 @@ pub fn line_name(lines_before: Size) -> Text {
 pub fn hatching_order(name: Str) -> (Int, Int) {
   (word, round) = name.cut(' ')
   (round?.to_int() else 1, names.find_where(it => it == word) else names.size)
+}
+
+// Characters are counted as a reader sees them, however many code points each one takes.
+pub fn name_refusal(typed: Str) -> Refusal? {
+  name = unicode.trim(typed)
+  if name.is_empty() { return :blank_name }
+  if unicode.grapheme_count(name) > longest_name { return :long_name }
+  none
+}
+
+pub type Nicknames { by_line: Map<Text, Text> = Map() }
+pub Nicknames is Json
+
+pub fn Nicknames.new() -> Nicknames { Nicknames {} }
+
+// What to call the line that hatched with that name.
+pub fn Nicknames.shown(self, line: Str) -> Text { @by_line.get(line) else line }
+
+pub fn Nicknames.give(edit self, line: Str, typed: Str) {
+  if name_refusal(typed) is some(reason) { fail reason }
+  name = unicode.trim(typed)
+  if name != @shown(line) { @by_line[line] = name }
 }
 
 test "each name sorts after the one that was given before it" {

@@ -12,4 +12,7 @@ pub table Refusal | message: Str {
   untested        | "Test a line before you release it."
   too_few_to_pour | "One flea has to stay behind to keep the line going."
   no_water        | "Fleas can only be released while the fountain runs."
+  no_entry        | "That line is no longer in the stud book."
+  blank_name      | "A name needs at least one character that isn't a space."
+  long_name       | "A name can have at most 16 characters."
 }
