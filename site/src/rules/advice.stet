@@ -5,6 +5,7 @@ import ./game { Game }
 import ./genes { Levels, Threat }
 import ./jar { Jar, fleas_per_test }
 import ./leads { Lead, ancestor_lead, has_sleeper }
+import ./names { Nicknames }
 import ./prospects { Prospect, prospects }
 import ./seasons { describe, threats_in, years_in_era }
 
@@ -36,13 +37,13 @@ fn plan_for(game: Game, summer: Int) -> Text {
   is_this_year = summer + 1 == game.year_number
   if is_this_year and game.count_ready(summer) >= good_start { return "The fountain looks ready." }
 
-  bench = prospects(game)
+  (bench, names) = (prospects(game), game.nicknames)
   bearer = best_bearer(bench, threats, is_this_year)
   if is_this_year and bearer is some(line) { return how_to_release(game, line.jar, threats) }
   step = next_step(game, bench, threats) else {
     line = bearer else return how_to_give_up(game, bench, summer)
-    if not line.jar.is_fed { return sentence(how_to_revive(line.jar)) }
-    release = "{line.jar.name} can bear it. Release her line that spring"
+    if not line.jar.is_fed { return sentence(how_to_revive(names, line.jar)) }
+    release = "{names.shown(line.jar.name)} can bear it. Release her line that spring"
     later = later_plan(game, bench, summer, line.jar.name)
       else return "{release}, since only eggs outlast a winter."
     return "{release}. {later}"
@@ -50,20 +51,27 @@ fn plan_for(game: Game, summer: Int) -> Text {
 
   room = how_to_make_room(game, bench, step, threats, bearer?.jar.name)
   words = how_to_take(game, step, threats)
+
+  // A step that begins with a name keeps it just as it was typed.
+  is_name_first = step is :cross(cross) and cross.is_made() and not cross.has_eggs()
+  order = if is_name_first { words } else { sentence(words) }
   if bearer is some(ancestor) {
-    name = ancestor.jar.name
     is_begun = step is :run_test(_, _) or (step is :cross(cross) and cross.is_made())
-    if is_begun { return "{sentence(words)}{room}" }
-    her_step = words.replace("cross {name} with", "cross her with")
-    return "{name} can bear it, which is worth one star. For two, {her_step}{room}"
+    if is_begun { return "{order}{room}" }
+    her_step = match step {
+      :cross(cross) if cross.mother.name == ancestor.jar.name => how_to_pair(names, cross, "her")
+      else => words
+    }
+
+    return "{names.shown(ancestor.jar.name)} can bear it, which is worth one star. For two, {her_step}{room}"
   }
 
   match step {
     :find_match(_) => "{how_to_find(game, threats)}{room}"
     :find_parent(_, _) if ancestor_lead(game, threats) is none => {
-      "{how_to_find(game, threats)} {sentence(words)}{room}"
+      "{how_to_find(game, threats)} {order}{room}"
     }
-    else => "{sentence(words)}{room}"
+    else => "{order}{room}"
   }
 }
 
@@ -76,16 +84,21 @@ fn best_bearer(bench: [Prospect], threats: Levels, is_this_year: Bool) -> Prospe
 }
 
 fn how_to_release(game: Game, jar: Jar, threats: Levels) -> Text {
+  names = game.nicknames
+  name = names.shown(jar.name)
   if jar.tested.is_empty() {
     // Any test will do, so it may as well be one that tells something.
     copies = game.bench_book().copies(jar.name)
     threat = (threats_in(threats) + Threat.all).min_by(it => copies.against(it).score() is not none)
       else panic("there are three threats")
-    return "{jar.name} can bear it, but release needs a real test. {sentence(how_to_test(jar, threat))}"
+    return "{name} can bear it, but release needs a real test. {sentence(how_to_test(names, jar, threat))}"
   }
 
-  if not jar.is_fed and jar.pour_refusal() is not none { return sentence(how_to_revive(jar)) }
-  "{jar.name} can bear it. Release her line soon, so that it has time to multiply."
+  if not jar.is_fed and jar.pour_refusal() is not none {
+    return sentence(how_to_revive(names, jar))
+  }
+
+  "{name} can bear it. Release her line soon, so that it has time to multiply."
 }
 
 fn how_to_give_up(game: Game, bench: [Prospect], summer: Int) -> Text {
@@ -102,7 +115,7 @@ fn later_plan(game: Game, bench: [Prospect], after: Int, bearer: Str?) -> Text? 
     (year, threats) = (game.year_of(summer), game.summers[summer])
     step = next_step(game, bench, threats) else {
       if best_bearer(bench, threats, false) is some(line) and not line.jar.is_fed {
-        return "For {year}, {how_to_revive(line.jar)}"
+        return "For {year}, {how_to_revive(game.nicknames, line.jar)}"
       }
 
       continue
@@ -139,10 +152,10 @@ fn how_to_find(game: Game, threats: Levels) -> Text {
 fn how_to_take(game: Game, step: Step, threats: Levels) -> Text {
   match step {
     :run_test(jar, threat) if jar.count() > fleas_per_test => {
-      "{how_to_test(jar, threat)} A score of {threats.against(threat)} is safe."
+      "{how_to_test(game.nicknames, jar, threat)} A score of {threats.against(threat)} is safe."
     }
-    :run_test(jar, threat) => how_to_test(jar, threat)
-    :cross(cross) => how_to_cross(cross)
+    :run_test(jar, threat) => how_to_test(game.nicknames, jar, threat)
+    :cross(cross) => how_to_cross(game.nicknames, cross)
     :find_match(lead) => "{how_to_get(game, lead, "an egg")}."
     :find_parent(lead, threat) =>
       "{how_to_get(game, lead, "an egg")}, a layer that knew {threat.name}."
@@ -156,23 +169,30 @@ fn how_to_get(game: Game, lead: Lead, egg: Str) -> Text {
   "wait for next spring's cores, to find {egg} from {lead.year}"
 }
 
-fn how_to_test(jar: Jar, threat: Threat) -> Text {
-  if jar.count() > fleas_per_test { return "test {jar.name} for {threat.name}." }
-  if not jar.is_fed { return how_to_revive(jar) }
-  "give {jar.name} a few days to clone herself, and then test her for {threat.name}."
+fn how_to_test(names: Nicknames, jar: Jar, threat: Threat) -> Text {
+  name = names.shown(jar.name)
+  if jar.count() > fleas_per_test { return "test {name} for {threat.name}." }
+  if not jar.is_fed { return how_to_revive(names, jar) }
+  "give {name} a few days to clone herself, and then test her for {threat.name}."
 }
 
-fn how_to_revive(jar: Jar) -> Text { "feed {jar.name}, or her line will die out." }
+fn how_to_revive(names: Nicknames, jar: Jar) -> Text {
+  "feed {names.shown(jar.name)}, or her line will die out."
+}
 
-fn how_to_cross(cross: Cross) -> Text {
-  mother = cross.mother.name
+fn how_to_cross(names: Nicknames, cross: Cross) -> Text {
+  mother = names.shown(cross.mother.name)
   if cross.has_eggs() { return "hatch one of the eggs in {mother}'s jar." }
   if cross.is_made() {
     return "{mother} will lay resting eggs once her jar is crowded or hungry."
   }
 
+  how_to_pair(names, cross, mother)
+}
+
+fn how_to_pair(names: Nicknames, cross: Cross, mother: Str) -> Text {
   odds = "An egg's chance of bearing {describe(cross.threats)} is {cross.chance.text()}."
-  "cross {mother} with {cross.father}. {odds}"
+  "cross {mother} with {names.shown(cross.father)}. {odds}"
 }
 
 // This is empty unless the step hatches an egg and every jar is in use. It spares `bearer`, the
@@ -194,7 +214,7 @@ fn how_to_make_room(
   if not needs_jar or game.jars.any(jar => jar is none) { return "" }
   to_come = game.summers[(game.next_summer() else years_in_era)..]
   spare = jar_to_empty(bench, to_come, threats, kept) else return ""
-  " To make room, first empty {spare.jar.name}'s jar."
+  " To make room, first empty {game.nicknames.shown(spare.jar.name)}'s jar."
 }
 
 fn sentence(words: Str) -> Text { words[..1].upper_ascii() + words[1..] }
