@@ -44,6 +44,9 @@ pub live judged_summer = @game.hard_summers()
     .first_where(summer => @game.year_of(summer) == @picked_year)
   else @game.summer_to_breed_for()
 
+// What to call the line that hatched with that name.
+pub fn name_of(line: Str) -> Text { @game.nicknames.shown(line) }
+
 fn new_game() -> Game { Game(u32(Random.below(1_000_000_000))) }
 
 pub fn start_over() {
@@ -128,7 +131,8 @@ pub fn take_core(column: Column) {
 
 pub fn hatch(id: Size) { @chosen = play((edit game) => game.hatch(id)) else @chosen }
 
-// These take a line's name and not her place, since another tab may have put a new line in her jar.
+// These take the name that a line hatched with, and not her place, since another tab may have put a
+// new line in her jar.
 pub fn hatch_from_jar(line: Str) {
   @chosen = play((edit game) => game.hatch_from_jar(game.slot_of(line))) else @chosen
 }

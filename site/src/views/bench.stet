@@ -6,7 +6,7 @@ import ../art/pen { animate }
 import ../art/school { School }
 import ../rules/game { Slot }
 import ../rules/genes { Threat }
-import ../session
+import ../session { name_of }
 import ./line { Line }
 import ./parts { ThreatIcon }
 
@@ -55,7 +55,7 @@ view JarOnShelf(slot: Slot) {
     on.mount={await animate_jar(element, slot)}
   ></canvas>
   <span class="jar-label">
-    if @jar is some(jar) { "{jar.name} " <small>"{jar.count()}"</small> } else { "Empty" }
+    if @jar is some(jar) { "{name_of(jar.name)} " <small>"{jar.count()}"</small> } else { "Empty" }
   </span>
   <span class="jar-scores">
     for threat in Threat.all {

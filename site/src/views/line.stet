@@ -6,7 +6,7 @@ import ../rules/game { Slot }
 import ../rules/genes { Threat, top_level }
 import ../rules/jar { Jar, fleas_per_test }
 import ../rules/seasons { describe }
-import ../session
+import ../session { name_of }
 import ./parts { Gauges, Score, ThreatIcon }
 
 const hunger_tip = "Hunger brings resting eggs, but no clones will replace those who grow old"
@@ -17,11 +17,11 @@ pub view Line(slot: Slot, jar: Jar) {
 
   <div class="portrait">
     <hgroup>
-      <h3>{jar.name} <small class="kin kin-{@kin.name}">{@kin.singular}</small></h3>
+      <h3>{name_of(jar.name)} <small class="kin kin-{@kin.name}">{@kin.singular}</small></h3>
       <p class="muted source">
         match jar.source {
           :dug_up(year) => "From an egg laid in {year}"
-          :bred(mother, father) => "Daughter of {mother} × {father}"
+          :bred(mother, father) => "Daughter of {name_of(mother)} × {name_of(father)}"
         }
       </p>
     </hgroup>
@@ -84,7 +84,9 @@ view Breeding(jar: Jar) {
       on.change={await change_father(jar.name, value)}
     >
       <option value={jar.name}>"Her own males"</option>
-      for name in session.game.suitors(jar) { <option value={name}>"Cross with {name}"</option> }
+      for name in session.game.suitors(jar) {
+        <option value={name}>"Cross with {name_of(name)}"</option>
+      }
     </select>
     <button
       class="small"
@@ -116,7 +118,7 @@ view Chances(jar: Jar, book: Book) {
     <ul aria-label="Each father's chance">
       for father in [jar.name] + @game.suitors(jar) {
         <li aria-current={father == jar.father_name()}>
-          if father == jar.name { "Her own males " } else { "{father} " }
+          if father == jar.name { "Her own males " } else { "{name_of(father)} " }
           <b>{book.chance(jar.name, father, @threats).text()}</b>
         </li>
       }
@@ -145,7 +147,7 @@ view Parting(slot: Slot, jar: Jar) {
 fn change_father(name: Text, father: Text) {
   if session.try_males(name, father) != :needs_a_yes { return }
   is_sure = await session.confirm(
-    "Change the males in {name}'s jar?",
+    "Change the males in {name_of(name)}'s jar?",
     "Any resting eggs in it will be rinsed out. Visiting males will leave, and can't come back if their own line has gone.",
     "Change them",
   )
@@ -155,7 +157,7 @@ fn change_father(name: Text, father: Text) {
 
 fn discard(name: Text) {
   is_sure = await session.confirm(
-    "Empty {name}'s jar?",
+    "Empty {name_of(name)}'s jar?",
     "Her egg can't hatch again, and any resting eggs in the jar go too.",
     "Empty it",
   )

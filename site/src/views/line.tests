@@ -1,6 +1,6 @@
 import json
 import test_tabs { BrowserTab, css }
-import ../rules/families { family, test_line }
+import ../rules/families { family, four_lines, test_line }
 import ../rules/game { Game }
 import ../rules/players { played }
 import ../visits { open_game }
@@ -100,4 +100,40 @@ test "the shelf shows each jar's tested scores, and they fit a phone" {
   for part in ["html", ".bench", "[role=tab]:first-child", ".chances"] {
     expect not tab.overflows_horizontally(css(part))
   }
+}
+
+test "the shelf, a jar, its fathers and its questions all give the lines' nicknames" {
+  var game = four_lines()
+  for (line, name) in [("Agnes", "Sunny"), ("Berta", "Agnes"), ("Clara", "élan"), ("Dido", "Fin")] {
+    game.rename(line, name)
+  }
+
+  tab = open_game(game)
+  look_at(tab, "élan")
+  expect tab.texts(css(".jar-label")).map(label => Text(label.cut(' ').0))
+    == ["Sunny", "Agnes", "élan", "Fin", "Empty"]
+  expect tab.texts(css(".portrait h3"))[0].starts_with("élan")
+  expect tab.texts(css(".source")) == ["Daughter of Sunny × Agnes"]
+  expect tab.texts(css(".breeding option"))
+    == ["Her own males", "Cross with Sunny", "Cross with Agnes", "Cross with Fin"]
+  expect chances(tab) == ["Her own males 0%", "Sunny 0%", "Agnes 0%", "Fin 100%"]
+  tab.type("Father of the resting eggs", "Cross with Sunny")
+  expect tab.is_visible("Change the males in élan's jar?")
+  for step in ["Cancel", "Empty jar"] { tab.click(step) }
+  expect tab.is_visible("Empty élan's jar?")
+}
+
+test "lines that share a name keep their own chances, and each control finds the right one" {
+  var game = four_lines()
+  for line in ["Agnes", "Berta", "Clara", "Dido"] { game.rename(line, "Twin") }
+  tab = open_game(game)
+  tab.click(css("[role=tab]:nth-child(3)"))
+  expect chances(tab) == ["Her own males 0%", "Twin 0%", "Twin 0%", "Twin 100%"]
+  tab.press_in("Father of the resting eggs", "up")
+  tab.click("Change them")
+  game.bring_males(2, 1)
+  tab.click(css("[role=tab]:nth-child(4)"))
+  for step in ["Empty jar", "Empty it"] { tab.click(step) }
+  game.empty_jar(3)
+  expect tab.stored(:local, "fountain") == json.encode(game)
 }

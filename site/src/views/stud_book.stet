@@ -6,7 +6,7 @@ import widgets/dialog
 import ../rules/book { Book }
 import ../rules/entry { Entry }
 import ../rules/genes { Threat }
-import ../session
+import ../session { name_of }
 import ./family_tree { FamilyTree }
 import ./parts { Score }
 
@@ -25,7 +25,8 @@ pub view StudBook() {
   }
 }
 
-data Row { name: Text, origin: Text, is_in_jar: Bool }
+// `line` is the name that she hatched with, and `name` is the one that's shown.
+data Row { line: Text, name: Text, origin: Text, is_in_jar: Bool }
 pub Row is fields.Fields
 
 // The book has an order of its own, so no column sorts.
@@ -37,10 +38,10 @@ const columns = [
 fn row_of(entry: Entry, is_in_jar: Bool) -> Row {
   origin = match entry.source {
     :dug_up(year) => "Layer of {year}"
-    :bred(mother, father) => "{mother} × {father}"
+    :bred(mother, father) => "{name_of(mother)} × {name_of(father)}"
   }
 
-  Row { name: entry.name, origin, is_in_jar }
+  Row { line: entry.name, name: name_of(entry.name), origin, is_in_jar }
 }
 
 view Pages() {
@@ -50,7 +51,7 @@ view Pages() {
   live book = Book(@entries)
   live in_jars = session.game.lines().map(jar => jar.name)
   live rows = @entries.map(entry => row_of(entry, @in_jars.has(entry.name)))
-  live table = data_table.table(@rows, row => row.name, columns, is_paged: false)
+  live table = data_table.table(@rows, row => row.line, columns, is_paged: false)
 
   <p class="muted key">
     "Each threat shows her score, and then her stronger and weaker copy. A solid score was tested, and a dashed one is only worked out."
@@ -63,11 +64,11 @@ view Pages() {
   >
     view cell(row, field) {
       if Threat.from_name(field) is some(threat) {
-        bounds = @book.copies(row.name).against(threat)
+        bounds = @book.copies(row.line).against(threat)
         <span class="gene">
           <Score
             threat={threat}
-            tested={@by_name.get(row.name)?.scores.against(threat)}
+            tested={@by_name.get(row.line)?.scores.against(threat)}
             bounds={bounds}
           />
           <span class="copies">{bounds.text()}</span>
@@ -76,8 +77,8 @@ view Pages() {
         <button
           class="link row-link"
           aria-label="Family tree of {row.name}"
-          aria-current={@chosen == row.name}
-          on.click={@chosen = row.name}
+          aria-current={@chosen == row.line}
+          on.click={@chosen = row.line}
         >
           {row.name}
         </button>

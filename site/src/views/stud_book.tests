@@ -54,6 +54,25 @@ test "a tree goes back to the grandparents, and no further" {
   expect tab.texts(css(".relative .name")) == ["Greta", "Flora", "Clara", "Edda", "Berta"]
 }
 
+test "the book and its trees give the nicknames, and keep apart the lines that share one" {
+  var game = three_generations()
+  for (line, name) in [("Agnes", "Twin"), ("Dido", "Twin"), ("Flora", "Agnes"), ("Edda", "eddy")] {
+    game.rename(line, name)
+  }
+
+  tab = open_book(game)
+  expect names(tab) == ["Agnes", "Berta", "Clara", "eddy", "Twin", "Twin"]
+  expect tab.texts(css(".origin"))[..4]
+    == ["Clara × eddy", "Layer of 1950", "Twin × Berta", "Twin × Berta"]
+  expect of_line(tab, "Twin", ".tested") == ["tested 0", "tested 7", "tested 8", "tested 0"]
+  tab.click("Family tree of Agnes")
+  expect tab.attribute(css(".family-tree"), "aria-label") == "Agnes's family tree"
+  expect tab.texts(css(".relative .name"))
+    == ["Agnes", "Clara", "Twin", "Berta", "eddy", "Twin", "Berta"]
+  expect tab.texts(css("[aria-label='Father, eddy'] [aria-label='Mother, Twin'] .score"))
+    == ["tested 0", "tested 7", "untested"]
+}
+
 test "no days pass while the book is open, and it's empty at first" {
   tab = open_page()
   tab.click("Let the water in")
