@@ -12,6 +12,7 @@ import ./views/bench { Bench }
 import ./views/cards { Cards }
 import ./views/clock { Clock }
 import ./views/help { Help }
+import ./views/rename { RenameDialog }
 import ./views/scene { Scene }
 import ./views/stud_book { StudBook }
 import ./views/tray { Tray }
@@ -61,6 +62,7 @@ view Page() {
         <Tray/>
       </div>
     </main>
+    <RenameDialog/>
     <dialog.ConfirmDialog/>
     <toasts.ToastList/>
     <tooltips.Tooltips/>

@@ -28,11 +28,14 @@ pub var revision = 0
 
 pub var is_reading_help = false
 pub var is_reading_book = false
+
+// The line whose name is being typed.
+pub var renaming: Text? = none
 var is_in_view = true
 var open_questions = 0
 
 live is_attending =
-  @is_in_view and not (@is_reading_help or @is_reading_book) and @open_questions == 0
+  @is_in_view and not (@is_reading_help or @is_reading_book) and @open_questions == 0 and @renaming is none
 
 // The jar that's under the lens.
 pub var chosen: Slot = 0
@@ -60,6 +63,7 @@ pub fn start_over() {
 pub fn set_speed(wanted: Speed) { @speed = wanted }
 pub fn show_help(is_shown: Bool) { @is_reading_help = is_shown }
 pub fn show_book(is_shown: Bool) { @is_reading_book = is_shown }
+pub fn show_rename(line: Text?) { @renaming = line }
 pub fn judge_by(summer: Int) { @picked_year = @game.year_of(summer) }
 pub fn choose(slot: Slot) { @chosen = slot }
 
@@ -168,3 +172,4 @@ pub fn run_test(line: Str, threat: Threat) {
 
 pub fn release(line: Str) { play((edit game) => game.release(game.slot_of(line))) }
 pub fn empty_jar(line: Str) { play((edit game) => game.empty_jar(game.slot_of(line))) }
+pub fn rename(line: Str, typed: Str) { play((edit game) => game.rename(line, typed)) }

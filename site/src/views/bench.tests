@@ -82,7 +82,7 @@ test "a cross gives a child of both, even if the father's jar is emptied meanwhi
   wait(22s)
   tab.click("Pause")
   tab.click("Hatch an egg from this jar")
-  expect tab.texts(css(".portrait hgroup :is(.kin, .source)"))
+  expect tab.texts(css(".portrait header :is(.kin, .source)"))
     == ["Child of both", "Daughter of Berta × Agnes"]
 
   tab.click(css("[role=tab]", showing: "Berta"))

@@ -3,6 +3,7 @@ import icons { Icon }
 import widgets/dialog
 import ../rules/census { fleas_to_win }
 import ../rules/game { cores_in_year }
+import ../rules/names { longest_name }
 import ../rules/water { crowded_percent, hungry_below }
 import ../session
 
@@ -55,6 +56,10 @@ view Notes() {
     <dt>"Book"</dt>
     <dd>
       "The stud book keeps every line that you've hatched, even once her jar is emptied. Choose one to see her family tree. For each threat it gives her stronger and weaker copy: “8 and 0–1” means that one is 8, and the other is 0 or 1. An egg from an old or a quiet layer has two equal copies, and testing a parent tells you about her offspring too. A score in a dashed ring is only worked out, and release still needs a real test."
+    </dd>
+    <dt>"Names"</dt>
+    <dd>
+      "To call a line something that you'll remember, press Rename on her jar, or choose her in the stud book and press it there. A name has 1 to {longest_name} characters, and changes nothing in play."
     </dd>
     <dt>"Chance"</dt>
     <dd>

@@ -1,6 +1,7 @@
 .portrait { display: grid; gap: 4px; }
-hgroup { margin-bottom: 2px; }
-h3 { display: flex; flex-wrap: wrap; align-items: baseline; gap: 0 8px; font: 1.45rem var(--font-heading); }
+header { margin-bottom: 2px; }
+.title { display: flex; flex-wrap: wrap; align-items: baseline; gap: 0 8px; }
+h3 { font: 1.45rem var(--font-heading); }
 .kin { font: 0.85rem var(--font-sans); color: var(--kin); }
 .source { margin: 0; font-size: 0.9rem; }
 

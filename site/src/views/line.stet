@@ -8,6 +8,7 @@ import ../rules/jar { Jar, fleas_per_test }
 import ../rules/seasons { describe }
 import ../session { name_of }
 import ./parts { Gauges, Score, ThreatIcon }
+import ./rename { RenameButton }
 
 const hunger_tip = "Hunger brings resting eggs, but no clones will replace those who grow old"
 
@@ -16,15 +17,19 @@ pub view Line(slot: Slot, jar: Jar) {
   live book = session.game.bench_book()
 
   <div class="portrait">
-    <hgroup>
-      <h3>{name_of(jar.name)} <small class="kin kin-{@kin.name}">{@kin.singular}</small></h3>
+    <header>
+      <div class="title">
+        <h3>{name_of(jar.name)}</h3>
+        <RenameButton line={jar.name}/>
+        <small class="kin kin-{@kin.name}">{@kin.singular}</small>
+      </div>
       <p class="muted source">
         match jar.source {
           :dug_up(year) => "From an egg laid in {year}"
           :bred(mother, father) => "Daughter of {name_of(mother)} × {name_of(father)}"
         }
       </p>
-    </hgroup>
+    </header>
     for threat in Threat.all {
       <Tolerance jar={jar} threat={threat} bounds={@book.copies(jar.name).against(threat)}/>
     }

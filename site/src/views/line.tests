@@ -112,7 +112,7 @@ test "the shelf, a jar, its fathers and its questions all give the lines' nickna
   look_at(tab, "élan")
   expect tab.texts(css(".jar-label")).map(label => Text(label.cut(' ').0))
     == ["Sunny", "Agnes", "élan", "Fin", "Empty"]
-  expect tab.texts(css(".portrait h3"))[0].starts_with("élan")
+  expect tab.texts(css(".portrait h3")) == ["élan"]
   expect tab.texts(css(".source")) == ["Daughter of Sunny × Agnes"]
   expect tab.texts(css(".breeding option"))
     == ["Her own males", "Cross with Sunny", "Cross with Agnes", "Cross with Fin"]

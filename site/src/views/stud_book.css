@@ -6,7 +6,7 @@ header { display: flex; flex-wrap: wrap; align-items: center; justify-content: s
 h2 { font-size: 1.6rem; font-style: italic; font-weight: 400; color: var(--gold); outline: none; }
 
 .entries .row-link { color: var(--gold); text-decoration: underline; }
-.in-jar { margin-inline-start: 8px; }
+.line { display: flex; flex-wrap: wrap; align-items: baseline; gap: 0 8px; }
 .gene { display: inline-flex; align-items: center; gap: 8px; font-variant-numeric: tabular-nums; }
 
 @media (max-width: 620px) {

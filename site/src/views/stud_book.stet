@@ -9,6 +9,7 @@ import ../rules/genes { Threat }
 import ../session { name_of }
 import ./family_tree { FamilyTree }
 import ./parts { Score }
+import ./rename { RenameButton }
 
 pub view StudBook() {
   <button class="ghost" on.click={session.show_book(true)}>
@@ -31,7 +32,7 @@ pub Row is fields.Fields
 
 // The book has an order of its own, so no column sorts.
 const columns = [
-  data_table.column("name", "Line", sortable: false),
+  data_table.column("name", "Line", sortable: false, width: 190, cell_class: "wrap"),
   data_table.column("origin", "From", sortable: false),
 ] + Threat.all.map(threat => data_table.column(threat.name, threat.label, has_data: false))
 
@@ -74,15 +75,18 @@ view Pages() {
           <span class="copies">{bounds.text()}</span>
         </span>
       } else if field == "name" {
-        <button
-          class="link row-link"
-          aria-label="Family tree of {row.name}"
-          aria-current={@chosen == row.line}
-          on.click={@chosen = row.line}
-        >
-          {row.name}
-        </button>
-        if row.is_in_jar { <small class="muted in-jar">"in a jar"</small> }
+        <span class="line">
+          <button
+            class="link row-link"
+            aria-label="Family tree of {row.name}"
+            aria-current={@chosen == row.line}
+            on.click={@chosen = row.line}
+          >
+            {row.name}
+          </button>
+          if row.is_in_jar { <small class="muted in-jar">"in a jar"</small> }
+          if @chosen == row.line { <RenameButton line={row.line}/> }
+        </span>
       } else {
         <span class="origin">{row.origin}</span>
       }

@@ -1,0 +1,67 @@
+// Giving a line a name of the player's own.
+import browser
+import widgets/dialog
+import ../rules/names { longest_name, name_refusal }
+import ../rules/refusal { Refusal }
+import ../session { name_of }
+
+pub view RenameButton(line: Str) {
+  <button
+    class="link rename"
+    aria-label="Rename {name_of(line)}"
+    on.click={session.show_rename(line)}
+  >
+    "Rename"
+  </button>
+}
+
+// The page draws this once, for the buttons on the jar and in the book.
+pub view RenameDialog() {
+  if session.renaming is some(line) {
+    <dialog.Dialog class="renaming" aria-label="Rename a line" on.close={session.show_rename(none)}>
+      <NameForm line={line}/>
+    </dialog.Dialog>
+  }
+}
+
+view NameForm(line: Str) {
+  var typed = name_of(line)
+  var refusal: Refusal? = none
+
+  fn confirm() {
+    @refusal = name_refusal(@typed)
+    if @refusal is not none { return Window.focus("new-name") }
+    session.rename(line, @typed)
+    session.show_rename(none)
+  }
+
+  <form on.submit={confirm()}>
+    <h2>"Rename {name_of(line)}"</h2>
+    <label>
+      "Name"
+      // It has no maxlength, which would cut a long name short without saying so.
+      <input
+        id="new-name"
+        autofocus
+        autocomplete="off"
+        autocapitalize="none"
+        spellcheck="false"
+        aria-describedby="name-rule"
+        aria-invalid={@refusal is not none}
+        value={edit @typed}
+        on.mount={element.select()}
+      />
+    </label>
+    <div id="name-rule">
+      if @refusal is some(reason) {
+        <p class="danger" role="alert">{reason.message}</p>
+      } else {
+        <p class="muted">"Up to {longest_name} characters."</p>
+      }
+    </div>
+    <footer>
+      <button type="button" on.click={session.show_rename(none)}>"Cancel"</button>
+      <button class="primary">"Rename her"</button>
+    </footer>
+  </form>
+}
