@@ -60,6 +60,9 @@ main { display: grid; grid-template-columns: minmax(0, 1fr) 440px; gap: 16px; al
 
 .advice svg { flex: none; }
 
+/* A line's name keeps the spaces that were typed in it, and wraps if it's too wide. */
+.advice, .portrait header, .chances li, dialog h2 { white-space: pre-wrap; overflow-wrap: anywhere; }
+
 .panel { padding: 10px 12px; border: 1px solid var(--border); border-radius: var(--radius); background: var(--card); }
 .panel > header { display: flex; flex-wrap: wrap; align-items: baseline; justify-content: space-between; gap: 0 12px; margin-bottom: 6px; }
 

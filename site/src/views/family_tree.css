@@ -5,7 +5,7 @@
 
 /* Each generation takes a third of the width. */
 .relative { position: relative; display: flex; flex: none; flex-wrap: wrap; align-items: baseline; gap: 0 6px; width: calc((100cqw - 4 * var(--twig)) / 3); padding: 3px 8px; border: 1px solid var(--input); border-radius: 6px; background: var(--muted); }
-.name { font: 1.05rem var(--font-heading); }
+.name { overflow: hidden; font: 1.05rem var(--font-heading); text-overflow: ellipsis; white-space: pre; }
 .scores { display: flex; gap: 6px; margin-inline-start: auto; align-self: center; font-size: 0.85rem; }
 .scores > span { position: relative; display: flex; align-items: center; gap: 1px; }
 

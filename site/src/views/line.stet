@@ -90,7 +90,8 @@ view Breeding(jar: Jar) {
     >
       <option value={jar.name}>"Her own males"</option>
       for name in session.game.suitors(jar) {
-        <option value={name}>"Cross with {name_of(name)}"</option>
+        // An option would run two plain spaces into one, whatever its style.
+        <option value={name}>"Cross with {name_of(name).replace("  ", " \u{a0}")}"</option>
       }
     </select>
     <button

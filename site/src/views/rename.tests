@@ -1,6 +1,6 @@
 import json
 import test_tabs { BrowserTab, css, wait }
-import ../rules/families { four_lines, wait_days }
+import ../rules/families { family, four_lines, wait_days }
 import ../rules/game { Game }
 import ../visits { open_game, open_page }
 
@@ -216,4 +216,62 @@ test "the help tells of renaming, and a new fountain forgets the names" {
   }
 
   expect on_jar(tab)[0] == "Agnes"
+}
+
+// Five names of sixteen letters, some of them as wide as letters come. Agnes's males visit Clara.
+fn with_long_names() -> Game {
+  var game = family()
+  for (line, name) in [
+    ("Agnes", "WWWWWWWWWWWWWWWW"), ("Berta", "Abcdefghijklmnop"), ("Clara", "MMMMMMMMMMMMMMMM"),
+    ("Dido", "Wilhelminamarion"), ("Edda", "WMWMWMWMWMWMWMWM"),
+  ] {
+    game.rename(line, name)
+  }
+
+  game.bring_males(2, 0)
+  game
+}
+
+fn expect_to_fit(tab: BrowserTab, parts: [Text]) {
+  expect parts.filter(part => tab.overflows_horizontally(css(part))) == []
+}
+
+test "with five long names nothing scrolls sideways, and only the shelf and the tree cut one" {
+  set_time_limit(120s)
+  tab = open_game(with_long_names())
+  tab.resize(each(320, 660, 1366), 768)
+  fathers = css(".breeding select")
+  one_line = tab.bounding_box(fathers).height
+  tab.click(css("[role=tab]:nth-child(3)"))
+  expect tab.has_text(css(".advice"), "WMWMWMWMWMWMWMWM can bear it")
+  expect_to_fit(tab, ["html", ".advice", ".bench", "[role=tab]", ".portrait", ".chances"])
+  box = tab.bounding_box(fathers)
+  expect box.width > 350.0 or box.height > one_line
+
+  for control in ["Empty jar", "Rename MMMMMMMMMMMMMMMM"] {
+    tab.click(control)
+    expect_to_fit(tab, ["dialog", "dialog h2"])
+    tab.click("Cancel")
+  }
+
+  for step in ["Stud book", "Family tree of MMMMMMMMMMMMMMMM"] { tab.click(step) }
+  expect_to_fit(tab, [
+    "html",
+    "dialog",
+    ".entries",
+    ".entries :has(> .line)",
+    ".entries :has(> .origin)",
+    ".entries :has(> .gene)",
+    ".family-tree",
+    ".relative:last-child",
+  ])
+}
+
+test "the spaces inside a name are shown as they were typed" {
+  tab = open_game(four_lines())
+  tab.resize(1366, 768)
+  rename_on_jar(tab, "Dido", "a b")
+  narrow = tab.bounding_box(css(".portrait h3")).width
+  rename_on_jar(tab, "a b", "a     b")
+  expect tab.bounding_box(css(".portrait h3")).width > narrow + 15.0
 }

@@ -7,6 +7,7 @@ h2 { font-size: 1.6rem; font-style: italic; font-weight: 400; color: var(--gold)
 
 .entries .row-link { color: var(--gold); text-decoration: underline; }
 .line { display: flex; flex-wrap: wrap; align-items: baseline; gap: 0 8px; }
+.entries .row-link, .origin { max-width: 100%; white-space: pre-wrap; overflow-wrap: anywhere; text-align: start; }
 .gene { display: inline-flex; align-items: center; gap: 8px; font-variant-numeric: tabular-nums; }
 
 @media (max-width: 620px) {
