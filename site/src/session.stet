@@ -34,8 +34,10 @@ pub var renaming: Text? = none
 var is_in_view = true
 var open_questions = 0
 
-live is_attending =
-  @is_in_view and not (@is_reading_help or @is_reading_book) and @open_questions == 0 and @renaming is none
+live is_attending = @is_in_view
+  and not (@is_reading_help or @is_reading_book)
+  and @open_questions == 0
+  and @renaming is none
 
 // The jar that's under the lens.
 pub var chosen: Slot = 0
@@ -133,12 +135,20 @@ pub fn take_core(column: Column) {
   if play((edit game) => game.take_core(column)) is not none { Window.scroll_into_view("tray") }
 }
 
-pub fn hatch(id: Size) { @chosen = play((edit game) => game.hatch(id)) else @chosen }
+pub fn hatch(id: Size) {
+  show_hatchling(play((edit game) => game.hatch(id)) else return)
+}
+
+// In style.css's two columns, the advice covers the shelf once a core has scrolled the page.
+fn show_hatchling(slot: Slot) {
+  @chosen = slot
+  if Window.matches_media("(min-width: 981px)") { Window.scroll("html", 0, 0) }
+}
 
 // These take the name that a line hatched with, and not her place, since another tab may have put a
 // new line in her jar.
 pub fn hatch_from_jar(line: Str) {
-  @chosen = play((edit game) => game.hatch_from_jar(game.slot_of(line))) else @chosen
+  show_hatchling(play((edit game) => game.hatch_from_jar(game.slot_of(line))) else return)
 }
 
 pub fn set_fed(line: Str, is_fed: Bool) {
