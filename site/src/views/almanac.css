@@ -22,6 +22,7 @@ footer { display: flex; flex-wrap: wrap; justify-content: space-between; gap: 0 
 @media (max-width: 620px) {
   .summers li { padding: 2px; font-size: 0.8rem; }
   .threats { flex-basis: auto; gap: 1px; }
+  .threats :global(svg) { width: min(14px, 3.1vw); height: min(14px, 3.1vw); }
   .threats :global(.threat-icon) + .forecast { position: absolute; opacity: 0; }
   .summers li { flex-direction: column; align-items: start; }
   .summers :global(.stars) { order: 1; }

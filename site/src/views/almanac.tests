@@ -70,3 +70,15 @@ test "the chart shows descendants giving way to the ancestors who were released"
   expect chart_color(tab, 112, (autumn + 15.0) / most).a == 0
   expect chart_color(tab, 130, 20.0 / most).a == 0
 }
+
+test "on a phone, the last summer's three threats and their level fit its column, on one line" {
+  tab = open_game(played(2, :breed, 360))
+  tab.resize(each(320, 360, 390), 700)
+  last = ".summers li:last-child"
+  column = tab.bounding_box(css(last))
+  parts = tab.bounding_boxes(css("{last} .threats > :not(.forecast)"))
+  expect parts.size == 4
+  for part in parts {
+    expect part.x + part.width <= column.x + column.width and part.y < parts[0].y + parts[0].height
+  }
+}
