@@ -6,6 +6,7 @@ import widgets/toasts
 import widgets/tooltips
 import ./rules/advice { advice }
 import ./rules/game { Game }
+import ./rules/names { Nicknames }
 import ./session
 import ./views/almanac { Almanac }
 import ./views/bench { Bench }
@@ -34,6 +35,9 @@ claim never uses dialog.confirm except [session.confirm]
 // hatched would be whole again.
 claim never uses Game.new except [session.new_game]
 claim never uses Storage.set except [session.play, session.start_over]
+
+// A nickname is looked up only to show it or to change it, so no other move can go by one.
+claim never uses Nicknames.shown except [advice, session.name_of, Game.rename]
 
 view Page() {
   <div class="page dark">

@@ -54,8 +54,8 @@ pub fn untested_family(days_before: Int = 1, salt: Level = 0) -> Game {
   game
 }
 
-// Just Agnes, Berta, Clara and Dido, of whom the founders have been tested for heat and fish. Dido's
-// males are visiting Clara's jar, which holds two eggs.
+// Just Agnes, Berta, Clara and Dido, of whom the founders have been tested for heat and fish.
+// Dido's males are visiting Clara's jar, which holds two eggs.
 pub fn four_lines() -> Game {
   var game = played(2, :watch, 1)
   _ = hatch_made_up(edit game, Levels { heat: 8, fish: 0 }, 1)

@@ -1,6 +1,7 @@
 // A whole game, and the moves that a player can make in it.
 import json { Json }
 import random { Rng }
+import unicode
 import ./book { Book, families_of }
 import ./census { Census, Outcome, outcome_of, take_census }
 import ./entry { Entry, entry_of }
@@ -128,6 +129,8 @@ pub type Game {
   }
   // The stud book loses nothing, and only those two moves write in it, as a line leaves her jar.
   claim every pub method except [empty_jar, begin_next_era] { @former_lines == old @former_lines }
+  // A nickname stays until she's given another, whatever becomes of her jar or her era.
+  claim every pub method except [rename] { identical(@nicknames, old @nicknames) }
 
 pub Game is Json
 
@@ -581,6 +584,19 @@ pub fn Game.entries(self) -> List<Entry> {
 }
 
 pub fn Game.rename(edit self, line: Str, typed: Str) {
+  spec wanted = unicode.trim(typed)
+  claim succeeds
+    == ((any entry in old @entries() { entry.name == line })
+      and wanted != ""
+      and unicode.grapheme_count(wanted) <= 16)
+  claim if fails { identical(self, old self) } else { @nicknames.shown(line) == wanted }
+
+  // It costs nothing, not even a draw of luck, and no other line's name changes.
+  claim identical(self, Game { ..old self, nicknames: @nicknames })
+  claim every other: Text {
+    other == line or @nicknames.shown(other) == (old @nicknames).shown(other)
+  }
+
   has_entry = @jars.any(jar => jar?.name == line) or @former_lines.any(entry => entry.name == line)
   if not has_entry { fail Refusal.no_entry }
   @nicknames.give(line, typed)

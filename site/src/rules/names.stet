@@ -41,6 +41,12 @@ pub fn Nicknames.new() -> Nicknames { Nicknames {} }
 pub fn Nicknames.shown(self, line: Str) -> Text { @by_line.get(line) else line }
 
 pub fn Nicknames.give(edit self, line: Str, typed: Str) {
+  spec wanted = unicode.trim(typed)
+  claim succeeds == (wanted != "" and unicode.grapheme_count(wanted) <= 16)
+  claim if succeeds { @shown(line) == wanted }
+  claim if fails or wanted == (old self).shown(line) { identical(self, old self) }
+  claim every other: Text { other == line or @shown(other) == (old self).shown(other) }
+
   if name_refusal(typed) is some(reason) { fail reason }
   name = unicode.trim(typed)
   if name != @shown(line) { @by_line[line] = name }

@@ -55,7 +55,11 @@ view JarOnShelf(slot: Slot) {
     on.mount={await animate_jar(element, slot)}
   ></canvas>
   <span class="jar-label">
-    if @jar is some(jar) { <span class="name">{name_of(jar.name)}</span> " " <small>"{jar.count()}"</small> } else { "Empty" }
+    if @jar is some(jar) {
+      <span class="name">{name_of(jar.name)}</span> " " <small>"{jar.count()}"</small>
+    } else {
+      "Empty"
+    }
   </span>
   <span class="jar-scores">
     for threat in Threat.all {
