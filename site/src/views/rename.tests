@@ -239,7 +239,7 @@ fn expect_to_fit(tab: BrowserTab, parts: [Text]) {
 test "with five long names nothing scrolls sideways, and only the shelf and the tree cut one" {
   set_time_limit(120s)
   tab = open_game(with_long_names())
-  tab.resize(each(320, 660, 1366), 768)
+  tab.resize(each(320, 660, 770, 1366), 768)
   fathers = css(".breeding select")
   one_line = tab.bounding_box(fathers).height
   tab.click(css("[role=tab]:nth-child(3)"))

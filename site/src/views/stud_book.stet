@@ -32,7 +32,7 @@ pub Row is fields.Fields
 
 // The book has an order of its own, so no column sorts.
 const columns = [
-  data_table.column("name", "Line", sortable: false, width: 190, cell_class: "wrap"),
+  data_table.column("name", "Line", sortable: false, width: 170, cell_class: "wrap"),
   data_table.column("origin", "From", sortable: false, cell_class: "wrap"),
 ] + Threat.all.map(threat => data_table.column(threat.name, threat.label, has_data: false))
 
