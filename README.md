@@ -100,10 +100,18 @@ These are proved of the stud book.
   and tests, each line's copies lie within what the book gives. So does a cross's chance, counted over
   its 64 possible eggs, before it's rounded to the nearest percent. That a game's entries are true of
   its lines, and that the ranges are no wider than they need be, are only tested.
-- **It never peeks.** It's worked out from entries alone. An entry has just her jar's name, source and
-  tested scores, and the kind of layer that she came from, whatever her untested genes are.
+- **It never peeks.** It's worked out from entries alone. An entry has just her name at hatching, her
+  source and tested scores, and the kind of layer that she came from, whatever her untested genes are.
 - **It loses nothing.** Emptying a jar or beginning an era keeps each line's entry as it stood, and no
   move changes or removes one that has been kept.
+
+These are proved of renaming.
+
+- **A rename changes her shown name and nothing else in the game,** not even its luck or its count of
+  lines. It's accepted just when she has an entry and the trimmed name has 1 to 16 characters, as
+  Stet's unicode library trims and counts them. One that's refused, or gives her present name, changes
+  nothing at all.
+- **No other move changes a shown name, or looks one up.** Only the advice and the page do, to show it.
 
 These are proved of the clues, and of some steps of the advice.
 
@@ -149,6 +157,8 @@ These are only tested.
   She saves the first era's last summer on all of seeds 0 to 39, and no other summer's total is lower
   than it was with the old advice.
 - The book's order, its family trees, and which summer a jar's chances are for at first.
+- That the same moves give the same game whatever the lines are called, that the advice differs only
+  in its names, and that a cancelled rename makes no move.
 - How the points that a flea is short add up over several threats.
 - That a seed and its moves go on giving the same eggs, fleas, stars and save.
 - The balance, by scripted players on a few seeds: doing nothing loses every hard summer, an ancestor
@@ -177,6 +187,9 @@ These are only tested.
   chances holds for every jar, until a reload or another era.
 - Winter kills every flea in the fountain and takes no time. A jar holds three resting eggs, and one
   that's left unfed dies out from old age. New males rinse out a jar's eggs.
+- A parent who left before there was a book has no entry, and so can't be renamed.
+- Where the jars are beside the fountain, hatching an egg scrolls the page back to its top, to show
+  her jar. In one column it stays where it is.
 - The game is saved in the browser after each move, and reopens paused. Days don't pass in a hidden
   tab, or behind a dialog.
 - Tabs share one fountain. A browser has no lock on its storage, so a click or a key in one pauses the
@@ -188,7 +201,7 @@ These are only tested.
 
 | In site/src | |
 |-|-|
-| rules/ | The game, as plain values with their claims. Start with mud.stet, water.stet and game.stet. The stud book is in book.stet, and the advice in advice.stet and breeding.stet. |
+| rules/ | The game, as plain values with their claims. Start with mud.stet, water.stet and game.stet. The stud book is in book.stet, the player's names for lines in names.stet, and the advice in advice.stet and breeding.stet. |
 | art/ | The canvas drawings, which read the game and never change it. |
 | views/ | The controls around the drawings. |
 | session.stet | The saved game and its clock. Every move goes through `play`. |
