@@ -61,13 +61,15 @@ Escape cancels. The days stop meanwhile.
 
 ## The rules that it keeps
 
-These are proved of the moves on a `Game`, which are what the page calls, for every call that returns.
-A method that's added to it later can't make a flea, an egg or a test result either.
+These are proved of every move in a game, unless it crashes. Starting a new fountain isn't such a move,
+since it replaces the whole game. A move that's added to `Game` later can't make a flea, an egg or a
+test result either.
 
 - **A buried egg hatches only once, and keeps its genes.** No move changes an egg's genes or its
   place, or undoes its hatching. An egg that you hatch is spent, and gives a free jar one flea with
   just those genes. That goes for an egg that was laid in a jar, too. In spring, each egg that's spent
-  gives one flea with its genes. It lay at most two layers down, with only your own layers over it.
+  gives one flea with its genes. Spring wakes only eggs that lie at most two layers down, with only
+  your own layers over them.
 - **An egg keeps the genes that it was laid with.** The eggs that a day buries, or leaves in a jar, are
   among those that were laid in that water that day, and none is kept twice. Each has one copy of
   each gene from a female in that water, and one from its father. He's from the line that you chose,
@@ -83,11 +85,11 @@ A method that's added to it later can't make a flea, an egg or a test result eit
 - **No line is released before it has had a test.** The fountain gains as many fleas as the jar loses,
   and each has that line's genes and keeps her age. A tested line is refused only if the fountain
   isn't running, or the jar has no flea to spare.
-- **A line goes only when you empty its jar or begin a later era.**
-  Short of that, its eggs go only by hatching or a change of father, and its fleas only by a day, a
-  test or a release.
-- **A flea under 14 days old is safe up to her own scores,** and from every threat while she's in a
-  jar. But winter leaves none in the fountain.
+- **A line keeps her jar until you empty it or begin a later era.** Until then, its eggs go only by
+  hatching or a change of father, and its fleas only as days pass, or by a test or a release. They can
+  all die of age, though that's rare in a fed jar.
+- **A flea under 14 days old lives through the day,** if she's in a jar or no threat is above her
+  score. But winter leaves none in the fountain.
 - **A summer's stars** go by the counts on all seven days of its last week, which count each flea once.
 - **One of your own layers is weak if fewer than a quarter of its eggs can bear its summer,** which
   means being at most one point short, over all of the threats together. Every egg that has been buried
@@ -96,14 +98,16 @@ A method that's added to it later can't make a flea, an egg or a test result eit
 
 These are proved of the stud book.
 
-- **It never lies, so long as its entries are true.** Whatever genes fit the entries' layers, parents
-  and tests, each line's copies lie within what the book gives. So does a cross's chance, counted over
-  its 64 possible eggs, before it's rounded to the nearest percent. That a game's entries are true of
-  its lines, and that the ranges are no wider than they need be, are only tested.
+- **It never lies, so long as its entries are true.** A line's real gene copies lie within the ranges
+  that it gives. So does a cross's real chance, counted over its 64 possible eggs, before it's rounded
+  to the nearest percent. That the ranges are no wider than they need be is only tested.
 - **It never peeks.** It's worked out from entries alone. An entry has just her name at hatching, her
   source and tested scores, and the kind of layer that she came from, whatever her untested genes are.
-- **It loses nothing.** Emptying a jar or beginning an era keeps each line's entry as it stood, and no
-  move changes or removes one that has been kept.
+- **It loses nothing.** Emptying a jar keeps her entry as it stood, beginning an era keeps an entry for
+  each line in a jar, and no move changes or removes one that has been kept.
+
+It's only tested that a game's entries are true of its lines, and that the entries of lines in jars
+reach the page, and the next era, unchanged.
 
 These are proved of renaming.
 
@@ -116,30 +120,33 @@ These are proved of renaming.
 These are proved of the clues, and of some steps of the advice.
 
 - A clue ends with "Few of its eggs can bear that." just when its layer is weak.
-- In looking for an egg, the advice points to your cores just when they hold an ancestor's from a layer
-  that knew the threats and isn't weak. It says that there's no match just when none is buried either.
-  An ancestor's layer that it names is never weak.
-- It hopes for nothing from a weak layer's line beyond the scores that she's known to have. That its
-  steps go by those hopes is only tested.
-- If the jar that it picks to empty has a living line that's known to bear one of the summers it's
-  given, so has another. That it's given the summers to come and the book's scores is only tested.
+- When the advice looks for an ancestor's egg, it takes only layers that knew the threats and aren't
+  weak. It finds such an egg in your cores if there is one, and gives up only if none is buried either.
+  It goes by layers, so an egg that it passes over may still bear the summer.
+- It rates a line from a weak layer no higher than the scores that she's known to have.
+- The jar that it picks to empty never has the only living line that's known to bear a summer to come.
+  That it picks one at all, and is given the right summers and scores, is only tested.
+
+That the advice says what those last three find is only tested. In an era's last year, it can still
+tell you to wait for next spring's cores (REVIEWS.md).
 
 These are proved of the page itself, by Stet's experimental model of pages.
 
 - A jar is emptied, a later era begun, or a new fountain started, only after a yes in a dialog. So is a
   change of father that would rinse out eggs, or send away males whose own line has gone. What the
-  dialog says is only tested.
-- Only a move or starting over writes the save, and no move puts back a game with earlier mud.
+  dialog says, and which line the yes acts on, are only tested. If another tab starts a new fountain
+  while the dialog is open, a yes can empty one of that fountain's jars (REVIEWS.md).
+- Only a move or starting over writes the save, and no move takes the mud back to an earlier state.
 
 Where the proofs stop:
 
-- They take a brood's ripeness, the day's threats and the descendants' year as the game works them out.
-  They say nothing of the odds, so they'd hold if no egg ever sank or woke.
+- They trust the game on when a brood is due, what the day's threats are and who is a descendant. They
+  say nothing of the odds, so they'd hold if no egg ever sank or woke.
 - The eggs of the old layers, and of the quiet years between eras, are made up and not laid.
 - They don't cover the browser's storage. When the browser fails, the game goes back to its last save,
   and a hatchling goes back into her egg along with everything else. A browser that's killed can lose
   its last minute of saves. If its storage is full, the page warns that it couldn't save and plays on,
-  so a reload or a second tab has the older game. The save grows by 43 to 80 KB an era, as the
+  so a reload or a second tab has the older game. The save grows by 43 to 85 KB an era, as the
   fountain does badly or well, so it would fill the storage by itself after 60 to 110 eras. The stud
   book is about 1 KB of each. A save can also be edited by hand.
 - A save is checked each time that it's read. If its layers are out of order or a jar's fleas differ,
