@@ -66,3 +66,72 @@ The saved games named below are made by the tests' helpers.
   oldest, at 1366 and 320 wide.
 
 Not tried: another browser, a real phone, a screen reader, or killing the browser.
+
+## 2027-01-09, a second review, of c0d18aa
+
+Three more bugs. Two are advice that costs stars, and none breaks a rule of SPEC.md. Each was seen in
+the built page, in Chromium. The three above weren't tried again, and no code has changed since.
+"Follow the advice" means `follow` in follower.tests, as often as it has a move, before each day.
+
+### Bugs, worst first
+
+**4. In spring the advice drops the line that it had you breed, which loses the second star.**
+
+- Input: `Game(0)`. Follow the advice through 2027, but leave "Hatch one of the eggs in Agnes's jar"
+  until winter. Hatch it. The advice says "2028 brings heat. Clara can bear it. Release her line that
+  spring." Begin spring, and do as it says.
+- Right: to wait a few days for Clara, who is a child of both, since summer is 20 days off. Testing and
+  releasing her on day 11 earns two stars. README.md says that the advice breeds for both stars, and
+  still says when to release.
+- Seen, on day 1: "Agnes can bear it. Release her line soon", with no word that this ancestor is worth
+  only one star. Once she's in, the advice turns to 2029, and never asks for Clara's release. The summer
+  ends with 110 fleas, none of them a descendant or a child of both, and one star. It goes that way on
+  36 of seeds 0 to 39, which is every one that has such an egg that winter.
+- The release can also be dropped with no move at all, when enough ancestors wake by themselves. Follow
+  the advice from `Game(28)`. In winter 2372 it says to release Rosa 2 that spring, and on day 1 it has
+  gone on to 2374. That summer earns one star, and releasing her earns two. This way is rare.
+
+**5. After a late release, the advice counts a summer as provided for while it's being lost.**
+
+- Input: `Game(7)`. Follow the advice through 2027, begin spring, and do nothing until day 35. It says
+  "Flora can bear it. Release her line soon". Release her.
+- Right: to release Greta too, who is on the shelf with a tested heat of 7. The fountain has 18 fleas,
+  and needs 40 from day 38. Releasing her at once earns a star.
+- Seen: the advice turns to 2029 and stays there, and the summer earns no star, with 34 at its lowest.
+  Of seeds 0 to 39, it asks for a release that day on 15. On 6 of those it earns no star, where
+  releasing every line that's known to bear the summer, on each day, earns two.
+- In the last summer it says so outright. Follow it from `Game(29)` until 2032, wait until day 37, and
+  release Thea. "The fountain looks ready." shows on days 37, 40 and 44, and the summer earns no star.
+
+**6. On a phone 320 wide, the page is wider than the screen.**
+
+- Input: `four_lines()`, which is in summer, in a tab with `add_touch_screen()` and `resize(320, 700)`.
+- Right: nothing scrolls sideways, as case 7 of TICKET.md asks.
+- Seen: the page is 331 wide, and the end of the Fast button is off the screen.
+  `overflows_horizontally(css("html"))` is true, and is false without the touch screen, which no test
+  turns on. Widths from 344 to 412 fit.
+
+### Gaps for the owner to decide
+
+- **The mud loses its years.** Layers are pressed thinner with each era, and by the seventh none has its
+  year beside it. The advice still names layers by year, and the list of cores leaves out one of your
+  own until it has given an egg. Should a spot's tip say which layers its eggs are in?
+
+### What else was tried, and held
+
+- SPEC.md's three rules in the built page, since its proofs are experimental. Random clicks played 14
+  eras, and a separate script checked each of 6,694 saves against the one before. At 580 pauses it also
+  checked the shelf, the census, the chosen father and the Feed switch, and that each chance shown held
+  the true one, counted from the real genes.
+- The calm summer earns both stars with no move on all of 3,000 seeds. In three eras on each of 300
+  seeds, a daily follower of the advice never lost a summer that it had long counted as provided for.
+- Enter held down on seven controls, Escape on two stacked dialogs, a name typed through an input
+  method, a selection dragged out of the name's field, and the list of fathers left open as days pass.
+- A double click or a quick double tap on "Begin spring" takes no core, even once the mud has risen
+  under that button. A second tap 0.4 seconds later does take one.
+- Storage that the browser blocks, where the page warns and plays on. Leaving the page and coming Back,
+  with and without a move in another window. Forced colors, and that every control has a name.
+- Touch screens from 320 to 1366 wide, and a phone on its side. On a tablet, the advice overlaps the
+  foot of the header's buttons by a few pixels once the page has scrolled.
+
+Not tried: another browser, a real phone, a screen reader, or killing the browser.
