@@ -83,19 +83,31 @@ fn follow_for(edit game: Game, text: Str, line: Str) -> Bool {
   true
 }
 
-// Plays the rest of the era, and looks at the advice once in so many days. `check` sees each piece.
+// Makes each move that the advice has for today. `check` sees each piece.
+pub fn follow_today(edit game: Game, check: fn(Game, Str)) {
+  for _ in 0..20 {
+    words = advice(game)
+    check(game, words)
+    if not follow(edit game, words) { return }
+  }
+
+  panic("the advice goes round in circles")
+}
+
+// Follows it each day, until that many of the era's days have passed.
+pub fn follow_until(edit game: Game, days: Int) {
+  while game.censuses.size < days {
+    game.begin_year()
+    follow_today(edit game, (_, _) => {})
+    game.pass_day()
+  }
+}
+
+// Plays the rest of the era, and looks at the advice once in so many days.
 pub fn follow_era(edit game: Game, days_between: Int, check: fn(Game, Str)) {
   while game.phase() != :over {
     game.begin_year()
-    var moves = 0
-    while game.day % days_between == 0 {
-      words = advice(game)
-      check(game, words)
-      if not follow(edit game, words) { break }
-      moves += 1
-      expect moves < 20
-    }
-
+    if game.day % days_between == 0 { follow_today(edit game, check) }
     game.pass_day()
   }
 }
