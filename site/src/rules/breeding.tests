@@ -29,7 +29,7 @@ test "following only the advice saves the last summer, at no cost to the others"
 }
 
 // The living lines that the whole book shows to be at most a point short of that summer.
-fn known_bearers(game: Game, book: Book, summer: Int) -> List<Text> {
+pub fn known_bearers(game: Game, book: Book, summer: Int) -> List<Text> {
   game.lines().filter(jar => jar.count() > 0).map(jar => jar.name).filter(name => {
     copies = book.copies(name)
     Threat.all.sum(
@@ -39,7 +39,7 @@ fn known_bearers(game: Game, book: Book, summer: Int) -> List<Text> {
 }
 
 // What has to be true of any advice.
-fn check_advice(game: Game, words: Str) {
+pub fn check_advice(game: Game, words: Str) {
   (text, book) = (words.lower_ascii(), Book(game.entries()))
   is_full = game.jars.all(jar => jar is not none)
   expect text.contains("to make room") == (is_full and text.contains("hatch "))
@@ -76,7 +76,7 @@ test "through two eras, the advice can be followed, wastes no test and spares th
   }
 }
 
-type Meddling =
+pub type Meddling =
   | hatch(u8)
   | hatch_from_jar(Slot)
   | males(Slot, Slot)
@@ -84,7 +84,7 @@ type Meddling =
   | run_test(Slot, Threat)
   | empty(Slot)
 
-fn meddle(edit game: Game, meddling: Meddling) {
+pub fn meddle(edit game: Game, meddling: Meddling) {
   match meddling {
     :hatch(layer) => {
       cored = game.fountain.mud.cored_from(layer % game.fountain.mud.layers.size)

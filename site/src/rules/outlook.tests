@@ -1,9 +1,14 @@
 // What the advice says of a summer in its own year. The page's day 1 is the game's day 0.
 import json
+import random
 import ./advice { advice }
+import ./book { Book }
+import ./breeding { check_advice, known_bearers }
 import ./families { family, wait_days }
-import ./follower { follow, follow_until }
+import ./follower { follow, follow_today, follow_until }
 import ./game { Game }
+import ./genes { Genes, Threat }
+import ./jar { Jar }
 import ./water { Flea }
 
 // The first winter, for a player who put off hatching her cross's egg until then.
@@ -68,4 +73,83 @@ test "twelve ancestors provide for a summer in spring only if no line is worth t
   expect advice(game) == "2028 brings fish. Edda {release}"
   game.empty_jar(game.slot_of("Edda"))
   expect advice(game).starts_with("2029 brings")
+}
+
+// A player who comes and goes. For some days at a time she follows the advice, ignores it, or does
+// as she likes. `check` sees the advice on each day, and after each move.
+fn play_fitfully(edit game: Game, seed: u32, check: fn(Game, Str)) {
+  var rng = random.new(seed), mood = 0
+  while game.phase() != :over {
+    check(game, advice(game))
+    game.begin_year()
+    if rng.below(8) == 0 { mood = rng.below(4) }
+    if mood < 2 { follow_today(edit game, check) }
+    if mood == 2 {
+      (slot, threat) = (rng.below(5), Threat.all[rng.below(3)])
+      match rng.below(8) {
+        0 | 1 | 2 => _ = game.release(slot) catch _ { 0 }
+        3 | 4 => game.run_test(slot, threat) catch _ {}
+        5 => game.take_core(rng.below(16)) catch _ {}
+        6 => _ = game.hatch_from_jar(slot) catch _ { 0 }
+        else => game.set_fed(slot, rng.chance(0.5))
+      }
+    }
+
+    if mood >= 2 { check(game, advice(game)) }
+    game.pass_day()
+  }
+}
+
+fn is_heir(game: Game, genes: Genes) -> Bool { genes.newest_root >= game.home_year() }
+
+fn can_act(jar: Jar) -> Bool {
+  jar.count() >= if jar.tested.is_empty() { 4 } else { 2 }
+}
+
+// The days of this year's last week that have had under forty fleas.
+fn thin_days(game: Game) -> Int {
+  year = game.censuses[(game.year_number - 1) * 60..]
+  year[min(37, year.size)..min(44, year.size)].count(day => day.total() < 40)
+}
+
+// The ticket's rules for a summer in its own year. This returns which of them applied.
+fn check_summer(game: Game, words: Str) -> Str {
+  if game.phase() != :running or game.day >= 44 or thin_days(game) > 0 { return "none" }
+  (summer, is_spring) = (game.year_number - 1, game.day < 20)
+  if summer == 0 and is_spring { return "none" }
+  able = game.fountain.water.fleas.filter(flea => flea.genes.shortfall(game.summers[summer]) <= 1)
+  names = known_bearers(game, Book(game.entries()), summer)
+  bearers = game.lines().filter(jar => names.has(jar.name))
+  named = bearers.first_where(jar => {
+    words.starts_with("{game.year_of(summer)} brings")
+      and (words.contains(". {jar.name} can bear it") or words.contains(". Feed {jar.name},"))
+  })
+
+  heirs = bearers.filter(jar => is_heir(game, jar.genes))
+  if heirs.is_empty() or able.count(flea => is_heir(game, flea.genes)) >= 12 { return "none" }
+  line = named else panic("no line is asked for: {words}")
+  expect not words.contains("For 2")
+  if is_heir(game, line.genes) {
+    return if is_spring { "heir in spring" } else { "heir in summer" }
+  }
+
+  expect not is_spring and can_act(line) and not heirs.any(can_act)
+  expect words.contains("worth one star")
+  "ancestor who is ready sooner"
+}
+
+test "whatever the player has done or left undone, the advice sees to this year's summer first" {
+  set_time_limit(240s)
+  var applied = Set<Text>()
+  for seed in 0..24 {
+    var game = Game(u32(seed))
+    play_fitfully(edit game, u32(seed), (now, words) => {
+      check_advice(now, words)
+      applied.add(check_summer(now, words))
+    })
+  }
+
+  expect ["heir in spring", "heir in summer", "ancestor who is ready sooner"].all(
+    it => applied.has(it)
+  )
 }
