@@ -6,40 +6,41 @@ import ./genes { Levels, Threat }
 import ./jar { Jar, fleas_per_test }
 import ./leads { Lead, ancestor_lead, has_sleeper }
 import ./names { Nicknames }
+import ./outlook { has_heir_for, is_provided_for, line_to_release }
 import ./prospects { Prospect, prospects }
 import ./seasons { describe, threats_in, years_in_era }
-
-// This many suited fleas are enough to refill the fountain.
-const good_start = 12
 
 pub fn advice(game: Game) -> Text {
   if game.phase() == :dry {
     return "Each gold speck in the mud is a living egg. The deeper it lies, the longer it has slept."
   }
 
-  summer = next_hard_summer(game)
+  bench = prospects(game)
+  summer = next_hard_summer(game, bench)
     else return "The last summer is over. Your era's eggs now sleep in the mud with all the rest."
   threats = game.summers[summer]
-  plan = plan_for(game, summer)
+  plan = plan_for(game, bench, summer)
   "{game.year_of(summer)} brings {describe(threats)}. {plan}"
 }
 
 // Once this year's fountain is safe, the advice looks to the next.
-fn next_hard_summer(game: Game) -> Int? {
+fn next_hard_summer(game: Game, bench: [Prospect]) -> Int? {
   summer = try game.next_summer()
   is_calm = threats_in(game.summers[summer]).is_empty()
-  is_safe = summer + 1 == game.year_number and game.count_ready(summer) >= good_start
+  is_safe = is_provided_for(game, bench, summer)
   if (is_calm or is_safe) and summer + 1 < years_in_era { summer + 1 } else { summer }
 }
 
-fn plan_for(game: Game, summer: Int) -> Text {
-  threats = game.summers[summer]
-  is_this_year = summer + 1 == game.year_number
-  if is_this_year and game.count_ready(summer) >= good_start { return "The fountain looks ready." }
+fn plan_for(game: Game, bench: [Prospect], summer: Int) -> Text {
+  (threats, names) = (game.summers[summer], game.nicknames)
+  if is_provided_for(game, bench, summer) { return "The fountain looks ready." }
+  if summer + 1 == game.year_number and line_to_release(game, bench, summer) is some(line) {
+    release = how_to_release(game, line.jar, threats)
+    if line.is_heir or not has_heir_for(bench, threats) { return release }
+    return "{release} She's worth one star, but is ready sooner."
+  }
 
-  (bench, names) = (prospects(game), game.nicknames)
-  bearer = best_bearer(bench, threats, is_this_year)
-  if is_this_year and bearer is some(line) { return how_to_release(game, line.jar, threats) }
+  bearer = best_bearer(bench, threats)
   step = next_step(game, bench, threats) else {
     line = bearer else return how_to_give_up(game, bench, summer)
     if not line.jar.is_fed { return sentence(how_to_revive(names, line.jar)) }
@@ -75,12 +76,11 @@ fn plan_for(game: Game, summer: Int) -> Text {
   }
 }
 
-// An heir is worth more than an ancestor, unless the summer is too near to wait for her test.
-fn best_bearer(bench: [Prospect], threats: Levels, is_this_year: Bool) -> Prospect? {
-  bench.filter(line => line.is_known_to_bear(threats)).min_by(line => {
-    is_too_new = line.jar.tested.is_empty() and line.jar.count() <= fleas_per_test
-    (is_this_year and is_too_new, not line.is_heir, not line.jar.is_fed, -line.sure.total())
-  })
+// An heir is worth more than an ancestor.
+fn best_bearer(bench: [Prospect], threats: Levels) -> Prospect? {
+  bench
+    .filter(line => line.is_known_to_bear(threats))
+    .min_by(line => (not line.is_heir, not line.jar.is_fed, -line.sure.total()))
 }
 
 fn how_to_release(game: Game, jar: Jar, threats: Levels) -> Text {
@@ -114,7 +114,7 @@ fn later_plan(game: Game, bench: [Prospect], after: Int, bearer: Str?) -> Text? 
   for summer in after + 1..years_in_era {
     (year, threats) = (game.year_of(summer), game.summers[summer])
     step = next_step(game, bench, threats) else {
-      if best_bearer(bench, threats, false) is some(line) and not line.jar.is_fed {
+      if best_bearer(bench, threats) is some(line) and not line.jar.is_fed {
         return "For {year}, {how_to_revive(game.nicknames, line.jar)}"
       }
 
