@@ -4,11 +4,12 @@ import random
 import ./advice { advice }
 import ./book { Book }
 import ./breeding { check_advice, known_bearers }
-import ./families { family, wait_days }
+import ./families { family, hatch_made_up, test_line, wait_days }
 import ./follower { follow, follow_today, follow_until }
 import ./game { Game }
-import ./genes { Genes, Threat }
+import ./genes { Genes, Levels, Threat }
 import ./jar { Jar }
+import ./players { played }
 import ./water { Flea }
 
 // The first winter, for a player who put off hatching her cross's egg until then.
@@ -73,6 +74,61 @@ test "twelve ancestors provide for a summer in spring only if no line is worth t
   expect advice(game) == "2028 brings fish. Edda {release}"
   game.empty_jar(game.slot_of("Edda"))
   expect advice(game).starts_with("2029 brings")
+}
+
+test "a late release of eighteen fleas is followed by another line's" {
+  var game = Game(7)
+  follow_until(edit game, 60)
+  wait_days(edit game, 35)
+  _ = game.release(game.slot_of("Flora"))
+  expect game.count_ready(1) == 18
+  expect advice(game).starts_with("2028 brings") and advice(game).contains(". Greta {release}")
+  follow_until(edit game, 104)
+  expect game.outcome(1)?.stars() is some(1 | 2)
+}
+
+test "from summer's first day it takes forty fleas, of her kind if a line is worth two stars" {
+  (day, ancestors, heirs, line) = each(
+    (20, 0, 12, ""),
+    (21, 0, 12, "Edda"),
+    (21, 0, 39, "Edda"),
+    (21, 0, 40, ""),
+    (21, 100, 39, "Edda"),
+    (38, 0, 39, "Edda"),
+    (38, 0, 40, ""),
+  )
+
+  words = advice(with_fleas_of(with_fleas_of(on_day(day), "Dido", ancestors), "Edda", heirs))
+  expect words.starts_with(if line == "" { "2029" } else { "2028 brings fish. {line} {release}" })
+}
+
+// It's that day of 2032, and the fountain is empty. Agnes alone can bear the summer. She has had a
+// test, and has eighteen fleas to spare.
+fn late_in_era(day: Int) -> Game {
+  var game = played(7, :watch, 301)
+  slot = hatch_made_up(edit game, Levels { heat: 7, fish: 7, salt: 7 }, 1)
+  test_line(edit game, "Agnes", Threat.all)
+  wait_days(edit game, day - 1 - game.day)
+  expect game.day + 1 == day and game.census().total() == 0
+  game
+}
+
+const lost = "The summer is lost, since its last week has had a day with fewer than 40 fleas."
+
+test "the last summer isn't called ready with eighteen fleas, and is then called lost" {
+  var game = late_in_era(38)
+  expect game.release(0) == 18
+  for day in 38..=60 {
+    expect not advice(game).contains("looks ready")
+    expect advice(game).ends_with(lost) == (39 <= day <= 44)
+    game.pass_day()
+  }
+}
+
+test "no number of fleas makes up for a thin day in the last week" {
+  expect advice(with_fleas_of(late_in_era(38), "Agnes", 40)).ends_with("The fountain looks ready.")
+  expect advice(with_fleas_of(late_in_era(39), "Agnes", 100)).ends_with(lost)
+  expect advice(on_day(38)).starts_with("2028") and advice(on_day(39)).starts_with("2029")
 }
 
 // A player who comes and goes. For some days at a time she follows the advice, ignores it, or does
