@@ -14,12 +14,26 @@ pub fn has_heir_for(bench: [Prospect], threats: Levels) -> Bool {
   bench.any(line => line.is_heir and line.is_known_to_bear(threats))
 }
 
+// That summer's last week has had a day with under forty fleas.
+spec fn has_thin_day(game: Game, summer: Int) -> Bool {
+  any at, day in game.censuses {
+    summer * 60 + 37 <= at < summer * 60 + 44 and day.descendants + day.mixed + day.ancestors < 40
+  }
+}
+
 pub fn is_provided_for(game: Game, bench: [Prospect], summer: Int) -> Bool {
+  // From summer's first day it takes forty fleas, and nothing provides for a summer that's lost.
+  claim if result {
+    game.count_ready(summer) >= if game.day < 20 { 12 } else { 40 }
+  }
+
+  claim if result { not has_thin_day(game, summer) }
+
   // However many ancestors there are, they don't make up for a line that's worth two stars.
   claim if result and has_heir_for(bench, game.summers[summer]) {
     game.fountain.water.fleas.count(flea => {
       flea.genes.newest_root >= game.home_year() and flea.genes.can_bear(game.summers[summer])
-    }) >= 12
+    }) >= if game.day < 20 { 12 } else { 40 }
   }
 
   needs_heirs = has_heir_for(bench, game.summers[summer])

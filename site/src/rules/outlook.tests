@@ -168,28 +168,51 @@ fn thin_days(game: Game) -> Int {
   year[min(37, year.size)..min(44, year.size)].count(day => day.total() < 40)
 }
 
-// The ticket's rules for a summer in its own year. This returns which of them applied.
+// README.md's rules for a summer in its own year. This returns which of them applied.
 fn check_summer(game: Game, words: Str) -> Str {
-  if game.phase() != :running or game.day >= 44 or thin_days(game) > 0 { return "none" }
+  (is_ready, is_lost) = (words.contains("looks ready"), words.contains("is lost"))
+  if game.phase() != :running or game.day >= 44 or (game.year_number == 1 and game.day < 20) {
+    expect not is_ready and not is_lost
+    return "none"
+  }
+
   (summer, is_spring) = (game.year_number - 1, game.day < 20)
-  if summer == 0 and is_spring { return "none" }
+  looks_ahead = words.starts_with("{game.year_of(summer + 1)} brings")
+  expect is_lost == (summer == 5 and thin_days(game) > 0)
+  if thin_days(game) > 0 {
+    expect not is_ready and looks_ahead == (summer < 5)
+    return if is_lost { "last one lost" } else { "lost" }
+  }
+
   able = game.fountain.water.fleas.filter(flea => flea.genes.shortfall(game.summers[summer]) <= 1)
   names = known_bearers(game, Book(game.entries()), summer)
   bearers = game.lines().filter(jar => names.has(jar.name))
-  named = bearers.first_where(jar => {
-    words.starts_with("{game.year_of(summer)} brings")
-      and (words.contains(". {jar.name} can bear it") or words.contains(". Feed {jar.name},"))
-  })
-
   heirs = bearers.filter(jar => is_heir(game, jar.genes))
-  if heirs.is_empty() or able.count(flea => is_heir(game, flea.genes)) >= 12 { return "none" }
-  line = named else panic("no line is asked for: {words}")
-  expect not words.contains("For 2")
+  needed = if is_spring { 12 } else { 40 }
+  if able.count(flea => heirs.is_empty() or is_heir(game, flea.genes)) >= needed {
+    expect if summer == 5 { is_ready } else { looks_ahead }
+    return "provided for"
+  }
+
+  expect not is_ready
+  if bearers.is_empty() { return "no line" }
+  expect not looks_ahead and not words.contains("For 2")
+  line = bearers.first_where(jar => {
+    words.contains(". {jar.name} can bear it") or words.contains(". Feed {jar.name},")
+  }) else panic("no line is asked for: {words}")
+
+  if not is_spring {
+    of_use = if able.size < 40 { bearers } else { heirs }
+    expect can_act(line) == of_use.any(can_act)
+    expect can_act(line) or not words.contains("Release her line")
+  }
+
+  if heirs.is_empty() { return "ancestor" }
   if is_heir(game, line.genes) {
     return if is_spring { "heir in spring" } else { "heir in summer" }
   }
 
-  expect not is_spring and can_act(line) and not heirs.any(can_act)
+  expect not is_spring and able.size < 40 and can_act(line) and not heirs.any(can_act)
   expect words.contains("worth one star")
   "ancestor who is ready sooner"
 }
@@ -205,7 +228,5 @@ test "whatever the player has done or left undone, the advice sees to this year'
     })
   }
 
-  expect ["heir in spring", "heir in summer", "ancestor who is ready sooner"].all(
-    it => applied.has(it)
-  )
+  expect applied.size == 9  // That's every one of them.
 }
