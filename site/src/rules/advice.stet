@@ -1,12 +1,13 @@
 // A suggestion for what to do next. It goes only by what the player can see, so it never gives away
 // an untested line's genes.
 import ./breeding { Cross, Step, jar_to_empty, lack, next_step }
+import ./census { fleas_to_win }
 import ./game { Game }
 import ./genes { Levels, Threat }
 import ./jar { Jar, fleas_per_test }
 import ./leads { Lead, ancestor_lead, has_sleeper }
 import ./names { Nicknames }
-import ./outlook { has_heir_for, is_provided_for, line_to_release }
+import ./outlook { can_look_past, has_heir_for, is_lost, is_provided_for, line_to_release }
 import ./prospects { Prospect, prospects }
 import ./seasons { describe, threats_in, years_in_era }
 
@@ -16,23 +17,24 @@ pub fn advice(game: Game) -> Text {
   }
 
   bench = prospects(game)
-  summer = next_hard_summer(game, bench)
+  summer = summer_to_plan_for(game, bench)
     else return "The last summer is over. Your era's eggs now sleep in the mud with all the rest."
   threats = game.summers[summer]
   plan = plan_for(game, bench, summer)
   "{game.year_of(summer)} brings {describe(threats)}. {plan}"
 }
 
-// Once this year's fountain is safe, the advice looks to the next.
-fn next_hard_summer(game: Game, bench: [Prospect]) -> Int? {
+fn summer_to_plan_for(game: Game, bench: [Prospect]) -> Int? {
   summer = try game.next_summer()
-  is_calm = threats_in(game.summers[summer]).is_empty()
-  is_safe = is_provided_for(game, bench, summer)
-  if (is_calm or is_safe) and summer + 1 < years_in_era { summer + 1 } else { summer }
+  if summer + 1 < years_in_era and can_look_past(game, bench, summer) { summer + 1 } else { summer }
 }
 
 fn plan_for(game: Game, bench: [Prospect], summer: Int) -> Text {
   (threats, names) = (game.summers[summer], game.nicknames)
+  if is_lost(game, summer) {
+    return "The summer is lost, since its last week has had a day with fewer than {fleas_to_win} fleas."
+  }
+
   if is_provided_for(game, bench, summer) { return "The fountain looks ready." }
   if summer + 1 == game.year_number and line_to_release(game, bench, summer) is some(line) {
     release = how_to_release(game, line.jar, threats)
@@ -96,6 +98,10 @@ fn how_to_release(game: Game, jar: Jar, threats: Levels) -> Text {
 
   if not jar.is_fed and jar.pour_refusal() is not none {
     return sentence(how_to_revive(names, jar))
+  }
+
+  if game.season() == :summer and jar.pour_refusal() is not none {
+    return "{name} can bear it, but has no flea to spare. Give her a few days to clone herself."
   }
 
   "{name} can bear it. Release her line soon, so that it has time to multiply."

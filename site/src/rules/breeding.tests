@@ -25,6 +25,7 @@ test "following only the advice saves the last summer, at no cost to the others"
   }
 
   expect saved >= 30
+  if days_between == 1 { expect saved == 40 and stars.sum() >= 470 }
   for summer, before in stars_before { expect stars[summer] >= before }
 }
 

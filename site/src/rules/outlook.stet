@@ -1,11 +1,18 @@
-// Where a summer stands in its own year, and which line should be released for it.
+// Where a summer stands in its own year, and which line should be released for it. These are
+// simple rules about today's counts, and no forecast.
+import ./census { fleas_to_win, judging_starts }
 import ./game { Game }
 import ./genes { Levels }
 import ./jar { Jar, fleas_per_test }
 import ./prospects { Prospect }
+import ./seasons { autumn_starts, days_in_year }
 
-// This many suited fleas are enough to refill the fountain.
+// In spring, this many suited fleas are enough to refill the fountain.
 const good_start = 12
+
+fn fleas_needed(game: Game) -> Int {
+  if game.season() == :spring { good_start } else { fleas_to_win }
+}
 
 // A living line that's worth two stars is known to bear those threats.
 pub fn has_heir_for(bench: [Prospect], threats: Levels) -> Bool {
@@ -19,6 +26,18 @@ spec fn has_thin_day(game: Game, summer: Int) -> Bool {
   any at, day in game.censuses {
     summer * 60 + 37 <= at < summer * 60 + 44 and day.descendants + day.mixed + day.ancestors < 40
   }
+}
+
+pub fn is_lost(game: Game, summer: Int) -> Bool {
+  claim result == has_thin_day(game, summer)
+
+  // Once the summer is over, that's just when it has earned no star.
+  claim if game.outcome(summer) is some(outcome) { result == (outcome.stars() == 0) }
+
+  (year_starts, today) = (summer * days_in_year, game.censuses.size)
+  week =
+    game.censuses[min(year_starts + judging_starts, today)..min(year_starts + autumn_starts, today)]
+  week.any(day => day.total() < fleas_to_win)
 }
 
 pub fn is_provided_for(game: Game, bench: [Prospect], summer: Int) -> Bool {
@@ -36,9 +55,22 @@ pub fn is_provided_for(game: Game, bench: [Prospect], summer: Int) -> Bool {
     }) >= if game.day < 20 { 12 } else { 40 }
   }
 
-  needs_heirs = has_heir_for(bench, game.summers[summer])
-  suited = if needs_heirs { count_ready_heirs(game, summer) } else { game.count_ready(summer) }
-  summer + 1 == game.year_number and suited >= good_start
+  (ready, heirs) = (game.count_ready(summer), count_ready_heirs(game, summer))
+  suited = if has_heir_for(bench, game.summers[summer]) { heirs } else { ready }
+  summer + 1 == game.year_number and suited >= fleas_needed(game) and not is_lost(game, summer)
+}
+
+// Whether the advice can turn from that summer to the next. It needn't be provided for, if the
+// fountain has made a start and there's no line to ask for or heir to wait for.
+pub fn can_look_past(game: Game, bench: [Prospect], summer: Int) -> Bool {
+  if summer + 1 != game.year_number { return false }
+  threats = game.summers[summer]
+  is_calm = threats == Levels {}
+  if is_calm and game.season() == :spring { return true }
+  if is_lost(game, summer) or is_provided_for(game, bench, summer) { return true }
+  has_line =
+    bench.any(line => line.is_known_to_bear(threats) and (line.is_heir or line.jar.count() > 1))
+  not has_line and (is_calm or game.count_ready(summer) >= good_start)
 }
 
 fn count_ready_heirs(game: Game, summer: Int) -> Size {
@@ -56,7 +88,7 @@ pub fn line_to_release(game: Game, bench: [Prospect], summer: Int) -> Prospect? 
   claim if game.day < 20 and has_heir_for(bench, game.summers[summer]) { result?.is_heir == true }
 
   (threats, is_spring) = (game.summers[summer], game.season() == :spring)
-  can_wait = is_spring or game.count_ready(summer) >= good_start
+  can_wait = is_spring or game.count_ready(summer) >= fleas_to_win
   needs_heir = can_wait and has_heir_for(bench, threats)
   bench
     .filter(line => line.is_known_to_bear(threats) and (line.is_heir or not needs_heir))

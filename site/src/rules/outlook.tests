@@ -82,7 +82,9 @@ test "a late release of eighteen fleas is followed by another line's" {
   wait_days(edit game, 35)
   _ = game.release(game.slot_of("Flora"))
   expect game.count_ready(1) == 18
-  expect advice(game).starts_with("2028 brings") and advice(game).contains(". Greta {release}")
+  expect advice(game).starts_with("2028 brings heat. Hilda can bear it")
+  follow_today(edit game, (_, _) => {})
+  expect game.count_ready(1) >= 40
   follow_until(edit game, 104)
   expect game.outcome(1)?.stars() is some(1 | 2)
 }
@@ -195,7 +197,7 @@ fn check_summer(game: Game, words: Str) -> Str {
   }
 
   expect not is_ready
-  if bearers.is_empty() { return "no line" }
+  if heirs.is_empty() and bearers.all(jar => jar.count() < 2) { return "no line to ask for" }
   expect not looks_ahead and not words.contains("For 2")
   line = bearers.first_where(jar => {
     words.contains(". {jar.name} can bear it") or words.contains(". Feed {jar.name},")
