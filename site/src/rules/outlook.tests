@@ -5,7 +5,7 @@ import ./advice { advice }
 import ./book { Book }
 import ./breeding { check_advice, known_bearers }
 import ./families { family, hatch_made_up, test_line, wait_days }
-import ./follower { follow, follow_today, follow_until }
+import ./follower { follow, follow_era, follow_today, follow_until }
 import ./game { Game }
 import ./genes { Genes, Levels, Threat }
 import ./jar { Jar }
@@ -131,6 +131,36 @@ test "no number of fleas makes up for a thin day in the last week" {
   expect advice(with_fleas_of(late_in_era(38), "Agnes", 40)).ends_with("The fountain looks ready.")
   expect advice(with_fleas_of(late_in_era(39), "Agnes", 100)).ends_with(lost)
   expect advice(on_day(38)).starts_with("2028") and advice(on_day(39)).starts_with("2029")
+}
+
+// Five years of doing nothing, and then both of the last spring's cores.
+fn last_spring(seed: u32) -> Game {
+  var game = played(seed, :watch, 300)
+  game.begin_year()
+  for column in [0, 1] { game.take_core(column) }
+  game
+}
+
+test "in the last year, the advice never speaks of next spring's cores" {
+  var game = last_spring(u32(each(0..40)))
+  follow_era(edit game, 1, (_, words) => { expect not words.contains("next spring") })
+}
+
+test "when the egg that's needed is out of reach for the rest of the era, the advice says so" {
+  var game = last_spring(12)
+  follow_until(edit game, 316)
+  follow_today(edit game, (_, _) => {})
+  expect advice(game).starts_with("2032 brings heat, fish and salt. There's no step left to take")
+}
+
+test "in the year before the last, there are still cores to wait for" {
+  var game = played(12, :watch, 285)
+  for column in [0, 1] { game.take_core(column) }
+  for layer in 1..=3 {
+    for id in game.fountain.mud.cored_from(layer) { game.empty_jar(game.hatch(id)) }
+  }
+
+  expect advice(game).contains("Wait for next spring's cores")
 }
 
 // A player who comes and goes. For some days at a time she follows the advice, ignores it, or does
