@@ -148,7 +148,7 @@ fn how_to_find(game: Game, threats: Levels) -> Text {
   }
 
   if game.cores_left == 0 {
-    return "The eggs that you need are still buried, until next spring's cores."
+    return "The eggs that you need are still buried, until {next_cores(game)}."
   }
 
   "The descendants have never met that, but their ancestors did. Click the mud to take a core."
@@ -172,7 +172,14 @@ fn how_to_take(game: Game, step: Step, threats: Levels) -> Text {
 fn how_to_get(game: Game, lead: Lead, egg: Str) -> Text {
   if lead.is_cored { return "hatch {egg} from {lead.year}" }
   if game.cores_left > 0 { return "take a core, to find {egg} from {lead.year}" }
-  "wait for next spring's cores, to find {egg} from {lead.year}"
+  "wait for {next_cores(game)}, to find {egg} from {lead.year}"
+}
+
+// Whatever speaks of them has to prove that they'll come.
+fn next_cores(game: Game) -> Str {
+  proved require not game.is_last_year()
+
+  "next spring's cores"
 }
 
 fn how_to_test(names: Nicknames, jar: Jar, threat: Threat) -> Text {

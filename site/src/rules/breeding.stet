@@ -20,6 +20,9 @@ pub type Step =
 
 // This is none if an heir is known to bear it already, or nothing more can be done.
 pub fn next_step(game: Game, bench: [Prospect], threats: Levels) -> Step? {
+  // It never waits for cores that this era won't bring.
+  claim if result is some(step) and game.is_last_year() { not step.waits_for_cores(game) }
+
   living = bench.filter(line => line.is_alive())
   best = copy living.min_by(line => rank(line.sure, line.is_heir, threats))
   scores = best?.sure else Levels {}

@@ -43,6 +43,7 @@ pub fn known_bearers(game: Game, book: Book, summer: Int) -> List<Text> {
 pub fn check_advice(game: Game, words: Str) {
   (text, book) = (words.lower_ascii(), Book(game.entries()))
   is_full = game.jars.all(jar => jar is not none)
+  expect game.year_number < 6 or not ["spring", "wait"].any(word => text.contains(word))
   expect text.contains("to make room") == (is_full and text.contains("hatch "))
   expect (text.contains("cross ")
       and not text.contains("to cross with")

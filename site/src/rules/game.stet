@@ -165,6 +165,13 @@ pub fn Game.phase(self) -> Phase {
   if @year_number < years_in_era { :winter } else { :over }
 }
 
+// No spring follows this year's, and so no more cores come until another era.
+pub fn Game.is_last_year(self) -> Bool {
+  claim result == (@year_number == 6)
+
+  @year_number == years_in_era
+}
+
 pub fn Game.season(self) -> Season { season_of(@day) }
 pub fn Game.home_year(self) -> Year { @fountain.mud.layers[@fountain.home_layer()].year }
 
