@@ -108,6 +108,10 @@ fn how_to_release(game: Game, jar: Jar, threats: Levels) -> Text {
 }
 
 fn how_to_give_up(game: Game, bench: [Prospect], summer: Int) -> Text {
+  if game.is_last_year() {
+    return "There's no step left to take for it. No egg that you can still get is a match, and no cross is known to give one."
+  }
+
   verdict = "No old egg is a match for that, and no cross is known to give one."
   later = later_plan(game, bench, summer, none) else return verdict
   "{verdict} {later}"
@@ -137,6 +141,8 @@ fn later_plan(game: Game, bench: [Prospect], after: Int, bearer: Str?) -> Text? 
 }
 
 fn how_to_find(game: Game, threats: Levels) -> Text {
+  proved require if ancestor_lead(game, threats) is some(lead) { lead.is_in_reach(game) }
+
   // The player is sent to her cores, or else to the mud, just when there's a good lead there.
   claim result.starts_with("Read the clues") == has_sleeper(game, threats, :cored)
   claim result.starts_with("No old egg")
@@ -156,6 +162,8 @@ fn how_to_find(game: Game, threats: Levels) -> Text {
 
 // This and the others that it calls have no capital, so that they can follow "For 2031, ".
 fn how_to_take(game: Game, step: Step, threats: Levels) -> Text {
+  proved require step.can_be_taken(game)
+
   match step {
     :run_test(jar, threat) if jar.count() > fleas_per_test => {
       "{how_to_test(game.nicknames, jar, threat)} A score of {threats.against(threat)} is safe."
@@ -170,6 +178,8 @@ fn how_to_take(game: Game, step: Step, threats: Levels) -> Text {
 }
 
 fn how_to_get(game: Game, lead: Lead, egg: Str) -> Text {
+  proved require lead.is_in_reach(game)
+
   if lead.is_cored { return "hatch {egg} from {lead.year}" }
   if game.cores_left > 0 { return "take a core, to find {egg} from {lead.year}" }
   "wait for {next_cores(game)}, to find {egg} from {lead.year}"

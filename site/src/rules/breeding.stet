@@ -20,9 +20,15 @@ pub type Step =
 
 // This is none if an heir is known to bear it already, or nothing more can be done.
 pub fn next_step(game: Game, bench: [Prospect], threats: Levels) -> Step? {
-  // It never waits for cores that this era won't bring.
-  claim if result is some(step) and game.is_last_year() { not step.waits_for_cores(game) }
+  claim if result is some(step) { step.can_be_taken(game) }
+  claim if result is some(:find_match(lead)) { ancestor_lead(game, threats) == lead }
 
+  step = try best_step(game, bench, threats)
+  if step.waits_for_cores(game) and game.is_last_year() { none } else { step }
+}
+
+// This waits for cores only if it has no other step to give.
+fn best_step(game: Game, bench: [Prospect], threats: Levels) -> Step? {
   living = bench.filter(line => line.is_alive())
   best = copy living.min_by(line => rank(line.sure, line.is_heir, threats))
   scores = best?.sure else Levels {}
@@ -57,6 +63,11 @@ pub fn Step.lead(self) -> Lead? {
 
 pub fn Step.waits_for_cores(self, game: Game) -> Bool {
   @lead()?.is_cored == false and game.cores_left == 0
+}
+
+// It doesn't wait for cores that this era won't bring.
+pub spec fn Step.can_be_taken(self, game: Game) -> Bool {
+  if @lead() is some(lead) { lead.is_in_reach(game) } else { true }
 }
 
 // Those of the threats that such scores can bear all at once.

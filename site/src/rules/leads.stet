@@ -6,6 +6,11 @@ import ./mud { Egg, Layer, Mud, Stage }
 // A layer that has an egg to try, and whether one is in the player's cores already.
 pub data Lead { year: Year, is_cored: Bool }
 
+// Its egg is in the player's cores, or she has a core to take, or this era will bring her one.
+pub spec fn Lead.is_in_reach(self, game: Game) -> Bool {
+  @is_cored or game.cores_left > 0 or game.year_number < 6
+}
+
 // That layer met all of those threats, and isn't weak.
 pub spec fn is_good_lead(mud: Mud, layer: Int, threats: Levels) -> Bool {
   not mud.is_weak(layer) and every threat: Threat {
