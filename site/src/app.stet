@@ -7,6 +7,7 @@ import widgets/tooltips
 import ./rules/advice { advice }
 import ./rules/game { Game }
 import ./rules/names { Nicknames }
+import ./rules/subject { Subject }
 import ./session
 import ./views/almanac { Almanac }
 import ./views/bench { Bench }
@@ -26,6 +27,32 @@ claim before session.start_over() { dialog.confirm returned true }
 // So are a jar's eggs, and visiting males who are the last of their line.
 claim before Game.bring_males(game, slot, _) {
   dialog.confirm returned true or game.has_nothing_to_lose(slot)
+}
+
+// Each of those acts only on the fountain that its question was about. So does a rename, whose
+// own dialog keeps that.
+claim before Game.empty_jar(game) { is_agreed_for(game) }
+
+claim before Game.bring_males(game, slot, _) {
+  is_agreed_for(game) or game.has_nothing_to_lose(slot)
+}
+
+claim before Game.begin_next_era(game) {
+  any session.confirm returned some(asked) {
+    asked.seed == game.seed and asked.era == game.home_year()
+  }
+}
+
+claim before session.start_over(subject) {
+  any session.confirm returned some(asked) { asked == subject }
+}
+
+claim before Game.rename(game) {
+  any Subject.check_fountain(asked, _) returned _ { asked.seed == game.seed }
+}
+
+spec fn is_agreed_for(game: Game) -> Bool {
+  any session.confirm returned some(asked) { asked.seed == game.seed }
 }
 
 // Every question is asked in the way that holds the clock.

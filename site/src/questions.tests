@@ -117,3 +117,12 @@ test "a yes to leaving one era doesn't leave the next, which another window has 
   expect save(tab) == json.encode(game)
   expect tab.is_visible("You've already left that era, so nothing was changed.")
 }
+
+test "a new fountain can be started when the save is damaged, or there's no room to save" {
+  set_time_limit(120s)
+  tab = open_game(four_lines())
+  if each(true, false) { tab.set_storage_full(true) } else { tab.store(:local, "fountain", "\{") }
+  ask(tab, :start_over)
+  tab.click("Start over")
+  expect tab.texts(css(".date")) == ["Dry since 1950"] and tab.count(css("dialog")) == 0
+}

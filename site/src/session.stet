@@ -7,6 +7,7 @@ import ./rules/game { Game, Slot }
 import ./rules/genes { Threat }
 import ./rules/mud { Column, follows }
 import ./rules/refusal { Refusal }
+import ./rules/subject { Subject }
 
 pub table Speed | label: Str | day_length: Duration {
   paused        | "Pause"    | 1s
@@ -30,7 +31,8 @@ pub var is_reading_help = false
 pub var is_reading_book = false
 
 // The line whose name is being typed.
-pub var renaming: Text? = none
+pub data Renaming { line: Text, asked: Subject }
+pub var renaming: Renaming? = none
 var is_in_view = true
 var open_questions = 0
 
@@ -54,32 +56,50 @@ pub fn name_of(line: Str) -> Text { @game.nicknames.shown(line) }
 
 fn new_game() -> Game { Game(u32(Random.below(1_000_000_000))) }
 
-pub fn start_over() {
-  @saved.set(new_game())
+pub fn start_over(asked: Subject) {
+  fresh = new_game()
+  @saved.change((edit game) => replace_fountain(edit game, asked, fresh)) catch refusal {
+    return tell(refusal)
+  }
+
   @revision += 1
   @chosen = 0
   @picked_year = none
   @is_reading_help = false
 }
 
+fn replace_fountain(edit game: Game, asked: Subject, fresh: Game) {
+  claim succeeds == (old game.seed == asked.seed)
+  claim identical(game, if succeeds { fresh } else { old game })
+
+  asked.check_fountain(game)
+  game = fresh
+}
+
 pub fn set_speed(wanted: Speed) { @speed = wanted }
 pub fn show_help(is_shown: Bool) { @is_reading_help = is_shown }
 pub fn show_book(is_shown: Bool) { @is_reading_book = is_shown }
-pub fn show_rename(line: Text?) { @renaming = line }
+pub fn show_rename(line: Str) { @renaming = Renaming { line, asked: Subject(@game) } }
+pub fn close_rename() { @renaming = none }
 pub fn judge_by(summer: Int) { @picked_year = @game.year_of(summer) }
 pub fn choose(slot: Slot) { @chosen = slot }
 
-// Asks before something is thrown away. No days pass meanwhile, since Pause is out of reach.
-pub fn confirm(question: Str, detail: Str, accept: Str) -> Bool {
+// Asks before something is thrown away. A yes comes with what it was about, and a no is none. No
+// days pass meanwhile, since Pause is out of reach.
+pub fn confirm(question: Str, detail: Str, accept: Str) -> Subject? {
+  asked = Subject(@game)
   @open_questions += 1
   _answered = on_exit(() => @open_questions -= 1)
-  await dialog.confirm(question, detail: detail, accept: accept, is_destructive: true)
+  is_sure = await dialog.confirm(question, detail: detail, accept: accept, is_destructive: true)
+  if is_sure { asked } else { none }
 }
+
+fn tell(refusal: Refusal) { toasts.show(refusal.message, kind: :warning) }
 
 // Every move goes through here. If it's refused, the player is told why.
 fn play<R: Owned>(move: pure fn(edit Game) -> R fails Refusal) -> ignorable R? {
   answer = @saved.change((edit game) => make_move(edit game, move)) catch refusal {
-    toasts.show(refusal.message, kind: :warning)
+    tell(refusal)
     return none
   }
 
@@ -129,7 +149,12 @@ pub fn begin_year() {
   @speed = :steady
 }
 
-pub fn begin_next_era() { play((edit game) => game.begin_next_era()) }
+pub fn begin_next_era(asked: Subject) {
+  play((edit game) => {
+    asked.check_era(game)
+    game.begin_next_era()
+  })
+}
 
 pub fn take_core(column: Column) {
   if play((edit game) => game.take_core(column)) is not none { Window.scroll_into_view("tray") }
@@ -155,8 +180,11 @@ pub fn set_fed(line: Str, is_fed: Bool) {
   play((edit game) => game.set_fed(game.slot_of(line), is_fed))
 }
 
-pub fn bring_males(line: Str, father: Str) {
-  play((edit game) => game.bring_males(game.slot_of(line), game.slot_of(father)))
+pub fn bring_males(asked: Subject, line: Str, father: Str) {
+  play((edit game) => {
+    asked.check_fountain(game)
+    game.bring_males(game.slot_of(line), game.slot_of(father))
+  })
 }
 
 pub type MalesOutcome = brought | refused | needs_a_yes
@@ -181,5 +209,17 @@ pub fn run_test(line: Str, threat: Threat) {
 }
 
 pub fn release(line: Str) { play((edit game) => game.release(game.slot_of(line))) }
-pub fn empty_jar(line: Str) { play((edit game) => game.empty_jar(game.slot_of(line))) }
-pub fn rename(line: Str, typed: Str) { play((edit game) => game.rename(line, typed)) }
+
+pub fn empty_jar(asked: Subject, line: Str) {
+  play((edit game) => {
+    asked.check_fountain(game)
+    game.empty_jar(game.slot_of(line))
+  })
+}
+
+pub fn rename(asked: Subject, line: Str, typed: Str) {
+  play((edit game) => {
+    asked.check_fountain(game)
+    game.rename(line, typed)
+  })
+}

@@ -26,7 +26,7 @@ pub type Slot = Int where 0 <= it < jar_count
 pub type Phase = dry | running | winter | over
 
 pub type Game {
-  seed: u32,
+  pub readonly seed: u32,
   draws: Int = 0,
   pub readonly fountain: Fountain,
   pub readonly jars: List<Jar?>,
@@ -44,6 +44,8 @@ pub type Game {
   // These are only for showing. Everything else here has the names that the lines hatched with.
   pub readonly nicknames: Nicknames = Nicknames(),
 } where jars.size == jar_count and summers.size == years_in_era and 0 <= year_number <= years_in_era
+  // It's the same fountain after every move.
+  claim every pub method { @seed == old @seed }
   // No move can rewrite the mud's past.
   claim every pub method { follows(old @fountain.mud, @fountain.mud) }
   // The rest keep other moves, including any that's added later, from going around the rules that

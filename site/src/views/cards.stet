@@ -95,11 +95,11 @@ view Ending() {
 }
 
 fn leave_era() {
-  is_sure = await session.confirm(
+  answer = await session.confirm(
     "Leave your jars behind?",
     "Any fleas and eggs in them will be lost. The eggs in the mud and in your cores will keep.",
     "Leave them",
   )
 
-  if is_sure { session.begin_next_era() }
+  if answer is some(asked) { session.begin_next_era(asked) }
 }

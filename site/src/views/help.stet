@@ -77,11 +77,11 @@ view Notes() {
 }
 
 fn start_over() {
-  is_sure = await session.confirm(
+  answer = await session.confirm(
     "Start a new fountain?",
     "This one's mud, and every egg that you've added to it, will be lost.",
     "Start over",
   )
 
-  if is_sure { session.start_over() }
+  if answer is some(asked) { session.start_over(asked) }
 }

@@ -152,21 +152,21 @@ view Parting(slot: Slot, jar: Jar) {
 
 fn change_father(name: Text, father: Text) {
   if session.try_males(name, father) != :needs_a_yes { return }
-  is_sure = await session.confirm(
+  answer = await session.confirm(
     "Change the males in {name_of(name)}'s jar?",
     "Any resting eggs in it will be rinsed out. Visiting males will leave, and can't come back if their own line has gone.",
     "Change them",
   )
 
-  if is_sure { session.bring_males(name, father) }
+  if answer is some(asked) { session.bring_males(asked, name, father) }
 }
 
 fn discard(name: Text) {
-  is_sure = await session.confirm(
+  answer = await session.confirm(
     "Empty {name_of(name)}'s jar?",
     "Her egg can't hatch again, and any resting eggs in the jar go too.",
     "Empty it",
   )
 
-  if is_sure { session.empty_jar(name) }
+  if answer is some(asked) { session.empty_jar(asked, name) }
 }

@@ -3,6 +3,7 @@ import browser
 import widgets/dialog
 import ../rules/names { longest_name, name_refusal }
 import ../rules/refusal { Refusal }
+import ../rules/subject { Subject }
 import ../session { name_of }
 
 pub view RenameButton(line: Str) {
@@ -17,26 +18,28 @@ pub view RenameButton(line: Str) {
 
 // The page draws this once, for the buttons on the jar and in the book.
 pub view RenameDialog() {
-  if session.renaming is some(line) {
-    <dialog.Dialog class="renaming" aria-label="Rename a line" on.close={session.show_rename(none)}>
-      <NameForm line={line}/>
+  if session.renaming is some(renaming) {
+    <dialog.Dialog class="renaming" aria-label="Rename a line" on.close={session.close_rename()}>
+      <NameForm line={renaming.line} asked={renaming.asked}/>
     </dialog.Dialog>
   }
 }
 
-view NameForm(line: Str) {
+view NameForm(line: Str, asked: Subject) {
+  // The heading goes on naming her, even once a new fountain has a line in her place.
+  var heading = "Rename {name_of(line)}"
   var typed = name_of(line)
   var refusal: Refusal? = none
 
   fn confirm() {
     @refusal = name_refusal(@typed)
     if @refusal is not none { return Window.focus("new-name") }
-    session.rename(line, @typed)
-    session.show_rename(none)
+    session.rename(asked, line, @typed)
+    session.close_rename()
   }
 
   <form on.submit={confirm()}>
-    <h2>"Rename {name_of(line)}"</h2>
+    <h2>{@heading}</h2>
     <label>
       "Name"
       // It has no maxlength, which would cut a long name short without saying so.
@@ -60,7 +63,7 @@ view NameForm(line: Str) {
       }
     </div>
     <footer>
-      <button type="button" on.click={session.show_rename(none)}>"Cancel"</button>
+      <button type="button" on.click={session.close_rename()}>"Cancel"</button>
       <button class="primary">"Rename her"</button>
     </footer>
   </form>

@@ -197,7 +197,9 @@ test "a rename is refused if another tab has started a new fountain" {
   tab.click("Rename Agnes")
   tab.store(:local, "fountain", json.encode(Game(4)))
   enter_name(tab, "Sunny")
-  expect tab.is_visible("That line is no longer in the stud book.")
+  expect tab.is_visible(
+    "The fountain that you were asked about has been replaced, so nothing was changed."
+  )
   expect save(tab) == json.encode(Game(4))
 }
 
