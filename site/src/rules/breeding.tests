@@ -8,6 +8,7 @@ import ./game { Slot }
 import ./genes { Level }
 import ./mud { Egg }
 import ./players { come_back, played }
+import ./samples { outside_isolates }
 
 // The same player's stars in each summer, over the same seeds, before the advice could breed. She
 // emptied a jar for herself when it needed one.
@@ -133,6 +134,18 @@ fn check_any_nicknames(game: Game, words: Str) {
   check_nicknames(game, words, i => "élan {i}")
   check_nicknames(game, words, _ => "salty")
   check_nicknames(game, words, i => if i % 2 == 0 { "x" } else { "cross x with" })
+  check_right_to_left(game, words)
+}
+
+// Each such name is in an isolate of its own, and so can't move what's around it.
+fn check_right_to_left(game: Game, words: Str) {
+  var named = copy game, expected: Text = words
+  for line in game.bench_entries().map(entry => entry.name).reversed() {
+    named.rename(line, "שרה") catch refusal { panic("{refusal.message}") }
+    expected = expected.replace(line, "□")
+  }
+
+  expect outside_isolates(advice(named)) == expected
 }
 
 test "through two eras, nicknames change only the names in the advice" {
