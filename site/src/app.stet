@@ -64,7 +64,8 @@ claim never uses Game.new except [session.new_game]
 claim never uses Storage.set except [session.play, session.start_over]
 
 // A nickname is looked up only to show it or to change it, so no other move can go by one.
-claim never uses Nicknames.shown except [advice, session.name_of, Game.rename]
+claim never uses Nicknames.shown except [Nicknames.in_text, session.bare_name_of, Game.rename]
+claim never uses Nicknames.in_text except [advice, session.name_of]
 
 view Page() {
   <div class="page dark">

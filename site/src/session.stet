@@ -52,7 +52,10 @@ pub live judged_summer = @game.hard_summers()
   else @game.summer_to_breed_for()
 
 // What to call the line that hatched with that name.
-pub fn name_of(line: Str) -> Text { @game.nicknames.shown(line) }
+pub fn name_of(line: Str) -> Text { @game.nicknames.in_text(line) }
+
+// This is only for a field, a spoken label, or a box that she has to herself.
+pub fn bare_name_of(line: Str) -> Text { @game.nicknames.shown(line) }
 
 fn new_game() -> Game { Game(u32(Random.below(1_000_000_000))) }
 

@@ -46,7 +46,7 @@ fn plan_for(game: Game, bench: [Prospect], summer: Int) -> Text {
   step = next_step(game, bench, threats) else {
     line = bearer else return how_to_give_up(game, bench, summer)
     if not line.jar.is_fed { return sentence(how_to_revive(names, line.jar)) }
-    release = "{names.shown(line.jar.name)} can bear it. Release her line that spring"
+    release = "{names.in_text(line.jar.name)} can bear it. Release her line that spring"
     later = later_plan(game, bench, summer, line.jar.name)
       else return "{release}, since only eggs outlast a winter."
     return "{release}. {later}"
@@ -66,7 +66,7 @@ fn plan_for(game: Game, bench: [Prospect], summer: Int) -> Text {
       else => words
     }
 
-    return "{names.shown(ancestor.jar.name)} can bear it, which is worth one star. For two, {her_step}{room}"
+    return "{names.in_text(ancestor.jar.name)} can bear it, which is worth one star. For two, {her_step}{room}"
   }
 
   match step {
@@ -87,7 +87,7 @@ fn best_bearer(bench: [Prospect], threats: Levels) -> Prospect? {
 
 fn how_to_release(game: Game, jar: Jar, threats: Levels) -> Text {
   names = game.nicknames
-  name = names.shown(jar.name)
+  name = names.in_text(jar.name)
   if jar.tested.is_empty() {
     // Any test will do, so it may as well be one that tells something.
     copies = game.bench_book().copies(jar.name)
@@ -193,18 +193,18 @@ fn next_cores(game: Game) -> Str {
 }
 
 fn how_to_test(names: Nicknames, jar: Jar, threat: Threat) -> Text {
-  name = names.shown(jar.name)
+  name = names.in_text(jar.name)
   if jar.count() > fleas_per_test { return "test {name} for {threat.name}." }
   if not jar.is_fed { return how_to_revive(names, jar) }
   "give {name} a few days to clone herself, and then test her for {threat.name}."
 }
 
 fn how_to_revive(names: Nicknames, jar: Jar) -> Text {
-  "feed {names.shown(jar.name)}, or her line will die out."
+  "feed {names.in_text(jar.name)}, or her line will die out."
 }
 
 fn how_to_cross(names: Nicknames, cross: Cross) -> Text {
-  mother = names.shown(cross.mother.name)
+  mother = names.in_text(cross.mother.name)
   if cross.has_eggs() { return "hatch one of the eggs in {mother}'s jar." }
   if cross.is_made() {
     return "{mother} will lay resting eggs once her jar is crowded or hungry."
@@ -215,7 +215,7 @@ fn how_to_cross(names: Nicknames, cross: Cross) -> Text {
 
 fn how_to_pair(names: Nicknames, cross: Cross, mother: Str) -> Text {
   odds = "An egg's chance of bearing {describe(cross.threats)} is {cross.chance.text()}."
-  "cross {mother} with {names.shown(cross.father)}. {odds}"
+  "cross {mother} with {names.in_text(cross.father)}. {odds}"
 }
 
 // This is empty unless the step hatches an egg and every jar is in use. It spares `bearer`, the
@@ -237,7 +237,7 @@ fn how_to_make_room(
   if not needs_jar or game.jars.any(jar => jar is none) { return "" }
   to_come = game.summers[(game.next_summer() else years_in_era)..]
   spare = jar_to_empty(bench, to_come, threats, kept) else return ""
-  " To make room, first empty {game.nicknames.shown(spare.jar.name)}'s jar."
+  " To make room, first empty {game.nicknames.in_text(spare.jar.name)}'s jar."
 }
 
 fn sentence(words: Str) -> Text { words[..1].upper_ascii() + words[1..] }

@@ -40,6 +40,39 @@ pub fn Nicknames.new() -> Nicknames { Nicknames {} }
 // What to call the line that hatched with that name.
 pub fn Nicknames.shown(self, line: Str) -> Text { @by_line.get(line) else line }
 
+// The same, to go among other words and figures.
+pub fn Nicknames.in_text(self, line: Str) -> Text { set_apart(@shown(line)) }
+
+// A name that runs from right to left would carry its neighbors along, so it's put in one of
+// Unicode's invisible isolates. That isn't markup, since options and questions take only text.
+fn set_apart(name: Str) -> Text {
+  if not name.chars.any(can_turn_text) { return name }
+  var isolate = "\u{2066}"
+  for c in name.chars {
+    // An isolate of her own, or the end of a paragraph, could leave ours open or close it early.
+    match c {
+      '\u{2066}'..='\u{2069}' => {}
+      '\n' | '\r' | '\u{1c}'..='\u{1e}' | '\u{85}' | '\u{2029}' => isolate.add(" ")
+      else => isolate.push_char(c)
+    }
+  }
+
+  isolate + "\u{2069}"
+}
+
+// The blocks that Unicode keeps for right-to-left scripts, and then its direction controls.
+table can_turn_text(c: Char) -> Bool {
+  '\u{590}'..='\u{8ff}'     => true
+  '\u{fb1d}'..='\u{fdff}'   => true
+  '\u{fe70}'..='\u{fefe}'   => true
+  '\u{10800}'..='\u{10fff}' => true
+  '\u{1e800}'..='\u{1efff}' => true
+  '\u{200f}'                => true
+  '\u{202a}'..='\u{202e}'   => true
+  '\u{2066}'..='\u{2069}'   => true
+  else                      => false
+}
+
 pub fn Nicknames.give(edit self, line: Str, typed: Str) {
   spec wanted = unicode.trim(typed)
   claim succeeds == (wanted != "" and unicode.grapheme_count(wanted) <= 16)

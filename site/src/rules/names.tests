@@ -2,6 +2,7 @@ import json
 import ./families { four_lines }
 import ./game { Game }
 import ./players { older_save, played }
+import ./samples { outside_isolates }
 
 fn shown(game: Game) -> List<Text> {
   game.entries().map(entry => game.nicknames.shown(entry.name))
@@ -89,4 +90,30 @@ test "a save from before there were nicknames opens as it was" {
   save = json.encode(game)
   (before, rest) = save.cut_text(`,"nicknames":`)
   expect rest is not none and json.decode<Game>(before + "}") == game
+}
+
+const odd_letters: List<Text> = [
+  "a",
+  "7",
+  " ",
+  "ש",
+  "ل",
+  "٣",
+  "\u{1e900}",
+  "\u{200f}",
+  "\u{202b}",
+  "\u{202c}",
+  "\u{202e}",
+  "\u{2066}",
+  "\u{2067}",
+  "\u{2068}",
+  "\u{2069}",
+  "\u{2029}",
+  "\u{85}",
+]
+
+test "whatever is in a name, only left-to-right text is left among her neighbors" (picks: [u8]) {
+  name = picks.map(pick => odd_letters[pick % odd_letters.size]).join("")
+  is_plain = name.chars.all(c => c is 'a' | '7' | ' ' | '\u{2029}' | '\u{85}')
+  expect outside_isolates("<{set_apart(name)}>") == if is_plain { "<{name}>" } else { "<□>" }
 }

@@ -6,7 +6,7 @@ import ../art/pen { animate }
 import ../art/school { School }
 import ../rules/game { Slot }
 import ../rules/genes { Threat }
-import ../session { name_of }
+import ../session { bare_name_of }
 import ./line { Line }
 import ./parts { ThreatIcon }
 
@@ -56,7 +56,7 @@ view JarOnShelf(slot: Slot) {
   ></canvas>
   <span class="jar-label">
     if @jar is some(jar) {
-      <span class="name">{name_of(jar.name)}</span> " " <small>"{jar.count()}"</small>
+      <span class="name">{bare_name_of(jar.name)}</span> " " <small>"{jar.count()}"</small>
     } else {
       "Empty"
     }

@@ -2,11 +2,11 @@
 import ../rules/book { Book }
 import ../rules/entry { Entry }
 import ../rules/genes { Threat }
-import ../session { name_of }
+import ../session { bare_name_of }
 import ./parts { Score, ThreatIcon }
 
 pub view FamilyTree(name: Str, entries: Map<Text, Entry>, book: Book) {
-  <section class="family-tree" aria-label="{name_of(name)}'s family tree">
+  <section class="family-tree" aria-label="{bare_name_of(name)}'s family tree">
     <Branch name={name} role="" generations={2} entries={entries} book={book}/>
   </section>
 }
@@ -15,9 +15,9 @@ pub view FamilyTree(name: Str, entries: Map<Text, Entry>, book: Book) {
 view Branch(name: Str, role: Str, generations: Int, entries: Map<Text, Entry>, book: Book) {
   live entry = entries.get(name)
 
-  <div class="branch" role="group" aria-label="{role}{name_of(name)}">
+  <div class="branch" role="group" aria-label="{role}{bare_name_of(name)}">
     <div class="relative">
-      <b class="name">{name_of(name)}</b>
+      <b class="name">{bare_name_of(name)}</b>
       if @entry is some(known) {
         if known.source is :dug_up(year) { <small class="muted">"{year}"</small> }
         <span class="scores">

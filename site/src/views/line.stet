@@ -6,7 +6,7 @@ import ../rules/game { Slot }
 import ../rules/genes { Threat, top_level }
 import ../rules/jar { Jar, fleas_per_test }
 import ../rules/seasons { describe }
-import ../session { name_of }
+import ../session { bare_name_of, name_of }
 import ./parts { Gauges, Score, ThreatIcon }
 import ./rename { RenameButton }
 
@@ -19,7 +19,7 @@ pub view Line(slot: Slot, jar: Jar) {
   <div class="portrait">
     <header>
       <div class="title">
-        <h3>{name_of(jar.name)}</h3>
+        <h3>{bare_name_of(jar.name)}</h3>
         <RenameButton line={jar.name}/>
         <small class="kin kin-{@kin.name}">{@kin.singular}</small>
       </div>

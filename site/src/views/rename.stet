@@ -4,12 +4,12 @@ import widgets/dialog
 import ../rules/names { longest_name, name_refusal }
 import ../rules/refusal { Refusal }
 import ../rules/subject { Subject }
-import ../session { name_of }
+import ../session { bare_name_of, name_of }
 
 pub view RenameButton(line: Str) {
   <button
     class="link rename"
-    aria-label="Rename {name_of(line)}"
+    aria-label="Rename {bare_name_of(line)}"
     on.click={session.show_rename(line)}
   >
     "Rename"
@@ -28,7 +28,7 @@ pub view RenameDialog() {
 view NameForm(line: Str, asked: Subject) {
   // The heading goes on naming her, even once a new fountain has a line in her place.
   var heading = "Rename {name_of(line)}"
-  var typed = name_of(line)
+  var typed = bare_name_of(line)
   var refusal: Refusal? = none
 
   fn confirm() {

@@ -6,7 +6,7 @@ import widgets/dialog
 import ../rules/book { Book }
 import ../rules/entry { Entry }
 import ../rules/genes { Threat }
-import ../session { name_of }
+import ../session { bare_name_of, name_of }
 import ./family_tree { FamilyTree }
 import ./parts { Score }
 import ./rename { RenameButton }
@@ -42,7 +42,7 @@ fn row_of(entry: Entry, is_in_jar: Bool) -> Row {
     :bred(mother, father) => "{name_of(mother)} × {name_of(father)}"
   }
 
-  Row { line: entry.name, name: name_of(entry.name), origin, is_in_jar }
+  Row { line: entry.name, name: bare_name_of(entry.name), origin, is_in_jar }
 }
 
 view Pages() {
