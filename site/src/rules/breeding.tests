@@ -79,7 +79,7 @@ test "through two eras, the advice can be followed, wastes no test and spares th
   }
 }
 
-pub type Meddling =
+type Meddling =
   | hatch(u8)
   | hatch_from_jar(Slot)
   | males(Slot, Slot)
@@ -87,7 +87,7 @@ pub type Meddling =
   | run_test(Slot, Threat)
   | empty(Slot)
 
-pub fn meddle(edit game: Game, meddling: Meddling) {
+fn meddle(edit game: Game, meddling: Meddling) {
   match meddling {
     :hatch(layer) => {
       cored = game.fountain.mud.cored_from(layer % game.fountain.mud.layers.size)

@@ -15,6 +15,6 @@ pub table Refusal | message: Str {
   no_entry        | "That line is no longer in the stud book."
   blank_name      | "A name needs at least one character that isn't a space."
   long_name       | "A name can have at most 16 characters."
-  other_fountain | "The fountain that you were asked about has been replaced, so nothing was changed."
-  other_era | "You've already left that era, so nothing was changed."
+  other_fountain  | "The fountain that you were asked about has been replaced, so nothing was changed."
+  other_era       | "You've already left that era, so nothing was changed."
 }
