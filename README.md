@@ -40,10 +40,29 @@ before there was a book starts it with the lines in its jars.
 - **The chance of a cross** is that of an egg being at most one point short of a summer, with every
   copy at its lowest and again at its highest. It's in whole percents, with halves rounded up. A jar
   shows it for each father, for whichever hard summer you pick: at first the next, or else the last.
-- **The advice** gives one step, with names, and a cross comes with its chance. Once the coming summer
-  is provided for, it works toward later ones, and still says when to release. It asks for no test
-  whose score the book knows, unless release needs one. If a step needs a jar and none is free, it
-  names one to empty, which is never the only living line that's known to bear a summer to come.
+
+## The advice
+
+It gives one step, with names, and a cross comes with its chance. Once the coming summer is provided
+for, it works toward later ones, and still says when to release. It asks for no test whose score the
+book knows, unless release needs one. If a step needs a jar and none is free, it names one to empty,
+which is never the only living line that's known to bear a summer to come.
+
+In a summer's own year it goes by these rules. They're simple rules about today's counts, and no
+forecast. So a summer that's provided for can still be lost, and a step may come too late to help.
+
+- **A summer is provided for** while 12 fleas in the fountain can bear it, and from its first day,
+  which is day 21, only while 40 can. The calm summer needs none in spring.
+- **Ancestors don't count** toward that while a living line that's worth two stars is known to bear it.
+  The advice waits for her through spring. In summer, with under 40 suited fleas of any kind, it may
+  name an ancestor who is ready sooner, and says that she's worth one star.
+- **A summer that has begun and is short of 40** comes before any later year. The advice asks for each
+  line that's known to bear it and has fleas to spare. With none to ask for or wait for, it may look
+  ahead, but doesn't call the fountain ready.
+- **A summer is lost** once its last week has had a day with under 40 fleas. The advice goes on to the
+  next, or says that the last one is lost.
+- **In an era's last year** no more cores will come. It gives a step that can still be taken, or says
+  that there's none.
 
 ## Renaming a line
 
@@ -55,6 +74,8 @@ Escape cancels. The days stop meanwhile.
   with the reason. They're counted as a reader would, so an accented letter or an emoji is one.
 - **It's shown just as typed** wherever she's named, even at the start of a sentence. Only the shelf
   and the trees may cut a long one short. It outlasts reloads and eras, but not a new fountain.
+- **A right-to-left name moves nothing around it.** The words and figures beside a Hebrew or Arabic
+  name stand as they do for any other. Among other words, it's put between two invisible marks.
 - **It changes nothing in play,** nor the book's order, nor the name of the next line to hatch.
 - **Two lines may share a name.** The game still tells them apart, by the names that they hatched
   with, but the page and the advice call them both the same until one is renamed.
@@ -126,16 +147,24 @@ These are proved of the clues, and of some steps of the advice.
 - It rates a line from a weak layer no higher than the scores that she's known to have.
 - The jar that it picks to empty never has the only living line that's known to bear a summer to come.
   That it picks one at all, and is given the right summers and scores, is only tested.
+- It finds a summer provided for only with the 12 or 40 fleas above, without ancestors when they don't
+  count, and never once it's lost. It finds one lost just when its last week has had a day under 40.
+- In spring, the line that it picks to release is worth two stars, if any such line is known to bear
+  the summer.
+- In an era's last year, no step that it plans waits for cores, and it never comes to the words "next
+  spring's cores". That it finds a step when there is one is only tested.
 
-That the advice says what those last three find is only tested. In an era's last year, it can still
-tell you to wait for next spring's cores (REVIEWS.md).
+Apart from those words, it's only tested that the advice says what these find, and that it knows
+which lines are worth two stars.
 
 These are proved of the page itself, by Stet's experimental model of pages.
 
 - A jar is emptied, a later era begun, or a new fountain started, only after a yes in a dialog. So is a
   change of father that would rinse out eggs, or send away males whose own line has gone. What the
-  dialog says, and which line the yes acts on, are only tested. If another tab starts a new fountain
-  while the dialog is open, a yes can empty one of that fountain's jars (REVIEWS.md).
+  dialog says, and which line the yes acts on, are only tested.
+- Such a yes acts only on the fountain that comes with it, and a yes to leaving an era only on that
+  era. It's only tested that this is the one that was showing when the question opened, that Rename
+  keeps to its fountain in the same way, and that a refusal gives its reason.
 - Only a move or starting over writes the save, and no move takes the mud back to an earlier state.
 
 Where the proofs stop:
@@ -161,8 +190,11 @@ These are only tested.
 - The rest of the advice and of the clues' words. That includes which summer and which step the advice
   picks, and that it does count on a tested line, or on one from a layer that suits. A scripted player
   reads just its words, and each is checked for a needless test or a jar that shouldn't be emptied.
-  She saves the first era's last summer on all of seeds 0 to 39, and no other summer's total is lower
-  than it was with the old advice.
+  She saves the first era's last summer on all of seeds 0 to 39, with at least 470 of their 480 stars,
+  and no summer's total is lower than before the advice could breed. Another player comes and goes,
+  and each day's advice is checked against the rules for a summer's own year.
+- That a right-to-left name is set apart on every screen. The chance beside one is measured in
+  Chromium, and the order within a sentence was checked by eye.
 - The book's order, its family trees, and which summer a jar's chances are for at first.
 - That the same moves give the same game whatever the lines are called, that the advice differs only
   in its names, and that a cancelled rename makes no move.
@@ -175,6 +207,21 @@ These are only tested.
 - That the days stop for a dialog, a hidden tab or a touch in another window.
 - Saving, and all that the page shows. Page tests read back its figures, and some pixels of the mud,
   the water and the chart. The drawings of fleas, jars and weather were checked by eye.
+
+## Limits
+
+Besides full storage and shared names, which are above, the reviews in REVIEWS.md found these.
+
+- Nothing in the page frees room in a full storage, short of starting a new fountain.
+- A name can be invisible, such as a lone zero-width space. She can be renamed again.
+- A release can end a fed line, since the one flea who stays may die of age before she clones. That
+  happened once in about 2,000 releases from an old jar.
+- On a touch screen 320 wide, the page is 331 wide, and the end of the Fast button is off the screen.
+  Widths from 344 fit. On a tablet, the advice overlaps the foot of the header's buttons by a few
+  pixels once the page has scrolled.
+- A slow second tap on "Begin spring" can take a core, once the mud has risen under that button.
+- The layers get thinner with each era, and by the seventh the mud shows no years. The advice still
+  names layers by year, and the list of cores leaves out one of your own until it has given an egg.
 
 ## Choices that the brief left open
 
@@ -203,12 +250,15 @@ These are only tested.
   others, whose days could otherwise overwrite the move. That needs a few milliseconds' notice, so a
   move that's made at the very instant of the first press can still be lost. A window that's only
   watching says "Paused" while another runs.
+- An answer to any question, Rename included, is refused with the reason if another window has
+  replaced the fountain meanwhile. So is a yes to leaving an era that has already been left. Fountains
+  are told apart by their random seeds, which two would share once in a billion times.
 
 ## The code
 
 | In site/src | |
 |-|-|
-| rules/ | The game, as plain values with their claims. Start with mud.stet, water.stet and game.stet. The stud book is in book.stet, the player's names for lines in names.stet, and the advice in advice.stet and breeding.stet. |
+| rules/ | The game, as plain values with their claims. Start with mud.stet, water.stet and game.stet. The stud book is in book.stet, the player's names for lines in names.stet, and the advice in advice.stet, outlook.stet and breeding.stet. |
 | art/ | The canvas drawings, which read the game and never change it. |
 | views/ | The controls around the drawings. |
 | session.stet | The saved game and its clock. Every move goes through `play`. |
