@@ -210,8 +210,11 @@ These are only tested.
 
 ## Limits
 
-Besides full storage and shared names, which are above, the reviews in REVIEWS.md found these.
+Full storage and shared names are above.
 
+- In spring the advice asks for a tested line's release at once, however few her fleas.
+- The shelf cuts a long right-to-left name at its start, and not at its end.
+- It hasn't been tried on a real phone, with a screen reader, or in a browser that's killed.
 - Nothing in the page frees room in a full storage, short of starting a new fountain.
 - A name can be invisible, such as a lone zero-width space. She can be renamed again.
 - A release can end a fed line, since the one flea who stays may die of age before she clones. That
