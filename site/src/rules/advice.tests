@@ -1,4 +1,5 @@
 import json
+import ./follower { follow_until }
 import ./history { clues }
 import ./mud { Layer }
 import ./players { Style, come_back, played }
@@ -41,6 +42,39 @@ test "following the advice saves the descendants from their first hard summer" {
   expect advice(game).starts_with("2029 brings")
   wait_days(edit game, 60)
   expect game.outcome(1)?.stars() == 2
+}
+
+test "an ancestor is tested, offered a cross, and released in her summer if none was made" {
+  var game = Game(4)
+  game.take_core(2)
+  hatch_from(edit game, 1)
+  game.begin_year()
+  wait_days(edit game, 8)
+  expect advice(game) == "2028 brings heat. Test Agnes for heat. A score of 7 is safe."
+  game.run_test(0, :heat)
+  expect game.jars[0]?.known(:heat) == 8
+  game.rename("Agnes", "élan")
+  expect advice(game)
+    == "2028 brings heat. élan can bear it, which is worth one star. For two, hatch a descendant from 1950 to cross with."
+  wait_days(edit game, 52)
+  game.begin_year()
+  wait_days(edit game, 21)
+  expect advice(game)
+    == "2028 brings heat. élan can bear it. Release her line soon, so that it has time to multiply."
+  expect game.jars[0]?.count() == 19
+  expect game.release(0) == 18  // One stays behind.
+  expect advice(game)
+    == "2029 brings fish. Read the clues in your cores, and hatch an egg from a layer that knew fish."
+}
+
+test "a line that a later summer needs has to be fed, once another can bear the next" {
+  var game = Game(0)
+  follow_until(edit game, 107)
+  expect advice(game)
+    == "2029 brings salt. Mabel can bear it. Release her line that spring, since only eggs outlast a winter."
+  game.set_fed(game.slot_of("Mabel"), false)
+  expect advice(game)
+    == "2029 brings salt. Edda can bear it. Release her line that spring. For 2032, feed Mabel, or her line will die out."
 }
 
 test "a line from the wrong layer isn't recommended" {

@@ -36,6 +36,14 @@ test "spring waits for a child of both who hatched in winter, and doesn't ask fo
   expect game.outcome(1)?.stars() == 2
 }
 
+test "if she's still too few once summer has begun, her mother is asked for, at one star" {
+  var game = with_winter_hatchling(0) else panic("there's no egg")
+  follow_until(edit game, 80)
+  var said = List<Text>()
+  follow_today(edit game, (_, words) => said.push(words))
+  expect said.has("2028 brings heat. Agnes {release} She's worth one star, but is ready sooner.")
+}
+
 test "waiting for her earns two stars on most seeds" {
   set_time_limit(240s)
   var stars = List<Int>()
@@ -87,6 +95,18 @@ test "a late release of eighteen fleas is followed by another line's" {
   expect game.count_ready(1) >= 40
   follow_until(edit game, 104)
   expect game.outcome(1)?.stars() is some(1 | 2)
+}
+
+test "a line that has just been released in summer is given time to clone herself" {
+  var game = Game(0)
+  follow_until(edit game, 60)
+  wait_days(edit game, 20)
+  expect advice(game).ends_with("Test Clara for heat.")
+  game.run_test(game.slot_of("Clara"), :heat)
+  expect advice(game) == "2028 brings heat. Clara {release}"
+  expect game.release(game.slot_of("Clara")) == 11
+  expect advice(game)
+    == "2028 brings heat. Clara can bear it, but has no flea to spare. Give her a few days to clone herself."
 }
 
 test "from summer's first day it takes forty fleas, of her kind if a line is worth two stars" {

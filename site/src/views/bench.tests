@@ -156,3 +156,16 @@ test "the keyboard gets the warning about hunger that the mouse does" {
   wait(1s)
   expect tab.is_visible(warning)
 }
+
+test "a hatchling's jar says what her tests and her release are waiting for" {
+  tab = open_game(Game(4))
+  expect tab.texts(css(".advice"))
+    == ["Each gold speck in the mud is a living egg. The deeper it lies, the longer it has slept."]
+  for step in ["Take a core at spot 3", "Hatch an egg from 1540"] { tab.click(step) }
+  expect tab.texts(css(".tolerance button")) == List.filled(3, "Needs 4 fleas")
+  expect tab.is_disabled("Release")
+  expect tab.texts(css(".why-not")) == ["Fleas can only be released while the fountain runs."]
+  tab.click("Let the water in")
+  expect tab.is_disabled("Release")
+  expect tab.texts(css(".why-not")) == ["Test a line before you release it."]
+}

@@ -1,5 +1,5 @@
 import test_tabs { css, wait }
-import ../rules/players { played }
+import ../rules/players { Style, played }
 import ../visits { open_game, open_page }
 
 with test_tabs
@@ -37,6 +37,33 @@ test "a summer that only ancestors lived through earns one star, and its report 
   expect tab.has_text(css(".laid"), "Next summer brings {forecast}.")
 }
 
+test "winter's report gives both counts, and what a star needs only if one was missed" {
+  (days, tally) = each(
+    (60, "119 fleas at its lowest, and 119 who were descendants or children of both."),
+    (
+      120,
+      "0 fleas at its lowest, and 0 who were descendants or children of both. Each count needs 40 for its star.",
+    ),
+  )
+
+  tab = open_game(played(0, :watch, days))
+  expect tab.texts(css(".tally")) == ["Summer's last week had {tally}"]
+}
+
+test "the ending's title goes by the era's stars, and the advice says that it's over" {
+  (seed, style, stars, title) = each(
+    (0, Style.watch, 2, "A thin, dark layer"),
+    (0, Style.release_ancestors, 5, "The fountain remembers you"),
+    (0, Style.breed, 10, "A rich seam in the mud"),
+    (2, Style.breed, 12, "Not one summer was lost"),
+  )
+
+  tab = open_game(played(u32(seed), style, 360))
+  expect tab.texts(css(".story-card :is(h2, .score)")) == [title, "{stars} of 12 stars"]
+  expect tab.texts(css(".advice"))
+    == ["The last summer is over. Your era's eggs now sleep in the mud with all the rest."]
+}
+
 test "the ending counts the era's stars and eggs, and the next era digs in the same mud" {
   game = played(2, :breed, 360)
   left = game.fountain.mud.eggs.filter(egg => egg.layer >= 6 and egg.stage == :buried)
@@ -51,6 +78,8 @@ test "the ending counts the era's stars and eggs, and the next era digs in the s
   tab.click("Return in 2199")
   tab.click("Leave them")
   expect tab.texts(css(".date")) == ["Dry since 2122"]
+  expect tab.texts(css(".story-card p"))[0]
+    .starts_with("Quiet years have made the water fleas soft once more.")
   expect tab.texts(css(".jar-label")).all(label => label == "Empty")
   tab.click("Take a core at spot 16")
   expect tab.texts(css(".slice b"))[..2] == ["2122 · The quiet years", "2032 · Your time"]
