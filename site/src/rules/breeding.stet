@@ -5,7 +5,7 @@ import ./game { Game }
 import ./genes { Levels, Threat }
 import ./jar { Jar }
 import ./leads { Lead, ancestor_lead, descendant_lead }
-import ./prospects { Prospect, best_of, can_bear }
+import ./prospects { Prospect, best_of }
 import ./seasons { threats_in, years_in_era }
 
 // `chance` is that of bearing `threats`, which may be only some of the summer's.
@@ -40,9 +40,9 @@ fn best_step(game: Game, bench: [Prospect], threats: Levels) -> Step? {
     .min_by(line => (rank(line.hoped, line.is_heir, threats), -line.jar.count()))
   trial = if hopeful is some(line) { test_of(line, threats) } else { none }
   cross = best_cross(game, bench, threats, to_beat)
-  if hopeful is some(line) and can_bear(line.hoped, threats) { return trial }
+  if hopeful is some(line) and line.hoped.can_bear(threats) { return trial }
   if cross is some(it) and it.threats == threats { return Step.cross(it) }
-  if can_bear(scores, threats) {
+  if scores.can_bear(threats) {
     if best?.is_heir == true { return none }
     return Step.find_descendant(try descendant_lead(game))
   }
@@ -75,7 +75,7 @@ fn borne(scores: Levels, threats: Levels) -> Levels {
   var kept = Levels {}
   for threat in threats_in(threats) {
     more = best_of(kept, threats.only(threat))
-    if can_bear(scores, more) { kept = more }
+    if scores.can_bear(more) { kept = more }
   }
 
   kept
@@ -84,7 +84,7 @@ fn borne(scores: Levels, threats: Levels) -> Levels {
 // How far those scores are from bearing the summer: two for each threat that they can't bear, and
 // one if they use up the point that can be spared. That costs nothing once they can bear it all.
 pub fn lack(scores: Levels, threats: Levels) -> Int {
-  if can_bear(scores, threats) { return 0 }
+  if scores.can_bear(threats) { return 0 }
   gaps = threats_in(threats).map(threat => threats.against(threat) - scores.against(threat))
   2 * gaps.count(gap => gap > 0) - min(gaps.count(gap => gap == 1), 1)
 }
@@ -150,7 +150,7 @@ fn fathers_for(game: Game, jar: Jar) -> List<Text> {
 
 fn is_heir(game: Game, bench: [Prospect], jar: Jar, father: Str) -> Bool {
   if jar.visitors is some(males) and males.name == father {
-    return males.genes.kin(game.home_year()) != :ancestor
+    return males.genes.is_heir(game.home_year())
   }
 
   bench.any(line => line.jar.name == father and line.is_heir)

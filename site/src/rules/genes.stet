@@ -37,6 +37,23 @@ pub fn Levels.only(self, threat: Threat) -> Levels {
 
 pub fn Levels.total(self) -> Int { @heat + @fish + @salt }
 
+// How many levels those threats go beyond these scores, over all three.
+pub fn Levels.shortfall(self, threats: Levels) -> Int {
+  max(threats.heat - @heat, 0) + max(threats.fish - @fish, 0) + max(threats.salt - @salt, 0)
+}
+
+// A line that's one level short loses many fleas, but clones fast enough to replace them.
+pub fn Levels.can_bear(self, threats: Levels) -> Bool {
+  // No score is two short of its threat, and no two scores are both short.
+  claim result == every threat: Threat {
+    @against(threat) >= threats.against(threat)
+      or (@against(threat) + 1 == threats.against(threat)
+        and every other: Threat { other == threat or @against(other) >= threats.against(other) })
+  }
+
+  @shortfall(threats) <= 1
+}
+
 // A flea has two copies of each gene. Her roots are the years of the oldest and the newest of the
 // old layers that her family came from.
 pub data Genes is Json {
@@ -66,14 +83,17 @@ pub fn Genes.shortfall(self, threats: Levels) -> Int {
   claim (result == 0)
     == every threat: Threat { @tolerance().against(threat) >= threats.against(threat) }
 
-  own = @tolerance()
-  max(threats.heat - own.heat, 0)
-    + max(threats.fish - own.fish, 0)
-    + max(threats.salt - own.salt, 0)
+  @tolerance().shortfall(threats)
 }
 
-// A line that's one level short loses many fleas, but clones fast enough to replace them.
-pub fn Genes.can_bear(self, threats: Levels) -> Bool { @shortfall(threats) <= 1 }
+pub fn Genes.can_bear(self, threats: Levels) -> Bool {
+  claim result == (@shortfall(threats) <= 1)
+
+  // So the advice, which knows only scores, judges a line just as the game does.
+  claim result == @tolerance().can_bear(threats)
+
+  @tolerance().can_bear(threats)
+}
 
 pub table Kin | singular: Str   | plural: Str {
   descendant  | "Descendant"    | "Descendants"
@@ -90,6 +110,13 @@ pub fn Genes.kin(self, home_year: Year) -> Kin {
   } else {
     :descendant
   }
+}
+
+// An heir is a descendant or a child of both. Only heirs can earn a summer's second star.
+pub fn Genes.is_heir(self, home_year: Year) -> Bool {
+  claim result == (@newest_root >= home_year)
+
+  @kin(home_year) != :ancestor
 }
 
 // The genes of a resting egg, which unlike a clone has a father.

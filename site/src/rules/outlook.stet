@@ -75,9 +75,7 @@ pub fn can_look_past(game: Game, bench: [Prospect], summer: Int) -> Bool {
 
 fn count_ready_heirs(game: Game, summer: Int) -> Size {
   (threats, home) = (game.summers[summer], game.home_year())
-  game.fountain.water.fleas.count(
-    flea => flea.genes.can_bear(threats) and flea.genes.kin(home) != :ancestor
-  )
+  game.fountain.water.fleas.count(flea => flea.genes.can_bear(threats) and flea.genes.is_heir(home))
 }
 
 // An heir is worth waiting for. Only a summer that has begun, and is short of fleas of any kind,

@@ -9,8 +9,7 @@ import ./leads { promise_of }
 import ./mud { Mud }
 import ./seasons { threats_in }
 
-// Her scores are at least `sure`, and there's reason to think that they could be `hoped`. An heir
-// is a descendant or a child of both, and so can earn the second star.
+// Her scores are at least `sure`, and there's reason to think that they could be `hoped`.
 pub data Prospect { jar: Jar, is_heir: Bool, sure: Levels, hoped: Levels }
 
 pub fn prospects(game: Game) -> List<Prospect> {
@@ -29,7 +28,7 @@ pub fn prospects(game: Game) -> List<Prospect> {
   game.lines().map(jar => {
     Prospect {
       jar,
-      is_heir: jar.genes.kin(game.home_year()) != :ancestor,
+      is_heir: jar.genes.is_heir(game.home_year()),
       sure: book.copies(jar.name).least_scores(),
       hoped: within(book.copies(jar.name), promise(jar.source, hopes, game.fountain.mud)),
     }
@@ -79,18 +78,7 @@ pub fn best_of(first: Levels, second: Levels) -> Levels {
 pub fn Prospect.is_alive(self) -> Bool { @jar.count() > 0 }
 
 pub fn Prospect.is_known_to_bear(self, threats: Levels) -> Bool {
-  @is_alive() and can_bear(@sure, threats)
-}
-
-pub fn can_bear(scores: Levels, threats: Levels) -> Bool {
-  claim every genes: Genes {
-    if genes.tolerance() == scores { result == genes.can_bear(threats) }
-  }
-
-  max(threats.heat - scores.heat, 0)
-      + max(threats.fish - scores.fish, 0)
-      + max(threats.salt - scores.salt, 0)
-    <= 1
+  @is_alive() and @sure.can_bear(threats)
 }
 
 // A test that could show her to be better than she's known to be.
