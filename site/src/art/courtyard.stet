@@ -3,7 +3,7 @@ import browser
 import math { pi }
 import ../rules/game { Game }
 import ../rules/mud { Mud }
-import ../rules/seasons { days_in_year }
+import ../rules/seasons { days_in_year, hard_level }
 import ./layout { basin, height, middle, width }
 import ./pen { Color, Pen, fill_circle, fill_oval, glow, noise, rgb, shade, stroke_line }
 import ./strata { draw_strata }
@@ -25,7 +25,7 @@ const shadow = rgb(0x1b2430)
 // Draws everything that doesn't move.
 pub fn draw_courtyard(pen: Pen, game: Game) {
   edges = layout.layer_edges(game)
-  heat = F64(game.threats_today().heat) / 7.0
+  heat = F64(game.threats_today().heat) / F64(hard_level)
   light = light_on(game.day, heat)
   draw_sky(pen, light, heat)
   draw_trees(pen, light)

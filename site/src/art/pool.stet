@@ -1,6 +1,7 @@
 // The fountain's water and all that moves in it.
 import browser
 import ../rules/game { Game }
+import ../rules/seasons { hard_level }
 import ../rules/water { most_food }
 import ./layout { basin, middle, water_line }
 import ./pen { Box, Frame, Pen, blend, fill_oval, rgb, shade }
@@ -33,9 +34,9 @@ fn conditions_of(game: Game) -> Conditions {
   Conditions {
     depth: if game.phase() == :dry { 0.0 } else { 1.0 },
     algae: F64(game.fountain.water.food) / F64(most_food),
-    heat: F64(threats.heat) / 7.0,
-    fish: F64(threats.fish) / 7.0,
-    salt: F64(threats.salt) / 7.0,
+    heat: F64(threats.heat) / F64(hard_level),
+    fish: F64(threats.fish) / F64(hard_level),
+    salt: F64(threats.salt) / F64(hard_level),
     ice: if game.season() == :winter { 1.0 } else { 0.0 },
   }
 }

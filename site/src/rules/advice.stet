@@ -36,7 +36,7 @@ fn plan_for(game: Game, bench: [Prospect], summer: Int) -> Text {
   }
 
   if is_provided_for(game, bench, summer) { return "The fountain looks ready." }
-  if summer + 1 == game.year_number and line_to_release(game, bench, summer) is some(line) {
+  if game.this_summer() == summer and line_to_release(game, bench, summer) is some(line) {
     release = how_to_release(game, line.jar, threats)
     if line.is_heir or not has_heir_for(bench, threats) { return release }
     return "{release} She's worth one star, but is ready sooner."

@@ -180,8 +180,17 @@ pub fn Game.home_year(self) -> Year { @fountain.mud.layers[@fountain.home_layer(
 // The calendar year of one of this era's summers, counted from 0.
 pub fn Game.year_of(self, summer: Int) -> Int { @home_year() + dry_years + summer }
 
+// This year's summer, counted from 0, whatever the season. A dry fountain has none.
+pub fn Game.this_summer(self) -> Int? {
+  claim (result is none) == (@phase() == :dry)
+  claim if result is some(summer) { summer + 1 == @year_number }
+
+  if @year_number == 0 { none } else { @year_number - 1 }
+}
+
 pub fn Game.threats_today(self) -> Levels {
-  if @phase() == :running { threats_on(@day, @summers[@year_number - 1]) } else { Levels {} }
+  summer = @this_summer() else return Levels {}
+  threats_on(@day, @summers[summer])
 }
 
 // The summer that's under way or still to come, counted from 0.

@@ -2,7 +2,7 @@
 import random { Rng }
 import ./genes { Genes, Level, Levels, Year, top_level }
 import ./mud { Layer, Mud, Past, columns }
-import ./seasons { describe }
+import ./seasons { describe, hard_level }
 
 pub const quiet_years = 90
 const eggs_in_old_layer = 14
@@ -11,9 +11,9 @@ const eggs_in_quiet_layer = 48
 // This is the oldest first. Each layer's eggs scatter around its threats.
 const old_layers: List<Layer> = [
   Layer { year: 1410, past: :first_water, threats: Levels { heat: 1, fish: 2, salt: 1 } },
-  Layer { year: 1540, past: :hot_summers, threats: Levels { heat: 7 } },
-  Layer { year: 1660, past: :carp, threats: Levels { fish: 7 } },
-  Layer { year: 1755, past: :flood, threats: Levels { salt: 7 } },
+  Layer { year: 1540, past: :hot_summers, threats: Levels { heat: hard_level } },
+  Layer { year: 1660, past: :carp, threats: Levels { fish: hard_level } },
+  Layer { year: 1755, past: :flood, threats: Levels { salt: hard_level } },
   Layer { year: 1860, past: :drought, threats: Levels { heat: 4, salt: 4 } },
 ]
 

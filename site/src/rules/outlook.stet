@@ -57,13 +57,13 @@ pub fn is_provided_for(game: Game, bench: [Prospect], summer: Int) -> Bool {
 
   (ready, heirs) = (game.count_ready(summer), count_ready_heirs(game, summer))
   suited = if has_heir_for(bench, game.summers[summer]) { heirs } else { ready }
-  summer + 1 == game.year_number and suited >= fleas_needed(game) and not is_lost(game, summer)
+  game.this_summer() == summer and suited >= fleas_needed(game) and not is_lost(game, summer)
 }
 
 // Whether the advice can turn from that summer to the next. It needn't be provided for, if the
 // fountain has made a start and there's no line to ask for or heir to wait for.
 pub fn can_look_past(game: Game, bench: [Prospect], summer: Int) -> Bool {
-  if summer + 1 != game.year_number { return false }
+  if game.this_summer() != summer { return false }
   threats = game.summers[summer]
   is_calm = threats == Levels {}
   if is_calm and game.season() == :spring { return true }

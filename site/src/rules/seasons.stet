@@ -1,12 +1,15 @@
 // The turn of the year, and the summers that an era has in store.
 import random { Rng }
-import ./genes { Level, Levels, Threat }
+import ./genes { Levels, Threat }
 
 pub const summer_starts = 20
 pub const autumn_starts = 44
 pub const days_in_year = 60
 pub const years_in_era = 6
 const days_to_peak = 6
+
+// Each of a hard summer's threats peaks at this.
+pub const hard_level = 7
 
 // How many of the year's days have passed. Winter is a pause that takes none.
 pub type Day = Int where 0 <= it <= days_in_year
@@ -45,19 +48,19 @@ pub fn forecast(edit rng: Rng) -> List<Levels> {
   rng.shuffle(edit order)
   [
     Levels {},
-    summer_of([order[0]], 7),
-    summer_of([order[1]], 7),
-    summer_of([order[2]], 7),
-    summer_of([order[0], order[2]], 7),
-    summer_of(order, 7),
+    summer_of([order[0]]),
+    summer_of([order[1]]),
+    summer_of([order[2]]),
+    summer_of([order[0], order[2]]),
+    summer_of(order),
   ]
 }
 
-fn summer_of(threats: [Threat], level: Level) -> Levels {
+fn summer_of(threats: [Threat]) -> Levels {
   Levels {
-    heat: if threats.has(:heat) { level } else { 0 },
-    fish: if threats.has(:fish) { level } else { 0 },
-    salt: if threats.has(:salt) { level } else { 0 },
+    heat: if threats.has(:heat) { hard_level } else { 0 },
+    fish: if threats.has(:fish) { hard_level } else { 0 },
+    salt: if threats.has(:salt) { hard_level } else { 0 },
   }
 }
 

@@ -55,7 +55,7 @@ view Summer(summer: Int, threats: Levels) {
   live game = session.game
   live faced = threats_in(threats)
 
-  <li aria-current={@game.year_number == summer + 1}>
+  <li aria-current={@game.this_summer() == summer}>
     <span class="year">"{@game.year_of(summer)}"</span>
     if @game.outcome(summer) is some(outcome) { <Stars count={outcome.stars()}/> }
     <span class="threats" data-tip={describe(threats)}>

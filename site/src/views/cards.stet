@@ -49,17 +49,17 @@ table verdict(stars: Int) -> Str {
 
 view WinterReport() {
   live game = session.game
-  live summer = @game.year_number - 1
   live mud = @game.fountain.mud
 
-  outcome = @game.outcome(@summer) else return
+  summer = @game.this_summer() else return
+  outcome = @game.outcome(summer) else return
 
   <Card title={verdict(outcome.stars())}>
     <Stars count={outcome.stars()}/>
     <Tally outcome={outcome}/>
     <p class="laid">
       "{@mud.buried_in(@mud.layers.size - 1).with_noun("new egg lies", "new eggs lie")} under the ice. "
-      "Next summer brings {describe(@game.summers[@summer + 1])}."
+      "Next summer brings {describe(@game.summers[summer + 1])}."
     </p>
     <button class="primary" on.click={session.begin_year()}>"Begin spring"</button>
   </Card>

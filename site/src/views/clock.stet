@@ -1,18 +1,13 @@
 // The date, and the buttons that stop and hurry the days.
 import icons { Icon }
+import ../rules/game { Game }
 import ../session { Speed }
 
 pub view Clock() {
   live game = session.game
 
   <div class="clock">
-    <p class="date">
-      match @game.phase() {
-        :dry => "Dry since {@game.home_year()}"
-        :running => "{@game.season().label} {@game.year_of(@game.year_number - 1)}, day {@game.day + 1}"
-        :winter | :over => "Winter {@game.year_of(@game.year_number - 1)}"
-      }
-    </p>
+    <p class="date">{date(@game)}</p>
     <div class="segmented" role="group" aria-label="Speed">
       for speed in Speed.all {
         <button
@@ -30,4 +25,10 @@ pub view Clock() {
       }
     </div>
   </div>
+}
+
+fn date(game: Game) -> Text {
+  summer = game.this_summer() else return "Dry since {game.home_year()}"
+  season = "{game.season().label} {game.year_of(summer)}"
+  if game.phase() == :running { "{season}, day {game.day + 1}" } else { season }
 }
