@@ -4,11 +4,11 @@ import ./breeding { Cross, Step, jar_to_empty, lack, next_step }
 import ./census { fleas_to_win }
 import ./game { Game }
 import ./genes { Levels, Threat }
-import ./jar { Jar, fleas_per_test }
+import ./jar { Jar }
 import ./leads { Lead, ancestor_lead, has_sleeper }
 import ./names { Nicknames }
 import ./outlook { can_look_past, has_heir_for, is_lost, is_provided_for, line_to_release }
-import ./prospects { Prospect, prospects }
+import ./prospects { Prospect, best_bearer, prospects }
 import ./seasons { describe, threats_in, years_in_era }
 
 pub fn advice(game: Game) -> Text {
@@ -78,13 +78,6 @@ fn plan_for(game: Game, bench: [Prospect], summer: Int) -> Text {
   }
 }
 
-// An heir is worth more than an ancestor.
-fn best_bearer(bench: [Prospect], threats: Levels) -> Prospect? {
-  bench
-    .filter(line => line.is_known_to_bear(threats))
-    .min_by(line => (not line.is_heir, not line.jar.is_fed, -line.sure.total()))
-}
-
 fn how_to_release(game: Game, jar: Jar, threats: Levels) -> Text {
   names = game.nicknames
   name = names.in_text(jar.name)
@@ -96,11 +89,9 @@ fn how_to_release(game: Game, jar: Jar, threats: Levels) -> Text {
     return "{name} can bear it, but release needs a real test. {sentence(how_to_test(names, jar, threat))}"
   }
 
-  if not jar.is_fed and jar.pour_refusal() is not none {
-    return sentence(how_to_revive(names, jar))
-  }
+  if not jar.is_fed and not jar.has_flea_to_spare() { return sentence(how_to_revive(names, jar)) }
 
-  if game.season() == :summer and jar.pour_refusal() is not none {
+  if game.season() == :summer and not jar.has_flea_to_spare() {
     return "{name} can bear it, but has no flea to spare. Give her a few days to clone herself."
   }
 
@@ -165,7 +156,7 @@ fn how_to_take(game: Game, step: Step, threats: Levels) -> Text {
   proved require step.can_be_taken(game)
 
   match step {
-    :run_test(jar, threat) if jar.count() > fleas_per_test => {
+    :run_test(jar, threat) if jar.has_enough_to_test() => {
       "{how_to_test(game.nicknames, jar, threat)} A score of {threats.against(threat)} is safe."
     }
     :run_test(jar, threat) => how_to_test(game.nicknames, jar, threat)
@@ -194,7 +185,7 @@ fn next_cores(game: Game) -> Str {
 
 fn how_to_test(names: Nicknames, jar: Jar, threat: Threat) -> Text {
   name = names.in_text(jar.name)
-  if jar.count() > fleas_per_test { return "test {name} for {threat.name}." }
+  if jar.has_enough_to_test() { return "test {name} for {threat.name}." }
   if not jar.is_fed { return how_to_revive(names, jar) }
   "give {name} a few days to clone herself, and then test her for {threat.name}."
 }

@@ -10,6 +10,10 @@ pub const fleas_per_test = 3
 pub const most_eggs = 3
 const short_rations = 15
 
+// One flea stays behind after a test or a release, to keep the line going.
+pub const fewest_to_test = fleas_per_test + 1
+const fewest_to_pour = 2
+
 pub type Source = dug_up(year: Year) | bred(mother: Text, father: Text)
 
 // Males from another jar.
@@ -71,6 +75,11 @@ pub spec fn gains_nothing(before: Jar, after: Jar) -> Bool {
 
 pub fn Jar.count(self) -> Size { @water.fleas.size }
 
+// These two go by the count alone. So an untested line of two or three has a flea to spare, though
+// she's too few for the test that has to come before her release.
+pub fn Jar.has_enough_to_test(self) -> Bool { @count() >= fewest_to_test }
+pub fn Jar.has_flea_to_spare(self) -> Bool { @count() >= fewest_to_pour }
+
 // The line's tolerance, if it has been tested.
 pub fn Jar.known(self, threat: Threat) -> Level? {
   claim (result is none) == not @tested.has(threat)
@@ -87,7 +96,7 @@ pub fn Jar.known(self, threat: Threat) -> Level? {
 
 pub fn Jar.test_refusal(self, threat: Threat) -> Refusal? {
   if @tested.has(threat) { return :already_tested }
-  if @count() <= fleas_per_test { return :too_few_to_test }
+  if not @has_enough_to_test() { return :too_few_to_test }
   none
 }
 
@@ -99,7 +108,7 @@ pub fn Jar.run_test(edit self, threat: Threat) {
 
 pub fn Jar.pour_refusal(self) -> Refusal? {
   if @tested.is_empty() { return :untested }
-  if @count() < 2 { return :too_few_to_pour }
+  if not @has_flea_to_spare() { return :too_few_to_pour }
   none
 }
 

@@ -3,9 +3,9 @@
 import ./census { fleas_to_win, judging_starts }
 import ./game { Game }
 import ./genes { Levels }
-import ./jar { Jar, fleas_per_test }
+import ./jar { Jar }
 import ./prospects { Prospect }
-import ./seasons { autumn_starts, days_in_year }
+import ./seasons { Season, autumn_starts, days_in_year }
 
 // In spring, this many suited fleas are enough to refill the fountain.
 const good_start = 12
@@ -68,8 +68,13 @@ pub fn can_look_past(game: Game, bench: [Prospect], summer: Int) -> Bool {
   is_calm = threats == Levels {}
   if is_calm and game.season() == :spring { return true }
   if is_lost(game, summer) or is_provided_for(game, bench, summer) { return true }
-  has_line =
-    bench.any(line => line.is_known_to_bear(threats) and (line.is_heir or line.jar.count() > 1))
+
+  // An untested ancestor of two or three is still a line to ask for, though `is_slow` is true of
+  // her.
+  has_line = bench.any(line => {
+    line.is_known_to_bear(threats) and (line.is_heir or line.jar.has_flea_to_spare())
+  })
+
   not has_line and (is_calm or game.count_ready(summer) >= good_start)
 }
 
@@ -85,18 +90,17 @@ pub fn line_to_release(game: Game, bench: [Prospect], summer: Int) -> Prospect? 
   claim if result is some(line) { line.is_known_to_bear(game.summers[summer]) }
   claim if game.day < 20 and has_heir_for(bench, game.summers[summer]) { result?.is_heir == true }
 
-  (threats, is_spring) = (game.summers[summer], game.season() == :spring)
-  can_wait = is_spring or game.count_ready(summer) >= fleas_to_win
+  (threats, season) = (game.summers[summer], game.season())
+  can_wait = season == :spring or game.count_ready(summer) >= fleas_to_win
   needs_heir = can_wait and has_heir_for(bench, threats)
   bench
     .filter(line => line.is_known_to_bear(threats) and (line.is_heir or not needs_heir))
-    .min_by(line => {
-      is_slow = if is_spring { is_too_new(line.jar) } else { not has_fleas_to_spare(line.jar) }
-      (is_slow, not line.is_heir, not line.jar.is_fed, -line.sure.total())
-    })
+    .min_by(line => (is_slow(line.jar, season), line.preference()))
 }
 
-fn is_too_new(jar: Jar) -> Bool { jar.tested.is_empty() and jar.count() <= fleas_per_test }
-
-// She has them for a release, or for the test that has to come first.
-fn has_fleas_to_spare(jar: Jar) -> Bool { jar.count() > 1 and not is_too_new(jar) }
+// Whether a line loses her turn to one that has more fleas. An untested line needs enough for a
+// test. A tested one needs a flea to spare, except in spring, when there's time for her to clone.
+fn is_slow(jar: Jar, season: Season) -> Bool {
+  if jar.tested.is_empty() { return not jar.has_enough_to_test() }
+  season != :spring and not jar.has_flea_to_spare()
+}

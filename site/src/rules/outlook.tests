@@ -10,6 +10,7 @@ import ./game { Game }
 import ./genes { Genes, Levels, Threat }
 import ./jar { Jar }
 import ./players { played }
+import ./samples { purebred }
 import ./water { Flea }
 
 // The first winter, for a player who put off hatching her cross's egg until then.
@@ -122,6 +123,21 @@ test "from summer's first day it takes forty fleas, of her kind if a line is wor
 
   words = advice(with_fleas_of(with_fleas_of(on_day(day), "Dido", ancestors), "Edda", heirs))
   expect words.starts_with(if line == "" { "2029" } else { "2028 brings fish. {line} {release}" })
+}
+
+test "an untested line of two or three has a flea to spare, but is slow in any season" {
+  var jar = Jar("Agnes", :dug_up(1540), purebred(Levels {})), rng = random.new(3)
+  while jar.count() == 1 { jar.pass_day(edit rng) }
+  expect jar.count() <= 3 and jar.has_flea_to_spare() and not jar.has_enough_to_test()
+  expect is_slow(jar, :spring) and is_slow(jar, :summer)
+
+  // Once she has had her test, she's slow only in summer, and only with no flea to spare.
+  while jar.count() < 5 { jar.pass_day(edit rng) }
+  expect not is_slow(jar, :spring) and not is_slow(jar, :summer)
+  jar.run_test(:heat)
+  expect not is_slow(jar, :spring) and not is_slow(jar, :summer)
+  _ = jar.pour()
+  expect not is_slow(jar, :spring) and is_slow(jar, :summer)
 }
 
 // It's that day of 2032, and the fountain is empty. Agnes alone can bear the summer. She has had a

@@ -81,6 +81,16 @@ pub fn Prospect.is_known_to_bear(self, threats: Levels) -> Bool {
   @is_alive() and @sure.can_bear(threats)
 }
 
+// Orders the lines that can bear a summer, best first. An heir is worth a second star, a fed line
+// will last, and higher scores are of more use in other summers.
+pub fn Prospect.preference(self) -> (Bool, Bool, Int) {
+  (not @is_heir, not @jar.is_fed, -@sure.total())
+}
+
+pub fn best_bearer(bench: [Prospect], threats: Levels) -> Prospect? {
+  bench.filter(line => line.is_known_to_bear(threats)).min_by(line => line.preference())
+}
+
 // A test that could show her to be better than she's known to be.
 pub fn Prospect.open_test(self, threats: Levels) -> Threat? {
   claim (result is none) == every threat: Threat {

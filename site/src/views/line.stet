@@ -4,7 +4,7 @@ import ../rules/book { Book }
 import ../rules/copies { Bounds }
 import ../rules/game { Slot }
 import ../rules/genes { Threat, top_level }
-import ../rules/jar { Jar, fleas_per_test }
+import ../rules/jar { Jar, fewest_to_test, fleas_per_test }
 import ../rules/seasons { describe }
 import ../session { bare_name_of, name_of }
 import ./parts { Gauges, Score, ThreatIcon }
@@ -58,10 +58,10 @@ view Tolerance(jar: Jar, threat: Threat, bounds: Bounds) {
         disabled={jar.test_refusal(threat) is not none}
         on.click={session.run_test(jar.name, threat)}
       >
-        if jar.count() > fleas_per_test {
+        if jar.has_enough_to_test() {
           "Test {fleas_per_test} fleas"
         } else {
-          "Needs {fleas_per_test + 1} fleas"
+          "Needs {fewest_to_test} fleas"
         }
       </button>
       if bounds.score() is not none { <Score threat={threat} tested={none} bounds={bounds}/> }
