@@ -1,6 +1,6 @@
 // A suggestion for what to do next. It goes only by what the player can see, so it never gives away
 // an untested line's genes.
-import ./breeding { Cross, Step, jar_to_empty, lack, next_step }
+import ./breeding { Cross, Step, jar_to_empty, next_step }
 import ./census { fleas_to_win }
 import ./game { Game }
 import ./genes { Levels, Threat }

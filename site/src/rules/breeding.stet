@@ -27,31 +27,45 @@ pub fn next_step(game: Game, bench: [Prospect], threats: Levels) -> Step? {
   if step.waits_for_cores(game) and game.is_last_year() { none } else { step }
 }
 
-// This waits for cores only if it has no other step to give.
+// What the bench can do comes before what the mud can, since it takes no core and no new line.
 fn best_step(game: Game, bench: [Prospect], threats: Levels) -> Step? {
   living = bench.filter(line => line.is_alive())
-  best = copy living.min_by(line => rank(line.sure, line.is_heir, threats))
-  scores = best?.sure else Levels {}
-  to_beat = rank(scores, best?.is_heir else true, threats)
+  best = living.min_by(line => rank(line.sure, line.is_heir, threats))
+  (scores, is_heir) = (best?.sure else Levels {}, best?.is_heir == true)
+  to_beat = rank(scores, is_heir, threats)
 
-  // A line who may be better is tested before any more are bred.
-  hopeful = copy living
-    .filter(line => rank(line.hoped, line.is_heir, threats) < to_beat)
-    .min_by(line => (rank(line.hoped, line.is_heir, threats), -line.jar.count()))
+  // A line who may bear the whole summer is only a test away, so no more are bred until she's had
+  // it.
+  hopeful = most_hopeful(living, threats, to_beat)
   trial = if hopeful is some(line) { test_of(line, threats) } else { none }
-  cross = best_cross(game, bench, threats, to_beat)
   if hopeful is some(line) and line.hoped.can_bear(threats) { return trial }
+
+  // A cross that can bear it is a generation away.
+  cross = best_cross(game, bench, threats, to_beat)
   if cross is some(it) and it.threats == threats { return Step.cross(it) }
+
+  // If a line bears it already, all that's left to gain is the second star.
   if scores.can_bear(threats) {
-    if best?.is_heir == true { return none }
-    return Step.find_descendant(try descendant_lead(game))
+    return if is_heir { none } else { Step.find_descendant(try descendant_lead(game)) }
   }
 
+  // An old egg that's a match saves the generations that it takes to gather one threat at a time.
+  // But any step that can be taken today comes before one that waits for cores.
   whole = ancestor_lead(game, threats).map(lead => Step.find_match(lead))
   if whole is some(step) and not step.waits_for_cores(game) { return step }
+
+  // The steps that bring only part of it go in the same order: a test, a cross, and then an egg.
   part = trial else cross.map(it => Step.cross(it)) else find_parent(game, living, scores, threats)
   if part is some(step) and not step.waits_for_cores(game) { return step }
   whole else part
+}
+
+// Of the lines that a test could show to be the best so far, the one with the most promise, and
+// then the one with the most fleas to test.
+fn most_hopeful(living: [Prospect], threats: Levels, to_beat: Rank) -> Prospect? {
+  living
+    .filter(line => rank(line.hoped, line.is_heir, threats) < to_beat)
+    .min_by(line => (rank(line.hoped, line.is_heir, threats), -line.jar.count()))
 }
 
 pub fn Step.lead(self) -> Lead? {
@@ -83,14 +97,16 @@ fn borne(scores: Levels, threats: Levels) -> Levels {
 
 // How far those scores are from bearing the summer: two for each threat that they can't bear, and
 // one if they use up the point that can be spared. That costs nothing once they can bear it all.
-pub fn lack(scores: Levels, threats: Levels) -> Int {
+fn lack(scores: Levels, threats: Levels) -> Int {
   if scores.can_bear(threats) { return 0 }
   gaps = threats_in(threats).map(threat => threats.against(threat) - scores.against(threat))
   2 * gaps.count(gap => gap > 0) - min(gaps.count(gap => gap == 1), 1)
 }
 
 // The lower the better. Of two lines that are equally good for something, an heir is worth more.
-pub fn rank(scores: Levels, is_heir: Bool, threats: Levels) -> (Int, Bool) {
+type Rank = (Int, Bool)
+
+fn rank(scores: Levels, is_heir: Bool, threats: Levels) -> Rank {
   (lack(scores, threats), not is_heir and borne(scores, threats) != Levels {})
 }
 
@@ -122,13 +138,14 @@ fn find_parent(game: Game, living: [Prospect], scores: Levels, threats: Levels) 
 
 // Of the crosses that are sure to have a chance of a better line, the one with the best daughters,
 // and then with the most of them. One that's under way is kept to if it's as good.
-fn best_cross(game: Game, bench: [Prospect], threats: Levels, to_beat: (Int, Bool)) -> Cross? {
+fn best_cross(game: Game, bench: [Prospect], threats: Levels, to_beat: Rank) -> Cross? {
   book = game.bench_book()
-  var ranked = List<(Cross, ((Int, Bool), Int, Int, Int, Int))>()
+  var ranked = List<(Cross, (Rank, Int, Int, Int, Int))>()
   for mother in bench {
     for father in fathers_for(game, mother.jar) {
       scores = best_of(mother.sure, book.copies(father).least_scores())
-      merit = rank(scores, mother.is_heir or is_heir(game, bench, mother.jar, father), threats)
+      merit =
+        rank(scores, mother.is_heir or is_father_an_heir(game, bench, mother.jar, father), threats)
       if merit >= to_beat { continue }
       aim = borne(scores, threats)
       chance = book.chance(mother.jar.name, father, aim)
@@ -148,7 +165,7 @@ fn fathers_for(game: Game, jar: Jar) -> List<Text> {
   if jar.eggs.is_empty() { [] } else { [jar.father_name()] }
 }
 
-fn is_heir(game: Game, bench: [Prospect], jar: Jar, father: Str) -> Bool {
+fn is_father_an_heir(game: Game, bench: [Prospect], jar: Jar, father: Str) -> Bool {
   if jar.visitors is some(males) and males.name == father {
     return males.genes.is_heir(game.home_year())
   }
