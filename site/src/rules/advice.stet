@@ -1,15 +1,32 @@
-// A suggestion for what to do next. It goes only by what the player can see, so it never gives away
-// an untested line's genes.
-import ./breeding { Cross, Step, jar_to_empty, next_step }
+// A suggestion for what to do next, which is plan.stet's choice in words. It goes only by what the
+// player can see, so it never gives away an untested line's genes.
+import ./breeding { Cross }
 import ./census { fleas_to_win }
 import ./game { Game }
-import ./genes { Levels, Threat }
+import ./genes { Level, Levels, Threat }
 import ./jar { Jar }
 import ./leads { Lead, ancestor_lead, has_sleeper }
 import ./names { Nicknames }
-import ./outlook { can_look_past, has_heir_for, is_lost, is_provided_for, line_to_release }
-import ./prospects { Prospect, best_bearer, prospects }
-import ./seasons { describe, threats_in, years_in_era }
+import ./plan { Errand, Hurdle, Plan, plan_for, summer_to_plan_for }
+import ./prospects { prospects }
+import ./seasons { describe }
+
+// Words that can stand alone, or follow others such as "For 2031,". A command begins with its verb,
+// and a remark with a line's name, which has to stay just as it was typed.
+type Clause = command(Text) | remark(Text)
+
+fn Clause.after(self, opening: Str) -> Text {
+  match self {
+    :command(words) | :remark(words) => "{opening} {words}"
+  }
+}
+
+fn Clause.alone(self) -> Text {
+  match self {
+    :command(words) => words[..1].upper_ascii() + words[1..]
+    :remark(words) => words
+  }
+}
 
 pub fn advice(game: Game) -> Text {
   if game.phase() == :dry {
@@ -19,116 +36,81 @@ pub fn advice(game: Game) -> Text {
   bench = prospects(game)
   summer = summer_to_plan_for(game, bench)
     else return "The last summer is over. Your era's eggs now sleep in the mud with all the rest."
-  threats = game.summers[summer]
-  plan = plan_for(game, bench, summer)
-  "{game.year_of(summer)} brings {describe(threats)}. {plan}"
+  words = put_in_words(game, plan_for(game, bench, summer))
+  "{game.year_of(summer)} brings {describe(game.summers[summer])}. {words}"
 }
 
-fn summer_to_plan_for(game: Game, bench: [Prospect]) -> Int? {
-  summer = try game.next_summer()
-  if summer + 1 < years_in_era and can_look_past(game, bench, summer) { summer + 1 } else { summer }
-}
+fn put_in_words(game: Game, plan: Plan) -> Text {
+  proved require plan.can_be_followed(game)
 
-fn plan_for(game: Game, bench: [Prospect], summer: Int) -> Text {
-  (threats, names) = (game.summers[summer], game.nicknames)
-  if is_lost(game, summer) {
-    return "The summer is lost, since its last week has had a day with fewer than {fleas_to_win} fleas."
-  }
-
-  if is_provided_for(game, bench, summer) { return "The fountain looks ready." }
-  if game.this_summer() == summer and line_to_release(game, bench, summer) is some(line) {
-    release = how_to_release(game, line.jar, threats)
-    if line.is_heir or not has_heir_for(bench, threats) { return release }
-    return "{release} She's worth one star, but is ready sooner."
-  }
-
-  bearer = best_bearer(bench, threats)
-  step = next_step(game, bench, threats) else {
-    line = bearer else return how_to_give_up(game, bench, summer)
-    if not line.jar.is_fed { return sentence(how_to_revive(names, line.jar)) }
-    release = "{names.in_text(line.jar.name)} can bear it. Release her line that spring"
-    later = later_plan(game, bench, summer, line.jar.name)
-      else return "{release}, since only eggs outlast a winter."
-    return "{release}. {later}"
-  }
-
-  room = how_to_make_room(game, bench, step, threats, bearer?.jar.name)
-  words = how_to_take(game, step, threats)
-
-  // A step that begins with a name keeps it just as it was typed.
-  is_name_first = step is :cross(cross) and cross.is_made() and not cross.has_eggs()
-  order = if is_name_first { words } else { sentence(words) }
-  if bearer is some(ancestor) {
-    is_begun = step is :run_test(_, _) or (step is :cross(cross) and cross.is_made())
-    if is_begun { return "{order}{room}" }
-    her_step = match step {
-      :cross(cross) if cross.mother.name == ancestor.jar.name => how_to_pair(names, cross, "her")
-      else => words
-    }
-
-    return "{names.in_text(ancestor.jar.name)} can bear it, which is worth one star. For two, {her_step}{room}"
-  }
-
-  match step {
-    :find_match(_) => "{how_to_find(game, threats)}{room}"
-    :find_parent(_, _) if ancestor_lead(game, threats) is none => {
-      "{how_to_find(game, threats)} {order}{room}"
-    }
-    else => "{order}{room}"
-  }
-}
-
-fn how_to_release(game: Game, jar: Jar, threats: Levels) -> Text {
   names = game.nicknames
-  name = names.in_text(jar.name)
-  if jar.tested.is_empty() {
-    // Any test will do, so it may as well be one that tells something.
-    copies = game.bench_book().copies(jar.name)
-    threat = (threats_in(threats) + Threat.all).min_by(it => copies.against(it).score() is not none)
-      else panic("there are three threats")
-    return "{name} can bear it, but release needs a real test. {sentence(how_to_test(names, jar, threat))}"
+  match plan {
+    :lost =>
+      "The summer is lost, since its last week has had a day with fewer than {fleas_to_win} fleas."
+    :provided_for => "The fountain looks ready."
+    :release(line, hurdle, false) => how_to_release(names, line, hurdle)
+    :release(line, hurdle, true) =>
+      "{how_to_release(names, line, hurdle)} She's worth one star, but is ready sooner."
+    :second_star(ancestor, errand) =>
+      with_room(names, how_to_win_both(game, ancestor, errand), errand)
+    :work(errand) => with_room(names, how_to_work(game, errand), errand)
+    :hold(line, none) => "{names.in_text(line)} can bear it. Release her line that spring, since only eggs outlast a winter."
+    :hold(line, some(later)) => "{names.in_text(line)} can bear it. Release her line that spring. {how_to_look_ahead(game, later)}"
+    :no_step(none) => no_way
+    :no_step(some(later)) => "{no_way} {how_to_look_ahead(game, later)}"
+    :out_of_time => "There's no step left to take for it. No egg that you can still get is a match, and no cross is known to give one."
   }
-
-  if not jar.is_fed and not jar.has_flea_to_spare() { return sentence(how_to_revive(names, jar)) }
-
-  if game.season() == :summer and not jar.has_flea_to_spare() {
-    return "{name} can bear it, but has no flea to spare. Give her a few days to clone herself."
-  }
-
-  "{name} can bear it. Release her line soon, so that it has time to multiply."
 }
 
-fn how_to_give_up(game: Game, bench: [Prospect], summer: Int) -> Text {
-  if game.is_last_year() {
-    return "There's no step left to take for it. No egg that you can still get is a match, and no cross is known to give one."
-  }
+const no_way = "No old egg is a match for that, and no cross is known to give one."
 
-  verdict = "No old egg is a match for that, and no cross is known to give one."
-  later = later_plan(game, bench, summer, none) else return verdict
-  "{verdict} {later}"
+fn how_to_release(names: Nicknames, line: Jar, hurdle: Hurdle?) -> Text {
+  name = names.in_text(line.name)
+  match hurdle {
+    none => "{name} can bear it. Release her line soon, so that it has time to multiply."
+    some(:untested(threat)) => "{name} can bear it, but release needs a real test. {how_to_test(names, line, threat).alone()}"
+    some(:unfed) => how_to_feed(names, line.name).alone()
+    some(:no_flea_to_spare) =>
+      "{name} can bear it, but has no flea to spare. Give her a few days to clone herself."
+  }
 }
 
-// A step for the first of the later summers that needs one. If that has to wait for cores, another
-// summer's can go ahead.
-fn later_plan(game: Game, bench: [Prospect], after: Int, bearer: Str?) -> Text? {
-  var waiting: Text? = none
-  for summer in after + 1..years_in_era {
-    (year, threats) = (game.year_of(summer), game.summers[summer])
-    step = next_step(game, bench, threats) else {
-      if best_bearer(bench, threats) is some(line) and not line.jar.is_fed {
-        return "For {year}, {how_to_revive(game.nicknames, line.jar)}"
-      }
+fn how_to_win_both(game: Game, ancestor: Str, errand: Errand) -> Text {
+  proved require errand.can_be_run(game)
 
-      continue
-    }
-
-    room = how_to_make_room(game, bench, step, threats, bearer)
-    plan = "For {year}, {how_to_take(game, step, threats)}{room}"
-    if not step.waits_for_cores(game) { return plan }
-    if waiting is none { waiting = plan }
+  names = game.nicknames
+  step = match errand.step {
+    :cross(cross) if cross.mother.name == ancestor => how_to_cross(names, cross, "her")
+    else => how_to_take(game, errand)
   }
 
-  waiting
+  step.after("{names.in_text(ancestor)} can bear it, which is worth one star. For two,")
+}
+
+// For the coming summer, a match is left for the player to find by the clues. If the mud has none,
+// she's told so before she's sent for a parent.
+fn how_to_work(game: Game, errand: Errand) -> Text {
+  proved require errand.can_be_run(game)
+
+  threats = game.summers[errand.summer]
+  match errand.step {
+    :find_match(_) => how_to_find(game, threats)
+    :find_parent(_, _) if ancestor_lead(game, threats) is none =>
+      "{how_to_find(game, threats)} {how_to_take(game, errand).alone()}"
+    else => how_to_take(game, errand).alone()
+  }
+}
+
+fn how_to_look_ahead(game: Game, later: Errand) -> Text {
+  proved require later.can_be_run(game)
+
+  words = how_to_take(game, later).after("For {game.year_of(later.summer)},")
+  with_room(game.nicknames, words, later)
+}
+
+fn with_room(names: Nicknames, take words: Text, errand: Errand) -> Text {
+  line = errand.to_empty else return words
+  "{words} To make room, first empty {names.in_text(line)}'s jar."
 }
 
 fn how_to_find(game: Game, threats: Levels) -> Text {
@@ -151,20 +133,21 @@ fn how_to_find(game: Game, threats: Levels) -> Text {
   "The descendants have never met that, but their ancestors did. Click the mud to take a core."
 }
 
-// This and the others that it calls have no capital, so that they can follow "For 2031, ".
-fn how_to_take(game: Game, step: Step, threats: Levels) -> Text {
-  proved require step.can_be_taken(game)
+fn how_to_take(game: Game, errand: Errand) -> Clause {
+  proved require errand.step.can_be_taken(game)
 
-  match step {
-    :run_test(jar, threat) if jar.has_enough_to_test() => {
-      "{how_to_test(game.nicknames, jar, threat)} A score of {threats.against(threat)} is safe."
-    }
-    :run_test(jar, threat) => how_to_test(game.nicknames, jar, threat)
-    :cross(cross) => how_to_cross(game.nicknames, cross)
-    :find_match(lead) => "{how_to_get(game, lead, "an egg")}."
+  (names, threats) = (game.nicknames, game.summers[errand.summer])
+  match errand.step {
+    :run_test(jar, threat) => how_to_test(names, jar, threat, safe_score: threats.against(threat))
+    :cross(cross) => how_to_cross(names, cross, names.in_text(cross.mother.name))
+    :wait_for_eggs(mother) =>
+      :remark("{names.in_text(mother)} will lay resting eggs once her jar is crowded or hungry.")
+    :hatch_daughter(mother) => :command("hatch one of the eggs in {names.in_text(mother)}'s jar.")
+    :find_match(lead) => :command("{how_to_get(game, lead, "an egg")}.")
     :find_parent(lead, threat) =>
-      "{how_to_get(game, lead, "an egg")}, a layer that knew {threat.name}."
-    :find_descendant(lead) => "{how_to_get(game, lead, "a descendant")} to cross with."
+      :command("{how_to_get(game, lead, "an egg")}, a layer that knew {threat.name}.")
+    :find_descendant(lead) => :command("{how_to_get(game, lead, "a descendant")} to cross with.")
+    :feed(line) => how_to_feed(names, line)
   }
 }
 
@@ -183,52 +166,24 @@ fn next_cores(game: Game) -> Str {
   "next spring's cores"
 }
 
-fn how_to_test(names: Nicknames, jar: Jar, threat: Threat) -> Text {
+// A line with too few fleas for the test needs time, and before that, food.
+fn how_to_test(names: Nicknames, jar: Jar, threat: Threat, safe_score: Level? = none) -> Clause {
   name = names.in_text(jar.name)
-  if jar.has_enough_to_test() { return "test {name} for {threat.name}." }
-  if not jar.is_fed { return how_to_revive(names, jar) }
-  "give {name} a few days to clone herself, and then test her for {threat.name}."
-}
-
-fn how_to_revive(names: Nicknames, jar: Jar) -> Text {
-  "feed {names.in_text(jar.name)}, or her line will die out."
-}
-
-fn how_to_cross(names: Nicknames, cross: Cross) -> Text {
-  mother = names.in_text(cross.mother.name)
-  if cross.has_eggs() { return "hatch one of the eggs in {mother}'s jar." }
-  if cross.is_made() {
-    return "{mother} will lay resting eggs once her jar is crowded or hungry."
+  match (jar.has_enough_to_test(), safe_score) {
+    (true, some(score)) => :command("test {name} for {threat.name}. A score of {score} is safe.")
+    (true, none) => :command("test {name} for {threat.name}.")
+    (false, _) if not jar.is_fed => how_to_feed(names, jar.name)
+    (false, _) =>
+      :command("give {name} a few days to clone herself, and then test her for {threat.name}.")
   }
-
-  how_to_pair(names, cross, mother)
 }
 
-fn how_to_pair(names: Nicknames, cross: Cross, mother: Str) -> Text {
+fn how_to_feed(names: Nicknames, line: Str) -> Clause {
+  :command("feed {names.in_text(line)}, or her line will die out.")
+}
+
+// `mother` is what to call her.
+fn how_to_cross(names: Nicknames, cross: Cross, mother: Str) -> Clause {
   odds = "An egg's chance of bearing {describe(cross.threats)} is {cross.chance.text()}."
-  "cross {mother} with {names.in_text(cross.father)}. {odds}"
+  :command("cross {mother} with {names.in_text(cross.father)}. {odds}")
 }
-
-// This is empty unless the step hatches an egg and every jar is in use. It spares `bearer`, the
-// line that the player is being told can bear the coming summer.
-fn how_to_make_room(
-  game: Game,
-  bench: [Prospect],
-  step: Step,
-  threats: Levels,
-  bearer: Str?,
-) -> Text {
-  var kept = List<Text>(), needs_jar = step.lead()?.is_cored == true
-  if bearer is some(name) { kept.push(name) }
-  if step is :cross(cross) and cross.has_eggs() {
-    kept.push(cross.mother.name)
-    needs_jar = true
-  }
-
-  if not needs_jar or game.jars.any(jar => jar is none) { return "" }
-  to_come = game.summers[(game.next_summer() else years_in_era)..]
-  spare = jar_to_empty(bench, to_come, threats, kept) else return ""
-  " To make room, first empty {game.nicknames.in_text(spare.jar.name)}'s jar."
-}
-
-fn sentence(words: Str) -> Text { words[..1].upper_ascii() + words[1..] }

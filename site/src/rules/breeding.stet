@@ -5,7 +5,7 @@ import ./game { Game }
 import ./genes { Levels, Threat }
 import ./jar { Jar }
 import ./leads { Lead, ancestor_lead, descendant_lead }
-import ./prospects { Prospect, best_of }
+import ./prospects { Prospect, best_bearer, best_of }
 import ./seasons { threats_in, years_in_era }
 
 // `chance` is that of bearing `threats`, which may be only some of the summer's.
@@ -13,24 +13,36 @@ pub data Cross { mother: Jar, father: Text, threats: Levels, chance: Chance }
 
 pub type Step =
   | run_test(Jar, Threat)
+  // These three are the stages of a cross.
   | cross(Cross)
+  | wait_for_eggs(mother: Text)
+  | hatch_daughter(mother: Text)
+  // These look in the mud: for an egg that may bear all of the threats, for one that may bear one
+  // of them, and for an heir to cross an ancestor with.
   | find_match(Lead)
   | find_parent(Lead, Threat)
   | find_descendant(Lead)
+  | feed(line: Text)
 
-// This is none if an heir is known to bear it already, or nothing more can be done.
+// This is none if there's nothing more to do, because it's all done or because nothing would help.
 pub fn next_step(game: Game, bench: [Prospect], threats: Levels) -> Step? {
   claim if result is some(step) { step.can_be_taken(game) }
   claim if result is some(:find_match(lead)) { ancestor_lead(game, threats) == lead }
 
-  step = try best_step(game, bench, threats)
-  if step.waits_for_cores(game) and game.is_last_year() { none } else { step }
+  if best_step(game, bench, threats) is some(step)
+      and not (step.waits_for_cores(game) and game.is_last_year()) {
+    return step
+  }
+
+  // With no better line to be had, the one that can bear it has only to be kept alive.
+  line = try best_bearer(bench, threats)
+  if line.jar.is_fed { none } else { Step.feed(line.jar.name) }
 }
 
 // What the bench can do comes before what the mud can, since it takes no core and no new line.
 fn best_step(game: Game, bench: [Prospect], threats: Levels) -> Step? {
   living = bench.filter(line => line.is_alive())
-  best = living.min_by(line => rank(line.sure, line.is_heir, threats))
+  best: read Prospect? = living.min_by(line => rank(line.sure, line.is_heir, threats))
   (scores, is_heir) = (best?.sure else Levels {}, best?.is_heir == true)
   to_beat = rank(scores, is_heir, threats)
 
@@ -42,7 +54,7 @@ fn best_step(game: Game, bench: [Prospect], threats: Levels) -> Step? {
 
   // A cross that can bear it is a generation away.
   cross = best_cross(game, bench, threats, to_beat)
-  if cross is some(it) and it.threats == threats { return Step.cross(it) }
+  if cross is some(it) and it.threats == threats { return it.next_stage() }
 
   // If a line bears it already, all that's left to gain is the second star.
   if scores.can_bear(threats) {
@@ -55,7 +67,7 @@ fn best_step(game: Game, bench: [Prospect], threats: Levels) -> Step? {
   if whole is some(step) and not step.waits_for_cores(game) { return step }
 
   // The steps that bring only part of it go in the same order: a test, a cross, and then an egg.
-  part = trial else cross.map(it => Step.cross(it)) else find_parent(game, living, scores, threats)
+  part = trial else cross.map(it => it.next_stage()) else find_parent(game, living, scores, threats)
   if part is some(step) and not step.waits_for_cores(game) { return step }
   whole else part
 }
@@ -71,9 +83,14 @@ fn most_hopeful(living: [Prospect], threats: Levels, to_beat: Rank) -> Prospect?
 pub fn Step.lead(self) -> Lead? {
   match self {
     :find_match(lead) | :find_parent(lead, _) | :find_descendant(lead) => lead
-    :run_test(_, _) | :cross(_) => none
+    :run_test(_, _) | :cross(_) | :wait_for_eggs(_) | :hatch_daughter(_) | :feed(_) => none
   }
 }
+
+// It sets out on a cross or a search, where the others see to a line that's already in hand.
+pub fn Step.is_new_venture(self) -> Bool { self is :cross(_) or @lead() is not none }
+
+pub fn Step.needs_jar(self) -> Bool { self is :hatch_daughter(_) or @lead()?.is_cored == true }
 
 pub fn Step.waits_for_cores(self, game: Game) -> Bool {
   @lead()?.is_cored == false and game.cores_left == 0
@@ -173,8 +190,13 @@ fn is_father_an_heir(game: Game, bench: [Prospect], jar: Jar, father: Str) -> Bo
   bench.any(line => line.jar.name == father and line.is_heir)
 }
 
-pub fn Cross.is_made(self) -> Bool { @mother.father_name() == @father }
-pub fn Cross.has_eggs(self) -> Bool { @is_made() and not @mother.eggs.is_empty() }
+fn Cross.next_stage(self) -> Step {
+  if @has_eggs() { return :hatch_daughter(@mother.name) }
+  if @is_made() { :wait_for_eggs(@mother.name) } else { :cross(self) }
+}
+
+fn Cross.is_made(self) -> Bool { @mother.father_name() == @father }
+fn Cross.has_eggs(self) -> Bool { @is_made() and not @mother.eggs.is_empty() }
 
 // The jar that would be missed least, apart from those that the rest of the advice relies on.
 pub fn jar_to_empty(bench: [Prospect], to_come: [Levels], aim: Levels, kept: [Text]) -> Prospect? {
