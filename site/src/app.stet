@@ -4,6 +4,7 @@ import icons { Icon }
 import widgets/dialog
 import widgets/toasts
 import widgets/tooltips
+import ./dialogs
 import ./rules/advice { advice }
 import ./rules/game { Game }
 import ./rules/names { Nicknames }
@@ -38,13 +39,13 @@ claim before Game.bring_males(game, slot, _) {
 }
 
 claim before Game.begin_next_era(game) {
-  any session.confirm returned some(asked) {
+  any dialogs.confirm returned some(asked) {
     asked.seed == game.seed and asked.era == game.home_year()
   }
 }
 
 claim before session.start_over(subject) {
-  any session.confirm returned some(asked) { asked == subject }
+  any dialogs.confirm returned some(asked) { asked == subject }
 }
 
 claim before Game.rename(game) {
@@ -52,11 +53,11 @@ claim before Game.rename(game) {
 }
 
 spec fn is_agreed_for(game: Game) -> Bool {
-  any session.confirm returned some(asked) { asked.seed == game.seed }
+  any dialogs.confirm returned some(asked) { asked.seed == game.seed }
 }
 
 // Every question is asked in the way that holds the clock.
-claim never uses dialog.confirm except [session.confirm]
+claim never uses dialog.confirm except [dialogs.confirm]
 
 // Nothing else writes the saved game, and no move swaps it for a new one, in which eggs that have
 // hatched would be whole again.

@@ -4,6 +4,7 @@ import widgets/tabs
 import ../art/glassware { draw_empty_jar, draw_jar, draw_lens, jar_width, lens_width }
 import ../art/pen { animate }
 import ../art/school { School }
+import ../attention
 import ../rules/game { Slot }
 import ../rules/genes { Threat }
 import ../session { bare_name_of }
@@ -19,8 +20,8 @@ pub view Bench() {
       class="shelf"
       aria-label="Jars"
       items={slots}
-      selected={session.chosen}
-      on.select={session.choose(value)}
+      selected={attention.chosen}
+      on.select={attention.choose(value)}
     >
       view label(slot) { <JarOnShelf slot={slot}/> }
     </tabs.Tabs>
@@ -31,8 +32,8 @@ pub view Bench() {
         aria-label="The view through the lens"
         on.mount={await animate_lens(element)}
       ></canvas>
-      if session.game.jars[session.chosen] is some(jar) {
-        <Line slot={session.chosen} jar={jar} key={jar.name}/>
+      if session.game.jars[attention.chosen] is some(jar) {
+        <Line slot={attention.chosen} jar={jar} key={jar.name}/>
       } else {
         <div class="vacant">
           <h3>"An empty jar"</h3>
@@ -82,6 +83,6 @@ fn animate_jar(canvas: HTMLCanvasElement, slot: Slot) {
 
 fn animate_lens(canvas: HTMLCanvasElement) {
   await animate(canvas, lens_width, (pen, frame) => {
-    draw_lens(pen, session.game.jars[session.chosen], session.game.home_year(), frame.time)
+    draw_lens(pen, session.game.jars[attention.chosen], session.game.home_year(), frame.time)
   })
 }

@@ -1,4 +1,6 @@
 // The cards that lie over the fountain while time stands still.
+import ../dialogs
+import ../pace
 import ../rules/census { Outcome, fleas_to_win, stars_in_summer }
 import ../rules/seasons { describe, years_in_era }
 import ../session
@@ -9,10 +11,8 @@ const most_stars = years_in_era * stars_in_summer
 pub view Cards() {
   match session.game.phase() {
     :dry => <Opening/>
-    :running => if session.speed == :paused {
-      <button class="paused" on.click={session.set_speed(:steady)}>
-        "Paused. Click to go on."
-      </button>
+    :running => if pace.speed == :paused {
+      <button class="paused" on.click={pace.set_speed(:steady)}>"Paused. Click to go on."</button>
     }
     :winter => <WinterReport/>
     :over => <Ending/>
@@ -37,7 +37,7 @@ view Opening() {
         "Water fleas left their eggs in this mud for five centuries. The newest will wake by themselves, but they've only known easy times, and hard summers are coming. Their ancestors have seen it all before."
       }
     </p>
-    <button class="primary" on.click={session.begin_year()}>"Let the water in"</button>
+    <button class="primary" on.click={pace.start_year()}>"Let the water in"</button>
   </Card>
 }
 
@@ -61,7 +61,7 @@ view WinterReport() {
       "{@mud.buried_in(@mud.layers.size - 1).with_noun("new egg lies", "new eggs lie")} under the ice. "
       "Next summer brings {describe(@game.summers[summer + 1])}."
     </p>
-    <button class="primary" on.click={session.begin_year()}>"Begin spring"</button>
+    <button class="primary" on.click={pace.start_year()}>"Begin spring"</button>
   </Card>
 }
 
@@ -95,7 +95,7 @@ view Ending() {
 }
 
 fn leave_era() {
-  answer = await session.confirm(
+  answer = await dialogs.confirm(
     "Leave your jars behind?",
     "Any fleas and eggs in them will be lost. The eggs in the mud and in your cores will keep.",
     "Leave them",

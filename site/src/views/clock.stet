@@ -1,7 +1,8 @@
 // The date, and the buttons that stop and hurry the days.
 import icons { Icon }
+import ../pace { Speed }
 import ../rules/game { Game }
-import ../session { Speed }
+import ../session
 
 pub view Clock() {
   live game = session.game
@@ -11,9 +12,9 @@ pub view Clock() {
     <div class="segmented" role="group" aria-label="Speed">
       for speed in Speed.all {
         <button
-          aria-pressed={speed == session.speed}
+          aria-pressed={speed == pace.speed}
           disabled={@game.phase() != :running}
-          on.click={session.set_speed(speed)}
+          on.click={pace.set_speed(speed)}
         >
           match speed {
             :paused => <Icon name={icons.pause}/>

@@ -1,6 +1,8 @@
 // How to play, and the way to begin again.
 import icons { Icon }
 import widgets/dialog
+import ../attention
+import ../dialogs
 import ../rules/census { fleas_to_win }
 import ../rules/game { cores_in_year }
 import ../rules/names { longest_name }
@@ -8,16 +10,16 @@ import ../rules/water { crowded_percent, hungry_below }
 import ../session
 
 pub view Help() {
-  <button class="ghost" on.click={session.show_help(true)}>
+  <button class="ghost" on.click={dialogs.show_help(true)}>
     <Icon name={icons.book_open}/>"How to play"
   </button>
-  if session.is_reading_help {
-    <dialog.Dialog class="help" aria-label="Field notes" on.close={session.show_help(false)}>
+  if dialogs.is_reading_help {
+    <dialog.Dialog class="help" aria-label="Field notes" on.close={dialogs.show_help(false)}>
       <h2 tabindex="-1" autofocus>"Field notes"</h2>
       <Notes/>
       <footer>
         <button class="ghost" on.click={await start_over()}>"Start a new fountain"</button>
-        <button class="primary" on.click={session.show_help(false)}>"Back to the fountain"</button>
+        <button class="primary" on.click={dialogs.show_help(false)}>"Back to the fountain"</button>
       </footer>
     </dialog.Dialog>
   }
@@ -77,11 +79,14 @@ view Notes() {
 }
 
 fn start_over() {
-  answer = await session.confirm(
+  answer = await dialogs.confirm(
     "Start a new fountain?",
     "This one's mud, and every egg that you've added to it, will be lost.",
     "Start over",
   )
 
-  if answer is some(asked) { session.start_over(asked) }
+  if answer is some(asked) and session.start_over(asked) {
+    attention.reset()
+    dialogs.show_help(false)
+  }
 }

@@ -1,5 +1,7 @@
 // What's known of the line in one jar, and what can be done with it.
 import icons { Icon }
+import ../attention
+import ../dialogs
 import ../rules/book { Book }
 import ../rules/copies { Bounds }
 import ../rules/game { Slot }
@@ -98,7 +100,9 @@ view Breeding(jar: Jar) {
       class="small"
       aria-label="Hatch an egg from this jar"
       disabled={jar.eggs.is_empty()}
-      on.click={session.hatch_from_jar(jar.name)}
+      on.click={
+        if session.hatch_from_jar(jar.name) is some(slot) { attention.show_hatchling(slot) }
+      }
     >
       if jar.eggs.is_empty() { "No eggs yet" } else { "Hatch 1 of {jar.eggs.size}" }
     </button>
@@ -108,12 +112,12 @@ view Breeding(jar: Jar) {
 // These stand apart from the list of fathers, where a mere arrow key would bring new males.
 view Chances(jar: Jar, book: Book) {
   live game = session.game
-  live threats = @game.summers[session.judged_summer]
+  live threats = @game.summers[attention.judged_summer]
 
   <div class="chances">
     <label>
       "Chance that an egg bears"
-      <select value={session.judged_summer} on.change={session.judge_by(value)}>
+      <select value={attention.judged_summer} on.change={attention.judge_by(value)}>
         for summer in @game.hard_summers() {
           <option value={summer}>
             "{@game.year_of(summer)}: {describe(@game.summers[summer])}"
@@ -152,7 +156,7 @@ view Parting(slot: Slot, jar: Jar) {
 
 fn change_father(name: Text, father: Text) {
   if session.try_males(name, father) != :needs_a_yes { return }
-  answer = await session.confirm(
+  answer = await dialogs.confirm(
     "Change the males in {name_of(name)}'s jar?",
     "Any resting eggs in it will be rinsed out. Visiting males will leave, and can't come back if their own line has gone.",
     "Change them",
@@ -162,7 +166,7 @@ fn change_father(name: Text, father: Text) {
 }
 
 fn discard(name: Text) {
-  answer = await session.confirm(
+  answer = await dialogs.confirm(
     "Empty {name_of(name)}'s jar?",
     "Her egg can't hatch again, and any resting eggs in the jar go too.",
     "Empty it",

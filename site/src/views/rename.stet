@@ -1,6 +1,7 @@
 // Giving a line a name of the player's own.
 import browser
 import widgets/dialog
+import ../dialogs
 import ../rules/names { longest_name, name_refusal }
 import ../rules/refusal { Refusal }
 import ../rules/subject { Subject }
@@ -10,7 +11,7 @@ pub view RenameButton(line: Str) {
   <button
     class="link rename"
     aria-label="Rename {bare_name_of(line)}"
-    on.click={session.show_rename(line)}
+    on.click={dialogs.show_rename(line)}
   >
     "Rename"
   </button>
@@ -18,8 +19,8 @@ pub view RenameButton(line: Str) {
 
 // The page draws this once, for the buttons on the jar and in the book.
 pub view RenameDialog() {
-  if session.renaming is some(renaming) {
-    <dialog.Dialog class="renaming" aria-label="Rename a line" on.close={session.close_rename()}>
+  if dialogs.renaming is some(renaming) {
+    <dialog.Dialog class="renaming" aria-label="Rename a line" on.close={dialogs.close_rename()}>
       <NameForm line={renaming.line} asked={renaming.asked}/>
     </dialog.Dialog>
   }
@@ -35,7 +36,7 @@ view NameForm(line: Str, asked: Subject) {
     @refusal = name_refusal(@typed)
     if @refusal is not none { return Window.focus("new-name") }
     session.rename(asked, line, @typed)
-    session.close_rename()
+    dialogs.close_rename()
   }
 
   <form on.submit={confirm()}>
@@ -63,7 +64,7 @@ view NameForm(line: Str, asked: Subject) {
       }
     </div>
     <footer>
-      <button type="button" on.click={session.close_rename()}>"Cancel"</button>
+      <button type="button" on.click={dialogs.close_rename()}>"Cancel"</button>
       <button class="primary">"Rename her"</button>
     </footer>
   </form>

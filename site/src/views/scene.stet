@@ -4,6 +4,7 @@ import ../art/courtyard { draw_courtyard }
 import ../art/layout
 import ../art/pen { animate, paint_on_change }
 import ../art/pool { Pool }
+import ../attention
 import ../rules/mud { columns }
 import ../session
 
@@ -54,7 +55,7 @@ view CoringSpots() {
         class="plain"
         aria-label="Take a core at spot {column + 1}"
         data-tip="Take a core: {@mud.buried_under(column).with_noun("egg", "eggs")} here"
-        on.click={session.take_core(column)}
+        on.click={if session.take_core(column) { attention.show_cores() }}
       >
         if @mud.holes.last()?.column == column {
           <span class="corer" key={@mud.holes.size}></span>

@@ -3,6 +3,7 @@ import fields
 import icons { Icon }
 import extra/data_table
 import widgets/dialog
+import ../dialogs
 import ../rules/book { Book }
 import ../rules/entry { Entry }
 import ../rules/genes { Threat }
@@ -12,14 +13,14 @@ import ./parts { Score }
 import ./rename { RenameButton }
 
 pub view StudBook() {
-  <button class="ghost" on.click={session.show_book(true)}>
+  <button class="ghost" on.click={dialogs.show_book(true)}>
     <Icon name={icons.network}/>"Stud book"
   </button>
-  if session.is_reading_book {
-    <dialog.Dialog class="stud-book" aria-label="The stud book" on.close={session.show_book(false)}>
+  if dialogs.is_reading_book {
+    <dialog.Dialog class="stud-book" aria-label="The stud book" on.close={dialogs.show_book(false)}>
       <header>
         <h2 tabindex="-1" autofocus>"The stud book"</h2>
-        <button class="primary" on.click={session.show_book(false)}>"Back to the fountain"</button>
+        <button class="primary" on.click={dialogs.show_book(false)}>"Back to the fountain"</button>
       </header>
       <Pages/>
     </dialog.Dialog>

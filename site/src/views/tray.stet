@@ -1,6 +1,7 @@
 // The eggs that cores have brought up, laid out by layer in the order that they lay in the mud.
 import icons { Icon }
 import ../art/strata { layer_color }
+import ../attention
 import ../rules/history { clues, title }
 import ../rules/mud { Layer }
 import ../session
@@ -55,7 +56,7 @@ view Slice(layer: Layer, clue: Str, eggs: List<Int>) {
       <button
         class="small"
         aria-label="Hatch an egg from {layer.year}"
-        on.click={session.hatch(id)}
+        on.click={if session.hatch(id) is some(slot) { attention.show_hatchling(slot) }}
       >
         "Hatch"
       </button>
