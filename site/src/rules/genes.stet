@@ -89,9 +89,6 @@ pub fn Genes.shortfall(self, threats: Levels) -> Int {
 pub fn Genes.can_bear(self, threats: Levels) -> Bool {
   claim result == (@shortfall(threats) <= 1)
 
-  // So the advice, which knows only scores, judges a line just as the game does.
-  claim result == @tolerance().can_bear(threats)
-
   @tolerance().can_bear(threats)
 }
 
