@@ -7,6 +7,7 @@ import widgets/tooltips
 import ./dialogs
 import ./rules/advice { advice }
 import ./rules/game { Game }
+import ./rules/genes { Year }
 import ./rules/names { Nicknames }
 import ./rules/subject { Subject }
 import ./session
@@ -20,40 +21,27 @@ import ./views/scene { Scene }
 import ./views/stud_book { StudBook }
 import ./views/tray { Tray }
 
-// A line or a whole fountain is thrown away only once the player has said yes.
-claim before Game.empty_jar() { dialog.confirm returned true }
-claim before Game.begin_next_era() { dialog.confirm returned true }
-claim before session.start_over() { dialog.confirm returned true }
+// A line, an era or a whole fountain is thrown away only once the player has said yes, to a
+// question about that very fountain. Leaving an era needs a yes about that era, too.
+claim before Game.empty_jar(game) { has_said_yes(game.seed, none) }
+claim before Game.begin_next_era(game) { has_said_yes(game.seed, game.home_year()) }
+claim before session.start_over(asked) { has_said_yes(asked.seed, asked.era) }
 
 // So are a jar's eggs, and visiting males who are the last of their line.
 claim before Game.bring_males(game, slot, _) {
-  dialog.confirm returned true or game.has_nothing_to_lose(slot)
+  has_said_yes(game.seed, none) or game.has_nothing_to_lose(slot)
 }
 
-// Each of those acts only on the fountain that its question was about. So does a rename, whose
-// own dialog keeps that.
-claim before Game.empty_jar(game) { is_agreed_for(game) }
-
-claim before Game.bring_males(game, slot, _) {
-  is_agreed_for(game) or game.has_nothing_to_lose(slot)
-}
-
-claim before Game.begin_next_era(game) {
-  any dialogs.confirm returned some(asked) {
-    asked.seed == game.seed and asked.era == game.home_year()
+// With none for `era`, any of the fountain's eras will do.
+spec fn has_said_yes(seed: u32, era: Year?) -> Bool {
+  dialog.confirm returned true and any dialogs.confirm returned some(asked) {
+    asked.seed == seed and (era is none or era == asked.era)
   }
 }
 
-claim before session.start_over(subject) {
-  any dialogs.confirm returned some(asked) { asked == subject }
-}
-
+// A rename throws nothing away and has a dialog of its own, but it keeps to its fountain too.
 claim before Game.rename(game) {
   any Subject.check_fountain(asked, _) returned _ { asked.seed == game.seed }
-}
-
-spec fn is_agreed_for(game: Game) -> Bool {
-  any dialogs.confirm returned some(asked) { asked.seed == game.seed }
 }
 
 // Every question is asked in the way that holds the clock.

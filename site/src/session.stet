@@ -58,6 +58,14 @@ fn play<R: Owned>(move: pure fn(edit Game) -> R fails Refusal) -> ignorable R? {
   answer
 }
 
+// A move that answers a question is refused unless it's still the fountain that was asked about.
+fn play_answer(asked: Subject, move: pure fn(edit Game) fails Refusal) {
+  play((edit game) => {
+    asked.check_fountain(game)
+    move(edit game)
+  })
+}
+
 // Game's claims cover its methods, but a move could also put a whole other game in its place.
 fn make_move<R: Owned>(edit game: Game, move: pure fn(edit Game) -> R fails Refusal) -> R {
   claim follows(old game.fountain.mud, game.fountain.mud)
@@ -92,10 +100,7 @@ pub fn set_fed(line: Str, is_fed: Bool) {
 }
 
 pub fn bring_males(asked: Subject, line: Str, father: Str) {
-  play((edit game) => {
-    asked.check_fountain(game)
-    game.bring_males(game.slot_of(line), game.slot_of(father))
-  })
+  play_answer(asked, (edit game) => game.bring_males(game.slot_of(line), game.slot_of(father)))
 }
 
 pub type MalesOutcome = brought | refused | needs_a_yes
@@ -122,15 +127,9 @@ pub fn run_test(line: Str, threat: Threat) {
 pub fn release(line: Str) { play((edit game) => game.release(game.slot_of(line))) }
 
 pub fn empty_jar(asked: Subject, line: Str) {
-  play((edit game) => {
-    asked.check_fountain(game)
-    game.empty_jar(game.slot_of(line))
-  })
+  play_answer(asked, (edit game) => game.empty_jar(game.slot_of(line)))
 }
 
 pub fn rename(asked: Subject, line: Str, typed: Str) {
-  play((edit game) => {
-    asked.check_fountain(game)
-    game.rename(line, typed)
-  })
+  play_answer(asked, (edit game) => game.rename(line, typed))
 }
