@@ -1,8 +1,9 @@
 // A question is left open in one window while the game goes on in another.
 import json
 import test_tabs { BrowserTab, css, wait }
-import ./rules/families { four_lines, wait_days }
+import ./rules/families { four_lines }
 import ./rules/game { Game }
+import ./rules/moves { wait_days }
 import ./rules/players { played }
 import ./visits { open_game, open_page }
 

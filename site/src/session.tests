@@ -2,6 +2,7 @@
 // no other, by making it on a plain Game too and comparing that with the save.
 import json
 import test_tabs { BrowserTab, css, wait }
+import ./rules/moves { hatch_from, pass_days }
 import ./visits { open_game }
 
 with test_tabs
@@ -15,8 +16,8 @@ fn with_three_lines(days: Int) -> Game {
   var plain = Game(4)
   plain.begin_year()
   plain.take_core(2)
-  for layer in [1, 2, 5] { _ = plain.hatch(plain.fountain.mud.cored_from(layer)[0]) }
-  for _ in 0..days { plain.pass_day() }
+  for layer in [1, 2, 5] { hatch_from(edit plain, layer) }
+  pass_days(edit plain, days)
   plain
 }
 
@@ -55,7 +56,7 @@ test "a year on the page is sixty of the game's days, and nothing else" {
   tab = open_game(plain)
   tab.click("Fast")
   wait(16s)
-  for _ in 0..60 { plain.pass_day() }
+  pass_days(edit plain, 60)
   expect saved_game(tab) == plain
 }
 
@@ -67,7 +68,7 @@ fn save_elsewhere(tab: BrowserTab, plain: Game) {
 test "a tab that still shows an egg can't hatch it once another tab has" {
   var plain = with_three_lines(0)
   tab = open_game(plain)
-  _ = plain.hatch(plain.fountain.mud.cored_from(5)[0])
+  hatch_from(edit plain, 5)
   save_elsewhere(tab, plain)
   tab.click("Hatch an egg from 1950")
   expect tab.is_visible("That egg isn't there to hatch.")
@@ -79,7 +80,7 @@ test "a yes to emptying one line's jar spares the line that another tab has put 
   tab = open_game(plain)
   tab.click("Empty jar")
   plain.empty_jar(0)
-  expect plain.hatch(plain.fountain.mud.cored_from(5)[0]) == 0
+  expect hatch_from(edit plain, 5) == 0
   save_elsewhere(tab, plain)
   tab.click("Empty it")
   expect saved_game(tab) == plain
@@ -105,7 +106,7 @@ test "no control of a line that has gone acts on the line that has taken her jar
   // Dido is as ready for each move as Agnes was.
   plain.empty_jar(0)
   expect plain.hatch_from_jar(1) == 0
-  for _ in 0..22 { plain.pass_day() }
+  pass_days(edit plain, 22)
   plain.run_test(0, :heat)
 
   tab = open_game(shown)

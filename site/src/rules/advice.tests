@@ -1,17 +1,10 @@
 import json
 import ./follower { follow_until }
 import ./history { clues }
+import ./moves { hatch_from, pass_days, wait_days }
 import ./mud { Layer }
 import ./players { Style, come_back, played }
 import ./samples { purebred }
-
-fn wait_days(edit game: Game, days: Int) {
-  for _ in 0..days { game.pass_day() }
-}
-
-fn hatch_from(edit game: Game, layer: Size) {
-  _ = game.hatch(game.fountain.mud.cored_from(layer)[0])
-}
 
 test "following the advice saves the descendants from their first hard summer" {
   var game = Game(4)
@@ -22,7 +15,7 @@ test "following the advice saves the descendants from their first hard summer" {
   expect advice(game).contains("hatch an egg from a layer that knew heat")
   hatch_from(edit game, 1)
   expect advice(game).contains("Give Agnes a few days")
-  wait_days(edit game, 8)
+  pass_days(edit game, 8)
   expect advice(game).contains("Test Agnes for heat")
   game.run_test(0, :heat)
   expect advice(game).contains("hatch a descendant from 1950")
@@ -30,17 +23,17 @@ test "following the advice saves the descendants from their first hard summer" {
   expect advice(game).contains("cross her with Berta")
   game.bring_males(0, 1)
   expect advice(game).contains("Agnes will lay resting eggs")
-  wait_days(edit game, 20)
+  pass_days(edit game, 20)
   expect advice(game).contains("Hatch one of the eggs in Agnes's jar")
   _ = game.hatch_from_jar(0)
-  wait_days(edit game, 32)
+  pass_days(edit game, 32)
   game.run_test(2, :heat)
   expect advice(game).contains("Clara can bear it. Release her line that spring")
   game.begin_year()
   expect advice(game).contains("Release her line soon")
   _ = game.release(2)
   expect advice(game).starts_with("2029 brings")
-  wait_days(edit game, 60)
+  pass_days(edit game, 60)
   expect game.outcome(1)?.stars() == 2
 }
 
@@ -49,16 +42,16 @@ test "an ancestor is tested, offered a cross, and released in her summer if none
   game.take_core(2)
   hatch_from(edit game, 1)
   game.begin_year()
-  wait_days(edit game, 8)
+  pass_days(edit game, 8)
   expect advice(game) == "2028 brings heat. Test Agnes for heat. A score of 7 is safe."
   game.run_test(0, :heat)
   expect game.jars[0]?.known(:heat) == 8
   game.rename("Agnes", "élan")
   expect advice(game)
     == "2028 brings heat. élan can bear it, which is worth one star. For two, hatch a descendant from 1950 to cross with."
-  wait_days(edit game, 52)
+  pass_days(edit game, 52)
   game.begin_year()
-  wait_days(edit game, 21)
+  pass_days(edit game, 21)
   expect advice(game)
     == "2028 brings heat. élan can bear it. Release her line soon, so that it has time to multiply."
   expect game.jars[0]?.count() == 19
@@ -193,11 +186,7 @@ test "after a lost era, the advice still counts on a hatchling from the hot summ
 
 test "a summer that was lost is no match for a later one" {
   var game = after_lost_era()
-  while game.outcome(3) is none {
-    game.begin_year()
-    game.pass_day()
-  }
-
+  while game.outcome(3) is none { wait_days(edit game, 1) }
   expect advice(game)
     == "2203 brings heat and salt. No old egg is a match for that. Hatch an egg from 1540, a layer that knew heat."
 }
@@ -219,7 +208,7 @@ test "a line from a weak layer counts for one of its threats only once she has b
   game = rewritten(game, json.encode(game.fountain.mud), json.encode(mud))
   game.take_core(2)
   hatch_from(edit game, 7)
-  wait_days(edit game, 8)
+  pass_days(edit game, 8)
   expect advice(game).starts_with("2028 brings heat. Read the clues")
   game.run_test(0, :heat)
   expect advice(game)
@@ -249,7 +238,7 @@ test "through two eras, whatever is hatched, the advice is as if each weak layer
   for _ in 0..14 {
     game.begin_next_era()
     game.begin_year()
-    wait_days(edit game, 30)
+    pass_days(edit game, 30)
     game.take_core(game.fountain.mud.holes.size % 16) catch _ {}
     calm = without_false_leads(game)
     expect advice(game) == advice(calm)

@@ -1,6 +1,6 @@
 import json
 import ./entry { Scores }
-import ./families { breed, family, hatch_made_up, test_line, untested_family, wait_days }
+import ./families { breed, family, hatch_made_up, test_line, untested_family }
 import ./game { Game }
 import ./genes { Level, Levels }
 import ./names { line_name }

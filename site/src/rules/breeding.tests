@@ -2,10 +2,11 @@
 import json
 import ./advice { advice }
 import ./book { Book }
-import ./families { family, hatch_made_up, test_line, wait_days }
+import ./families { family, hatch_made_up, test_line }
 import ./follower { follow, follow_era }
 import ./game { Slot }
 import ./genes { Level }
+import ./moves { hatch_from, wait_days }
 import ./mud { Egg }
 import ./players { come_back, played }
 import ./samples { outside_isolates }
@@ -223,7 +224,7 @@ test "a line that the book knows can bear it is tested only when it's time for h
 
 test "the daughter of a line from a weak layer isn't counted on either" {
   var game = come_back(0, :watch)
-  _ = game.hatch(game.fountain.mud.cored_from(11)[0])
+  hatch_from(edit game, 11)
   wait_days(edit game, 22)
   _ = game.hatch_from_jar(0)
   expect advice(game).starts_with("2200 brings heat. Read the clues")

@@ -1,13 +1,10 @@
 import json
 import ./game { Game }
+import ./moves { hatch_from, pass_days }
 import ./names { line_name }
 import ./players { come_back, older_save, played }
 
 fn names(game: Game) -> List<Text> { game.entries().map(entry => entry.name) }
-
-fn hatch_from(edit game: Game, layer: Size) {
-  _ = game.hatch(game.fountain.mud.cored_from(layer)[0])
-}
 
 test "the book lists the shelf in order, and then the rest, newest first" {
   var game = Game(4)
@@ -24,7 +21,7 @@ test "an entry has the scores that were tested and no others, and outlasts her j
   game.take_core(2)
   heat = game.fountain.mud.eggs[game.fountain.mud.cored_from(1)[0]].genes.from_mother.heat
   hatch_from(edit game, 1)
-  for _ in 0..8 { game.pass_day() }
+  pass_days(edit game, 8)
   game.run_test(0, :heat)
   agnes = Entry { name: "Agnes", source: :dug_up(1540), is_purebred: true, scores: Scores { heat } }
   expect game.entries() == [agnes]

@@ -2,18 +2,12 @@
 import json
 import ./game { Game, Slot }
 import ./genes { Level, Levels, Threat }
+import ./moves { wait_days }
 import ./mud { Egg }
 import ./players { played }
 import ./samples { purebred }
 
 pub const heat_and_fish = Levels { heat: 7, fish: 7 }
-
-pub fn wait_days(edit game: Game, days: Int) {
-  for _ in 0..days {
-    game.begin_year()
-    game.pass_day()
-  }
-}
 
 // Hatches a line with those scores, from an egg that's slipped into that layer.
 pub fn hatch_made_up(edit game: Game, scores: Levels, layer: Size) -> Slot {
@@ -41,28 +35,28 @@ pub fn test_line(edit game: Game, name: Str, threats: [Threat]) {
   }
 }
 
-// Agnes, Berta and Dido are from old layers. Clara is Agnes × Berta, and Edda is Dido × Berta. They
-// fill the shelf in the order of their names, and none has had a test. The fifth summer brings heat
-// and fish. `salt` is the founders' score for that.
-pub fn untested_family(days_before: Int = 1, salt: Level = 0) -> Game {
+// Agnes, Berta and Dido are from old layers, and Clara is Agnes × Berta. They stand on the shelf in
+// the order of their names. The fifth summer brings heat and fish. `salt` is the founders' score
+// for that.
+fn founders_and_clara(days_before: Int = 1, salt: Level = 0) -> Game {
   var game = played(2, :watch, days_before)
   _ = hatch_made_up(edit game, Levels { heat: 8, fish: 0, salt }, 1)
   _ = hatch_made_up(edit game, Levels { heat: 1, fish: 2, salt }, 5)
   _ = breed(edit game, "Agnes", "Berta")
   _ = hatch_made_up(edit game, Levels { heat: 0, fish: 7, salt }, 2)
-  _ = breed(edit game, "Dido", "Berta")
   game
 }
 
-// Just Agnes, Berta, Clara and Dido, of whom the founders have been tested for heat and fish.
-// Dido's males are visiting Clara's jar, which holds two eggs.
-pub fn four_lines() -> Game {
-  var game = played(2, :watch, 1)
-  _ = hatch_made_up(edit game, Levels { heat: 8, fish: 0 }, 1)
-  _ = hatch_made_up(edit game, Levels { heat: 1, fish: 2 }, 5)
-  clara = breed(edit game, "Agnes", "Berta")
-  dido = hatch_made_up(edit game, Levels { heat: 0, fish: 7 }, 2)
+fn test_founders(edit game: Game) {
   for name in ["Agnes", "Berta", "Dido"] { test_line(edit game, name, [:heat, :fish]) }
+}
+
+// Just those four, with the founders tested for heat and fish. Dido's males are visiting Clara's
+// jar, which holds two eggs.
+pub fn four_lines() -> Game {
+  var game = founders_and_clara()
+  test_founders(edit game)
+  (clara, dido) = (game.slot_of("Clara"), game.slot_of("Dido"))
 
   // New males rinse the jar, until there's a day on which just two eggs are laid.
   while game.jars[clara]?.visitors is none or game.jars[clara]?.eggs.size != 2 {
@@ -74,9 +68,16 @@ pub fn four_lines() -> Game {
   game
 }
 
-// The three founders have been tested for heat and fish.
+// Edda, who is Dido × Berta, fills the shelf. None of the five has had a test.
+pub fn untested_family(days_before: Int = 1, salt: Level = 0) -> Game {
+  var game = founders_and_clara(days_before: days_before, salt: salt)
+  _ = breed(edit game, "Dido", "Berta")
+  game
+}
+
+// The same five, with the founders tested for heat and fish.
 pub fn family(days_before: Int = 1, salt: Level = 0) -> Game {
   var game = untested_family(days_before: days_before, salt: salt)
-  for name in ["Agnes", "Berta", "Dido"] { test_line(edit game, name, [:heat, :fish]) }
+  test_founders(edit game)
   game
 }

@@ -1,8 +1,5 @@
 import json
-
-fn wait_days(edit game: Game, days: Int) {
-  for _ in 0..days { game.pass_day() }
-}
+import ./moves { hatch_from, pass_days }
 
 fn cored_eggs(game: Game) -> List<Int> {
   eggs = game.fountain.mud.eggs
@@ -24,7 +21,7 @@ test "a year has two cores, and a wasted try doesn't use one" {
   expect game.take_core(2) fails Refusal.barren_column
   game.take_core(3)
   expect game.take_core(4) fails Refusal.no_cores_left
-  wait_days(edit game, 60)
+  pass_days(edit game, 60)
   game.begin_year()
   expect game.cores_left == 2
 }
@@ -45,7 +42,7 @@ test "a starved jar lays resting eggs while the jar beside it goes on cloning" {
   var game = with_cores()
   for id in cored_eggs(game)[..2] { _ = game.hatch(id) }
   game.set_fed(0, false)
-  wait_days(edit game, 8)
+  pass_days(edit game, 8)
   [some(starved), some(fed), ..] = game.jars else panic("a jar is missing")
   expect starved.count() == 1 and not starved.eggs.is_empty()
   expect fed.count() > 1 and fed.eggs.is_empty()
@@ -55,13 +52,13 @@ test "a starved jar lays resting eggs while the jar beside it goes on cloning" {
 // do the eggs that her own males have fathered.
 fn with_mixed_mother() -> Game {
   var game = with_cores()
-  for layer in [1, 2] { _ = game.hatch(game.fountain.mud.cored_from(layer)[0]) }
+  for layer in [1, 2] { hatch_from(edit game, layer) }
   game.bring_males(0, 1)
-  wait_days(edit game, 22)
+  pass_days(edit game, 22)
   game.empty_jar(1)
   _ = game.hatch_from_jar(0)
   game.empty_jar(0)
-  wait_days(edit game, 22)
+  pass_days(edit game, 22)
   game
 }
 
@@ -94,7 +91,7 @@ test "a tested line waits out the winter in its jar, and her daughters need test
   var game = with_mixed_mother()
   game.run_test(1, :heat)
   daughter = game.hatch_from_jar(1)
-  wait_days(edit game, 16)
+  pass_days(edit game, 16)
   expect game.release(1) fails Refusal.no_water
   game.begin_year()
   expect game.release(daughter) fails Refusal.untested
@@ -124,9 +121,9 @@ test "each year meets its own summer's threats, which also mark its layer" {
   for year in 0..6 {
     game.begin_year()
     expect game.threats_today() == Levels {}
-    wait_days(edit game, 30)
+    pass_days(edit game, 30)
     expect game.threats_today() == game.summers[year] == game.fountain.mud.top().threats
-    wait_days(edit game, 30)
+    pass_days(edit game, 30)
     expect game.fountain.water.fleas.is_empty()
   }
 }
@@ -134,7 +131,7 @@ test "each year meets its own summer's threats, which also mark its layer" {
 test "the next era finds the player's layers under a new one" {
   var game = with_cores()
   for _ in 0..6 {
-    wait_days(edit game, 60)
+    pass_days(edit game, 60)
     game.begin_year()
   }
 
@@ -152,7 +149,7 @@ test "cored eggs keep into the next era, which has summers of its own" {
   var game = with_cores()
   (eggs, summers) = (cored_eggs(game), copy game.summers)
   for _ in 0..6 {
-    wait_days(edit game, 60)
+    pass_days(edit game, 60)
     game.begin_year()
   }
 
@@ -181,7 +178,7 @@ test "a line that has died out can't be chosen as a father, but her visiting mal
   for id in cored_eggs(game)[..3] { _ = game.hatch(id) }
   game.bring_males(1, 0)
   game.set_fed(0, false)
-  wait_days(edit game, 60)
+  pass_days(edit game, 60)
   expect jar_at(game, 0).count() == 0
   expect game.suitors(jar_at(game, 1)) == ["Clara", "Agnes"]
   expect game.suitors(jar_at(game, 2)) == ["Berta"]
@@ -194,7 +191,7 @@ test "a change of males is costly once the jar has eggs, or its visitors' own li
   game.bring_males(1, 0)
   expect game.has_nothing_to_lose(0) and game.has_nothing_to_lose(1)
   game.set_fed(0, false)
-  wait_days(edit game, 60)
+  pass_days(edit game, 60)
   expect not game.has_nothing_to_lose(2)
 
   // Hatching her eggs leaves only the males to lose.
@@ -223,7 +220,7 @@ type Move =
 
 fn make(edit game: Game, move: Move) {
   match move {
-    :wait(days) => wait_days(edit game, days % 40)
+    :wait(days) => pass_days(edit game, days % 40)
     :core(column) => game.take_core(column)
     :hatch(pick) => _ = game.hatch(cored_eggs(game).get(pick % 8) else pick)
     :hatch_from_jar(slot) => _ = game.hatch_from_jar(slot)
@@ -282,7 +279,7 @@ test "the same moves give the same game, whatever the lines are called" (moves: 
 
 test "the buried eggs come to the same number by layer, by spot and by era" (moves: List<Move>) {
   var game = with_cores()
-  wait_days(edit game, 60)
+  pass_days(edit game, 60)
   game.begin_year()
   for move in moves {
     make(edit game, move) catch _ {}

@@ -4,11 +4,12 @@ import random
 import ./advice { advice }
 import ./book { Book }
 import ./breeding { check_advice, known_bearers }
-import ./families { family, hatch_made_up, test_line, wait_days }
+import ./families { family, hatch_made_up, test_line }
 import ./follower { follow, follow_era, follow_today, follow_until }
 import ./game { Game }
 import ./genes { Genes, Levels, Threat }
 import ./jar { Jar }
+import ./moves { wait_days }
 import ./players { played }
 import ./samples { purebred }
 import ./water { Flea }

@@ -1,5 +1,6 @@
 import test_tabs { BrowserTab, css, wait }
 import ../rules/game { Game }
+import ../rules/moves { hatch_from, pass_days }
 import ../rules/players { played }
 import ../visits { open_game, open_page }
 
@@ -120,10 +121,10 @@ test "clicking about at random never breaks the page" {
 fn with_last_males(days: Int) -> Game {
   var game = played(4, :watch, 1)
   game.take_core(2)
-  for layer in [1, 2] { _ = game.hatch(game.fountain.mud.cored_from(layer)[0]) }
+  for layer in [1, 2] { hatch_from(edit game, layer) }
   game.bring_males(0, 1)
   game.empty_jar(1)
-  for _ in 0..days { game.pass_day() }
+  pass_days(edit game, days)
   game
 }
 
@@ -138,7 +139,7 @@ test "an arrow key in the list of fathers asks before it loses a cross's eggs or
 
 test "males whose own line is still on the bench are changed with no question" {
   var game = with_last_males(0)
-  game.bring_males(0, game.hatch(game.fountain.mud.cored_from(5)[0]))
+  game.bring_males(0, hatch_from(edit game, 5))
   tab = open_game(game)
   expect tab.value("Father of the resting eggs") == "Clara"
   tab.type("Father of the resting eggs", "Agnes")

@@ -1,7 +1,8 @@
 import json
 import test_tabs { BrowserTab, css, wait }
-import ../rules/families { family, four_lines, wait_days }
+import ../rules/families { family, four_lines }
 import ../rules/game { Game }
+import ../rules/moves { wait_days }
 import ../visits { open_game, open_page }
 
 with test_tabs

@@ -1,5 +1,6 @@
 import test_tabs { BrowserTab, css, wait }
 import ../rules/families { four_lines }
+import ../rules/moves { pass_days }
 import ../rules/players { come_back, played }
 import ../visits { open_game, open_page }
 
@@ -100,7 +101,7 @@ test "a settling layer's clue loses its warning once enough hardy eggs have sunk
   )
   slot = game.hatch(hardy else panic("no cored egg can bear heat"))
   game.begin_year()
-  for _ in 0..14 { game.pass_day() }
+  pass_days(edit game, 14)
   game.run_test(slot, :heat)
   _ = game.release(slot)
   game.take_core(game.fountain.mud.eggs[game.fountain.mud.eggs.size - 1].column)
