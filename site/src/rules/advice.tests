@@ -1,10 +1,10 @@
-import json
 import ./follower { follow_until }
 import ./history { clues }
 import ./moves { hatch_from, pass_days, wait_days }
 import ./mud { Layer }
 import ./players { Style, come_back, played }
 import ./samples { purebred }
+import ./saves { with_replaced }
 
 test "following the advice saves the descendants from their first hard summer" {
   var game = Game(4)
@@ -191,11 +191,6 @@ test "a summer that was lost is no match for a later one" {
     == "2203 brings heat and salt. No old egg is a match for that. Hatch an egg from 1540, a layer that knew heat."
 }
 
-// The game that a save gives, once that part of it has been rewritten.
-fn rewritten(game: Game, before: Str, after: Str) -> Game {
-  json.decode<Game>(json.encode(game).replace(before, after))
-}
-
 test "a line from a weak layer counts for one of its threats only once she has been tested for it" {
   var game = Game(4)
   game.begin_year()
@@ -205,7 +200,7 @@ test "a line from a weak layer counts for one of its threats only once she has b
     for _ in 0..4 { mud.bury(purebred(scores), 2) }
   }
 
-  game = rewritten(game, json.encode(game.fountain.mud), json.encode(mud))
+  game = with_replaced(game, game.fountain.mud, mud)
   game.take_core(2)
   hatch_from(edit game, 7)
   pass_days(edit game, 8)
@@ -217,7 +212,7 @@ test "a line from a weak layer counts for one of its threats only once she has b
 
 // The same game, had the year been calm for each layer whose clue warns of it.
 fn without_false_leads(game: Game) -> Game {
-  var save = json.encode(game)
+  var calm = copy game
   for i, clue in clues(game.fountain.mud) {
     layer = game.fountain.mud.layers[i]
     eggs = game.fountain.mud.eggs.filter(egg => egg.layer == i)
@@ -225,11 +220,11 @@ fn without_false_leads(game: Game) -> Game {
     is_weak = layer.past == :yours and F64(hardy) < F64(eggs.size) / 4.0
     expect clue.contains("Few of its eggs") == is_weak
     if is_weak {
-      save = save.replace(json.encode(layer), json.encode(Layer { ..layer, threats: Levels {} }))
+      calm = with_replaced(calm, layer, Layer { ..layer, threats: Levels {} })
     }
   }
 
-  json.decode<Game>(save)
+  calm
 }
 
 test "through two eras, whatever is hatched, the advice is as if each weak layer had been calm" {

@@ -4,8 +4,9 @@ import ./families { breed, family, hatch_made_up, test_line, untested_family }
 import ./game { Game }
 import ./genes { Level, Levels }
 import ./names { line_name }
-import ./players { older_save, played }
+import ./players { played }
 import ./refusal { Refusal }
+import ./saves { older_save }
 
 fn reads(game: Game, name: Str, threat: Threat) -> Text {
   Book(game.entries()).copies(name).against(threat).text()

@@ -1,5 +1,4 @@
 // These go by the advice's words, since those are all that a player gets.
-import json
 import ./advice { advice }
 import ./book { Book }
 import ./families { family, hatch_made_up, test_line }
@@ -10,6 +9,7 @@ import ./moves { hatch_from, wait_days }
 import ./mud { Egg }
 import ./players { come_back, played }
 import ./samples { outside_isolates }
+import ./saves { rewritten, with_replaced }
 
 // The same player's stars in each summer, over the same seeds, before the advice could breed. She
 // emptied a jar for herself when it needed one.
@@ -202,8 +202,7 @@ test "the advice is the same whatever the untested genes are" {
   game.bring_males(0, 4)
   for _ in 0..6 {
     for salt in [0, 9] {
-      save = json.encode(game).replace(`"salt":3`, "\"salt\":{salt}")
-      expect advice(json.decode<Game>(save)) == advice(game)
+      expect advice(rewritten(game, `"salt":3`, "\"salt\":{salt}")) == advice(game)
     }
 
     while not follow(edit game, advice(game)) { wait_days(edit game, 1) }
@@ -245,11 +244,9 @@ test "the only line that's known to bear a later summer isn't named, though she'
 test "with no egg left that could help, the advice says so, and looks to a later summer" {
   var game = played(2, :watch, 1)
   game.take_core(3)
-  for egg in game.fountain.mud.eggs.filter(it => it.layer == 2) {
-    spent = json.encode(Egg { ..egg, stage: :hatched })
-    game = json.decode<Game>(json.encode(game).replace(json.encode(egg), spent))
-  }
-
+  eggs = game.fountain.mud.eggs
+  spent = eggs.map(egg => if egg.layer == 2 { Egg { ..egg, stage: :hatched } } else { egg })
+  game = with_replaced(game, eggs, spent)
   expect advice(game)
     == "2028 brings fish. No old egg is a match for that, and no cross is known to give one. For 2029, hatch an egg from 1755."
 }

@@ -2,7 +2,8 @@ import json
 import ./game { Game }
 import ./moves { hatch_from, pass_days }
 import ./names { line_name }
-import ./players { come_back, older_save, played }
+import ./players { come_back, played }
+import ./saves { older_save }
 
 fn names(game: Game) -> List<Text> { game.entries().map(entry => entry.name) }
 

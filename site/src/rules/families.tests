@@ -1,11 +1,11 @@
 // The family that the stud book's tests share, reared in a real game.
-import json
 import ./game { Game, Slot }
 import ./genes { Level, Levels, Threat }
 import ./moves { wait_days }
 import ./mud { Egg }
 import ./players { played }
 import ./samples { purebred }
+import ./saves { with_replaced }
 
 pub const heat_and_fish = Levels { heat: 7, fish: 7 }
 
@@ -14,8 +14,7 @@ pub fn hatch_made_up(edit game: Game, scores: Levels, layer: Size) -> Slot {
   mud = game.fountain.mud
   egg = Egg { genes: purebred(scores, mud.layers[layer].year), layer, column: 0, stage: :cored }
   id = mud.eggs.size
-  save = json.encode(game).replace(json.encode(mud.eggs), json.encode(mud.eggs + [egg]))
-  game = json.decode<Game>(save)
+  game = with_replaced(game, mud.eggs, mud.eggs + [egg])
   game.hatch(id)
 }
 

@@ -1,8 +1,9 @@
 import json
 import ./families { four_lines }
 import ./game { Game }
-import ./players { older_save, played }
+import ./players { played }
 import ./samples { outside_isolates }
+import ./saves { older_save }
 
 fn shown(game: Game) -> List<Text> {
   game.entries().map(entry => game.nicknames.shown(entry.name))

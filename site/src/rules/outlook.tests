@@ -1,5 +1,4 @@
 // What the advice says of a summer in its own year. The page's day 1 is the game's day 0.
-import json
 import random
 import ./advice { advice }
 import ./book { Book }
@@ -12,6 +11,7 @@ import ./jar { Jar }
 import ./moves { wait_days }
 import ./players { played }
 import ./samples { purebred }
+import ./saves { with_replaced }
 import ./water { Flea }
 
 // The first winter, for a player who put off hatching her cross's egg until then.
@@ -63,7 +63,7 @@ fn with_fleas_of(game: Game, line: Str, count: Int) -> Game {
   jar = game.lines().first_where(it => it.name == line) else panic("she has no jar")
   var fountain = copy game.fountain
   fountain.pour_in(List.filled(count, Flea { id: 0, genes: jar.genes, arrival: :poured }))
-  json.decode<Game>(json.encode(game).replace(json.encode(game.fountain), json.encode(fountain)))
+  with_replaced(game, game.fountain, fountain)
 }
 
 // It's that day of 2028, which brings fish. Dido, an ancestor, and her daughter Edda can bear that,

@@ -1,8 +1,5 @@
 // Three ways to play a whole era, which hold the game to its balance. The players look at an egg's
 // genes where a person would have to test a few.
-import codec
-import json
-import sha256 { sha256 }
 import ./game { Game, Slot }
 import ./genes { Genes, Levels, Threat }
 import ./mud { columns }
@@ -121,23 +118,4 @@ test "an era's stars are those of its six summers, first to last" {
 test "breeding the descendants with their ancestors can earn every star" {
   seed = each(1..9)
   expect play_era(u32(seed), :breed) == [2, 2, 2, 2, 2, 2]
-}
-
-// The save that was written before there was a stud book, which is the last thing in one.
-pub fn older_save(game: Game) -> Text {
-  save = json.encode(game)
-  (rest, _) = save.cut_text(`,"former_lines":`)
-  rest + "}"
-}
-
-// A save holds every egg, flea and census. So these change if the rules, the luck or its format do.
-test "the same seed and moves give the same save as they always have, but for the book" {
-  (style, digest) = each(
-    (Style.watch, "a537b05c545995d4"),
-    (Style.release_ancestors, "bab989bb8bb00202"),
-    (Style.breed, "0691da75cd2c315b"),
-  )
-
-  saves = older_save(played(0, style, 359)) + older_save(come_back(0, style))
-  expect codec.hex(sha256(saves)[..8]) == digest
 }

@@ -2,7 +2,8 @@ import json
 import test_tabs { BrowserTab, css, wait }
 import ../rules/families { breed, family, test_line }
 import ../rules/game { Game }
-import ../rules/players { older_save, played }
+import ../rules/players { played }
+import ../rules/saves { older_save }
 import ../visits { open_game, open_page }
 
 with test_tabs
