@@ -1,7 +1,7 @@
 import json
 import test_tabs { css, wait }
 import ./rules/players { played }
-import ./visits { open_game, open_page }
+import ./visits { look_at, open_game, open_page, save, save_elsewhere }
 
 with test_tabs
 
@@ -117,7 +117,7 @@ test "the days go on after a question whose jar has gone meanwhile" {
   tab.click("Play")
   tab.click("Empty jar")
   game.empty_jar(0)
-  tab.store(:local, "fountain", json.encode(game))
+  save_elsewhere(tab, game)
   wait(3s)
   tab.click("Cancel")
   wait(1100ms)
@@ -127,7 +127,7 @@ test "the days go on after a question whose jar has gone meanwhile" {
 test "the page fits a phone, and the clock stays in reach at the bench" {
   tab = open_game(played(2, :breed, 272))
   tab.resize(360, 740)
-  tab.click(css("[role=tab]", showing: "Ines"))
+  look_at(tab, "Ines")
   tab.click("Test for salt")
   expect not tab.overflows_horizontally(css("html"))
   expect 0.0 <= tab.bounding_box("Pause").y < 100.0
@@ -188,9 +188,9 @@ test "as soon as a player touches one window, no other saves anything" {
       second.key_down("shift")
     }
 
-    saved = second.stored(:local, "fountain")
+    saved = save(second)
     wait(1s)
-    expect second.stored(:local, "fountain") == saved
+    expect save(second) == saved
     expect first.is_visible("Paused. Click to go on.")
     if touch == "pointer" { second.pointer_up() } else { second.key_up("shift") }
   }

@@ -5,15 +5,11 @@ import ./rules/families { four_lines }
 import ./rules/game { Game }
 import ./rules/moves { wait_days }
 import ./rules/players { played }
-import ./visits { open_game, open_page }
+import ./visits { open_game, open_page, save, save_elsewhere }
 
 with test_tabs
 
 const replaced = "The fountain that you were asked about has been replaced, so nothing was changed."
-
-fn save(tab: BrowserTab) -> Text {
-  tab.stored(:local, "fountain") else panic("nothing is saved")
-}
 
 // Both windows show a game in which Agnes is called Sunny. The first is asking about her.
 fn asking_about_sunny(control: Str) -> (BrowserTab, BrowserTab) {
@@ -113,7 +109,7 @@ test "a yes to leaving one era doesn't leave the next, which another window has 
   ask(tab, :leave_era)
   game.begin_next_era()
   wait_days(edit game, each(0, 360))
-  tab.store(:local, "fountain", json.encode(game))
+  save_elsewhere(tab, game)
   tab.click("Leave them")
   expect save(tab) == json.encode(game)
   expect tab.is_visible("You've already left that era, so nothing was changed.")

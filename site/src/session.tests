@@ -1,15 +1,10 @@
 // The rules are proved of a Game. These check that the page makes the move that was asked for, and
 // no other, by making it on a plain Game too and comparing that with the save.
-import json
 import test_tabs { BrowserTab, css, wait }
 import ./rules/moves { hatch_from, pass_days }
-import ./visits { open_game }
+import ./visits { look_at, open_game, save_elsewhere, saved_game }
 
 with test_tabs
-
-fn saved_game(tab: BrowserTab) -> Game {
-  json.decode<Game>(tab.stored(:local, "fountain") else panic("nothing is saved"))
-}
 
 // Agnes, Berta and Clara hatched from different layers, that many days into the first year.
 fn with_three_lines(days: Int) -> Game {
@@ -25,7 +20,7 @@ test "each control acts on the jar that's under the lens, and on nothing else" {
   set_time_limit(120s)
   var plain = with_three_lines(22)
   tab = open_game(plain)
-  tab.click(css("[role=tab]", showing: "Berta"))
+  look_at(tab, "Berta")
   tab.click("Test for fish")
   plain.run_test(1, :fish)
   expect saved_game(tab) == plain
@@ -60,16 +55,11 @@ test "a year on the page is sixty of the game's days, and nothing else" {
   expect saved_game(tab) == plain
 }
 
-// Saves a game as another tab would, just before this one has heard of it.
-fn save_elsewhere(tab: BrowserTab, plain: Game) {
-  tab.store(:local, "fountain", json.encode(plain), is_heard: false)
-}
-
 test "a tab that still shows an egg can't hatch it once another tab has" {
   var plain = with_three_lines(0)
   tab = open_game(plain)
   hatch_from(edit plain, 5)
-  save_elsewhere(tab, plain)
+  save_elsewhere(tab, plain, is_heard: false)
   tab.click("Hatch an egg from 1950")
   expect tab.is_visible("That egg isn't there to hatch.")
   expect saved_game(tab) == plain
@@ -81,7 +71,7 @@ test "a yes to emptying one line's jar spares the line that another tab has put 
   tab.click("Empty jar")
   plain.empty_jar(0)
   expect hatch_from(edit plain, 5) == 0
-  save_elsewhere(tab, plain)
+  save_elsewhere(tab, plain, is_heard: false)
   tab.click("Empty it")
   expect saved_game(tab) == plain
 }
@@ -91,7 +81,7 @@ test "choosing a father whose jar another tab has emptied is refused, and the cr
   plain.bring_males(0, 1)
   tab = open_game(plain)
   plain.empty_jar(2)
-  save_elsewhere(tab, plain)
+  save_elsewhere(tab, plain, is_heard: false)
   tab.type("Father of the resting eggs", "Clara")
   expect saved_game(tab).jars[0]?.visitors?.name == "Berta"
   expect tab.is_visible("That line is no longer on the bench.")
@@ -112,8 +102,8 @@ test "no control of a line that has gone acts on the line that has taken her jar
   tab = open_game(shown)
   var acted = List<Text>()
   for control in ["Test for fish", "Feed", "father", "Hatch an egg from this jar", "release"] {
-    tab.store(:local, "fountain", json.encode(shown))
-    save_elsewhere(tab, plain)
+    save_elsewhere(tab, shown)
+    save_elsewhere(tab, plain, is_heard: false)
     match control {
       "father" => tab.type("Father of the resting eggs", "Clara")
       "release" => tab.click(css(".release"))

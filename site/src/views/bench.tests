@@ -2,7 +2,7 @@ import test_tabs { BrowserTab, css, wait }
 import ../rules/game { Game }
 import ../rules/moves { hatch_from, pass_days }
 import ../rules/players { played }
-import ../visits { open_game, open_page }
+import ../visits { look_at, open_game, open_page }
 
 with test_tabs
 
@@ -39,7 +39,7 @@ test "a sixth egg stays asleep until a jar has been emptied, which asks first" {
   expect tab.is_visible("Every jar is in use. Empty one first.")
   expect tab.texts(css(".egg-count"))[0] == "1 egg"
 
-  tab.click(css("[role=tab]", showing: "Berta"))
+  look_at(tab, "Berta")
   tab.click("Empty jar")
   tab.click("Cancel")
   expect tab.texts(css(".jar-label"))[1] == "Berta 1"
@@ -59,10 +59,10 @@ test "an unfed jar lays resting eggs while a fed one clones, until it's fed agai
   wait(8s)
   expect brood(tab) == "Laying resting eggs" and tab.is_visible("Berta 1")
   expect not tab.is_disabled("Hatch an egg from this jar")
-  tab.click(css("[role=tab]", showing: "Agnes"))
+  look_at(tab, "Agnes")
   expect brood(tab) == "Cloning" and tab.is_checked("Feed")
   expect tab.is_disabled("Hatch an egg from this jar")
-  tab.click(css("[role=tab]", showing: "Berta"))
+  look_at(tab, "Berta")
   tab.click("Feed")
   expect brood(tab) == "Cloning"
 }
@@ -73,10 +73,10 @@ test "a cross gives a child of both, even if the father's jar is emptied meanwhi
   for spot in [3, 4] { tab.click("Take a core at spot {spot}") }
   for year in [1660, 1950] { tab.click("Hatch an egg from {year}") }
   tab.type("Father of the resting eggs", "Agnes")
-  tab.click(css("[role=tab]", showing: "Agnes"))
+  look_at(tab, "Agnes")
   tab.click("Empty jar")
   tab.click("Empty it")
-  tab.click(css("[role=tab]", showing: "Berta"))
+  look_at(tab, "Berta")
   expect tab.value("Father of the resting eggs") == "Agnes"
 
   tab.click("Let the water in")
@@ -86,7 +86,7 @@ test "a cross gives a child of both, even if the father's jar is emptied meanwhi
   expect tab.texts(css(".portrait header :is(.kin, .source)"))
     == ["Child of both", "Daughter of Berta × Agnes"]
 
-  tab.click(css("[role=tab]", showing: "Berta"))
+  look_at(tab, "Berta")
   expect tab.is_visible("Hatch 1 of 2")
   tab.type("Father of the resting eggs", "Berta")
   tab.click("Change them")

@@ -1,10 +1,9 @@
 // Names that are written from right to left.
-import json
 import test_tabs { BrowserTab, css }
 import ../rules/families { four_lines }
 import ../rules/game { Game }
 import ../rules/samples { outside_isolates }
-import ../visits { open_game }
+import ../visits { open_game, save_elsewhere }
 
 with test_tabs
 
@@ -42,7 +41,7 @@ test "a chance is drawn in one piece, to the right of a name that runs the other
     "a\u{2029}ש",
   ] {
     game.rename("Dido", typed)
-    tab.store(:local, "fountain", json.encode(game))
+    save_elsewhere(tab, game)
     expect place_of_chance(tab) == beside_dido
   }
 }

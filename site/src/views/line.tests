@@ -3,13 +3,12 @@ import test_tabs { BrowserTab, css }
 import ../rules/families { family, four_lines, test_line }
 import ../rules/game { Game }
 import ../rules/players { played }
-import ../visits { open_game }
+import ../visits { look_at, open_game, save }
 
 with test_tabs
 
 const picker = css(".chances select")
 
-fn look_at(tab: BrowserTab, name: Str) { tab.click(css("[role=tab]", showing: name)) }
 fn chances(tab: BrowserTab) -> List<Text> { tab.texts(css(".chances li")) }
 
 fn open_at_clara(game: Game) -> BrowserTab {
@@ -35,7 +34,7 @@ test "a jar shows each father's chance for the summer that's picked, and looking
   expect chances(tab)[0] == "Her own males 75%"
   tab.type(picker, "2032: heat, fish and salt")
   expect chances(tab)[4] == "Edda 0–25%"
-  expect tab.stored(:local, "fountain") == json.encode(game)
+  expect save(tab) == json.encode(game)
 }
 
 test "the summer is the next hard one, or else the last, until another is picked for this era" {
@@ -135,5 +134,5 @@ test "lines that share a name keep their own chances, and each control finds the
   tab.click(css("[role=tab]:nth-child(4)"))
   for step in ["Empty jar", "Empty it"] { tab.click(step) }
   game.empty_jar(3)
-  expect tab.stored(:local, "fountain") == json.encode(game)
+  expect save(tab) == json.encode(game)
 }

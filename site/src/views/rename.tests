@@ -3,19 +3,14 @@ import test_tabs { BrowserTab, css, wait }
 import ../rules/families { family, four_lines }
 import ../rules/game { Game }
 import ../rules/moves { wait_days }
-import ../visits { open_game, open_page }
+import ../visits { look_at, open_game, open_page, save, save_elsewhere, saved_game }
 
 with test_tabs
 
 const field = css("#new-name")
 
-fn look_at(tab: BrowserTab, name: Str) { tab.click(css("[role=tab]", showing: name)) }
 fn on_jar(tab: BrowserTab) -> List<Text> { tab.texts(css(".portrait :is(h3, .source)")) }
 fn in_book(tab: BrowserTab) -> List<Text> { tab.texts(css(".entries .row-link")) }
-
-fn save(tab: BrowserTab) -> Text {
-  tab.stored(:local, "fountain") else panic("nothing is saved")
-}
 
 fn enter_name(tab: BrowserTab, typed: Str) {
   tab.type(field, typed)
@@ -74,9 +69,9 @@ test "a line whose jar has gone is renamed in the book, and that outlasts a relo
   tab.click("Stud book")
   expect in_book(tab) == ["Agnes", "Berta", "Clara", "Old Carp"]
 
-  var game = json.decode<Game>(save(tab))
+  var game = saved_game(tab)
   wait_days(edit game, 360 - game.censuses.size)
-  tab.store(:local, "fountain", json.encode(game))
+  save_elsewhere(tab, game)
   for step in ["Back to the fountain", "Return in 2199", "Leave them", "Stud book"] {
     tab.click(step)
   }
@@ -187,7 +182,7 @@ test "a rename keeps what another tab did meanwhile, and still finds her once he
   game.empty_jar(0)
   expect game.hatch_from_jar(2) == 0
   game.rename("Edda", "Agnes")
-  tab.store(:local, "fountain", json.encode(game), is_heard: each(true, false))
+  save_elsewhere(tab, game, is_heard: each(true, false))
   enter_name(tab, "Sunny")
   game.rename("Agnes", "Sunny")
   expect save(tab) == json.encode(game)
@@ -196,7 +191,7 @@ test "a rename keeps what another tab did meanwhile, and still finds her once he
 test "a rename is refused if another tab has started a new fountain" {
   tab = open_game(four_lines())
   tab.click("Rename Agnes")
-  tab.store(:local, "fountain", json.encode(Game(4)))
+  save_elsewhere(tab, Game(4))
   enter_name(tab, "Sunny")
   expect tab.is_visible(
     "The fountain that you were asked about has been replaced, so nothing was changed."

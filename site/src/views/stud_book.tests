@@ -4,7 +4,7 @@ import ../rules/families { breed, family, test_line }
 import ../rules/game { Game }
 import ../rules/players { played }
 import ../rules/saves { older_save }
-import ../visits { open_game, open_page }
+import ../visits { open_game, open_page, save }
 
 with test_tabs
 
@@ -132,7 +132,7 @@ test "the keyboard opens the book, draws a tree and closes it again, and the gam
   tab.press("enter")
   expect tab.texts(css(".relative .name")) == ["Berta"]
   tab.press("escape")
-  expect tab.is_focused("Stud book") and tab.stored(:local, "fountain") == json.encode(game)
+  expect tab.is_focused("Stud book") and save(tab) == json.encode(game)
 }
 
 test "the book and a whole tree fit a phone" {

@@ -2,7 +2,7 @@ import test_tabs { BrowserTab, css, wait }
 import ../rules/families { four_lines }
 import ../rules/moves { pass_days }
 import ../rules/players { come_back, played }
-import ../visits { open_game, open_page }
+import ../visits { look_at, open_game, open_page }
 
 with test_tabs
 
@@ -153,7 +153,7 @@ test "hatching an egg just after a core on a laptop shows the advice, her jar an
 test "so does hatching one from a jar" {
   tab = open_game(four_lines())
   tab.resize(1366, 768)
-  tab.click(css("[role=tab]", showing: "Clara"))
+  look_at(tab, "Clara")
   tab.click("Take a core at spot 3")
   wait(1s)
   tab.click("Hatch an egg from this jar")
