@@ -3,9 +3,8 @@ import ./advice { advice }
 import ./book { Book }
 import ./families { family, hatch_made_up, test_line }
 import ./follower { follow, follow_era }
-import ./game { Slot }
 import ./genes { Level }
-import ./moves { hatch_from, wait_days }
+import ./moves { Meddling, hatch_from, make, wait_days }
 import ./mud { Egg }
 import ./players { come_back, played }
 import ./samples { outside_isolates }
@@ -80,34 +79,12 @@ test "through two eras, the advice can be followed, wastes no test and spares th
   }
 }
 
-type Meddling =
-  | hatch(u8)
-  | hatch_from_jar(Slot)
-  | males(Slot, Slot)
-  | starve(Slot)
-  | run_test(Slot, Threat)
-  | empty(Slot)
-
-fn meddle(edit game: Game, meddling: Meddling) {
-  match meddling {
-    :hatch(layer) => {
-      cored = game.fountain.mud.cored_from(layer % game.fountain.mud.layers.size)
-      _ = game.hatch(cored.first() else return)
-    }
-    :hatch_from_jar(slot) => _ = game.hatch_from_jar(slot)
-    :males(slot, from) => game.bring_males(slot, from)
-    :starve(slot) => game.set_fed(slot, false)
-    :run_test(slot, threat) => game.run_test(slot, threat)
-    :empty(slot) => game.empty_jar(slot)
-  }
-}
-
-test "that holds too if the player makes moves of her own" (seed: u8, moves: [Meddling; 30]) {
+test "that holds too if the player makes moves of her own" (seed: u8, moves: [Meddling; 45]) {
   set_time_limit(240s)
   var game = Game(seed)
   for move in moves {
     game.begin_year()
-    meddle(edit game, move) catch _ {}
+    make(edit game, move) catch _ {}
     for _ in 0..3 {
       check_advice(game, advice(game))
       if not follow(edit game, advice(game)) { break }
@@ -158,12 +135,12 @@ test "through two eras, nicknames change only the names in the advice" {
   }
 }
 
-test "nor do they change more if the player meddles" (seed: u8, moves: [Meddling; 20]) {
+test "nor do they change more if the player meddles" (seed: u8, moves: [Meddling; 30]) {
   set_time_limit(240s)
   var game = Game(seed)
   for move in moves {
     game.begin_year()
-    meddle(edit game, move) catch _ {}
+    make(edit game, move) catch _ {}
     check_any_nicknames(game, advice(game))
     _ = follow(edit game, advice(game))
     wait_days(edit game, 6)

@@ -1,10 +1,5 @@
 import json
-import ./moves { hatch_from, pass_days }
-
-fn cored_eggs(game: Game) -> List<Int> {
-  eggs = game.fountain.mud.eggs
-  List.filled_by(eggs.size, id => id).filter(id => eggs[id].stage == :cored)
-}
+import ./moves { Move, cored_eggs, hatch_from, make, pass_days }
 
 fn with_cores() -> Game {
   var game = Game(4)
@@ -203,38 +198,6 @@ test "each game, and each of its days, has luck of its own" {
   var game = Game(1), other = Game(2)
   var rolls = [game.next_rng(), game.next_rng(), other.next_rng()]
   expect Set.of([rolls[0].next(), rolls[1].next(), rolls[2].next()]).size == 3
-}
-
-type Move =
-  | wait(u8)
-  | core(Column)
-  | hatch(u8)
-  | hatch_from_jar(Slot)
-  | run_test(Slot, Threat)
-  | release(Slot)
-  | feed(Slot, Bool)
-  | males(Slot, Slot?)
-  | empty(Slot)
-  | rename(u8, Text)
-  | go_on
-
-fn make(edit game: Game, move: Move) {
-  match move {
-    :wait(days) => pass_days(edit game, days % 40)
-    :core(column) => game.take_core(column)
-    :hatch(pick) => _ = game.hatch(cored_eggs(game).get(pick % 8) else pick)
-    :hatch_from_jar(slot) => _ = game.hatch_from_jar(slot)
-    :run_test(slot, threat) => game.run_test(slot, threat)
-    :release(slot) => _ = game.release(slot)
-    :feed(slot, is_fed) => game.set_fed(slot, is_fed)
-    :males(slot, from) => game.bring_males(slot, from)
-    :empty(slot) => game.empty_jar(slot)
-    :rename(pick, typed) => game.rename(line_name(pick % 8), typed)
-    :go_on => {
-      game.begin_year()
-      game.begin_next_era()
-    }
-  }
 }
 
 test "a refused move changes nothing, and any game can be saved" (moves: List<Move>) {

@@ -8,7 +8,7 @@ import ./follower { follow, follow_era, follow_today, follow_until }
 import ./game { Game }
 import ./genes { Genes, Levels, Threat }
 import ./jar { Jar }
-import ./moves { wait_days }
+import ./moves { make, wait_days, whim }
 import ./players { played }
 import ./samples { purebred }
 import ./saves { with_replaced }
@@ -210,14 +210,7 @@ fn play_fitfully(edit game: Game, seed: u32, check: fn(Game, Str)) {
     if rng.below(8) == 0 { mood = rng.below(4) }
     if mood < 2 { follow_today(edit game, check) }
     if mood == 2 {
-      (slot, threat) = (rng.below(5), Threat.all[rng.below(3)])
-      match rng.below(8) {
-        0 | 1 | 2 => _ = game.release(slot) catch _ { 0 }
-        3 | 4 => game.run_test(slot, threat) catch _ {}
-        5 => game.take_core(rng.below(16)) catch _ {}
-        6 => _ = game.hatch_from_jar(slot) catch _ { 0 }
-        else => game.set_fed(slot, rng.chance(0.5))
-      }
+      make(edit game, whim(edit rng)) catch _ {}
     }
 
     if mood >= 2 { check(game, advice(game)) }
