@@ -21,24 +21,23 @@ fn asking_about_sunny(control: Str) -> (BrowserTab, BrowserTab) {
   (first, second)
 }
 
-test "an answer about Sunny is refused once another window has hatched a new fountain's Agnes" {
+test "an answer about Sunny is refused once another window has started a new fountain" {
   set_time_limit(120s)
   (control, answer) = each(("Empty jar", "Empty it"), ("Rename Sunny", "Rename her"))
   (first, second) = asking_about_sunny(control)
-  for step in [
-    "How to play",
-    "Start a new fountain",
-    "Start over",
-    "Take a core at spot 3",
-    "Hatch an egg from 1950",
-  ] {
-    second.click(step)
+  for step in ["How to play", "Start a new fountain", "Start over"] { second.click(step) }
+
+  // The reason is the same whether or not that fountain has an Agnes of its own.
+  has_agnes = each(true, false)
+  if has_agnes {
+    for step in ["Take a core at spot 3", "Hatch an egg from 1950"] { second.click(step) }
   }
 
   before = save(second)
   question = first.texts(css("dialog h2"))
   first.click(answer)
-  expect first.texts(css(".jar-label"))[0] == "Agnes 1" and save(first) == before
+  expect first.texts(css(".jar-label"))[0] == if has_agnes { "Agnes 1" } else { "Empty" }
+  expect save(first) == before
   expect first.is_visible(replaced) and question[0].contains("Sunny")
 }
 

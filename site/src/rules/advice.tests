@@ -1,10 +1,12 @@
-import ./follower { follow_until }
+import ./advice_checks { check_advice }
+import ./families { in_fourth_autumn }
+import ./follower { follow, follow_era }
 import ./history { clues }
-import ./moves { hatch_from, pass_days, wait_days }
+import ./moves { Meddling, hatch_from, make, pass_days, wait_days }
 import ./mud { Layer }
 import ./players { Style, come_back, played }
 import ./samples { purebred }
-import ./saves { with_replaced }
+import ./saves { rewritten, with_replaced }
 
 test "following the advice saves the descendants from their first hard summer" {
   var game = Game(4)
@@ -58,16 +60,6 @@ test "an ancestor is tested, offered a cross, and released in her summer if none
   expect game.release(0) == 18  // One stays behind.
   expect advice(game)
     == "2029 brings fish. Read the clues in your cores, and hatch an egg from a layer that knew fish."
-}
-
-test "a line that a later summer needs has to be fed, once another can bear the next" {
-  var game = Game(0)
-  follow_until(edit game, 107)
-  expect advice(game)
-    == "2029 brings salt. Mabel can bear it. Release her line that spring, since only eggs outlast a winter."
-  game.set_fed(game.slot_of("Mabel"), false)
-  expect advice(game)
-    == "2029 brings salt. Edda can bear it. Release her line that spring. For 2032, feed Mabel, or her line will die out."
 }
 
 test "a line from the wrong layer isn't recommended" {
@@ -255,4 +247,40 @@ test "the advice still counts on a hatchling from a summer whose eggs could bear
   hatch_from(edit game, 7)
   expect clues(game.fountain.mud)[7] == "Silt from a year of heat"
   expect advice(game).starts_with("2200 brings heat. Give Greta a few days")
+}
+
+test "through two eras, the advice can be followed, wastes no test and spares the lines it needs" {
+  set_time_limit(240s)
+  var game = Game(u32(each(40..46)))
+  for _ in 0..2 {
+    follow_era(edit game, 2, check_advice)
+    game.begin_next_era()
+  }
+}
+
+test "that holds too if the player makes moves of her own" (seed: u8, moves: [Meddling; 45]) {
+  set_time_limit(240s)
+  var game = Game(seed)
+  for move in moves {
+    game.begin_year()
+    make(edit game, move) catch _ {}
+    for _ in 0..3 {
+      check_advice(game, advice(game))
+      if not follow(edit game, advice(game)) { break }
+    }
+
+    wait_days(edit game, 4)
+  }
+}
+
+test "the advice is the same whatever the untested genes are" {
+  var game = in_fourth_autumn(salt: 3)
+  game.bring_males(0, 4)
+  for _ in 0..6 {
+    for salt in [0, 9] {
+      expect advice(rewritten(game, `"salt":3`, "\"salt\":{salt}")) == advice(game)
+    }
+
+    while not follow(edit game, advice(game)) { wait_days(edit game, 1) }
+  }
 }

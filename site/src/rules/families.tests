@@ -80,3 +80,10 @@ pub fn family(days_before: Int = 1, salt: Level = 0) -> Game {
   test_founders(edit game)
   game
 }
+
+// That family in the fourth autumn, when heat and fish come next.
+pub fn in_fourth_autumn(salt: Level = 0) -> Game {
+  var game = family(days_before: 150, salt: salt)
+  wait_days(edit game, 230 - game.censuses.size)
+  game
+}

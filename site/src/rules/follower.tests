@@ -4,6 +4,7 @@ import ./game { Game }
 import ./genes { Threat }
 import ./history { clues }
 import ./mud { columns }
+import ./seasons { years_in_era }
 
 // Makes the move that those words ask for. Returns false if they only say to wait.
 pub fn follow(edit game: Game, words: Str) -> Bool {
@@ -110,4 +111,24 @@ pub fn follow_era(edit game: Game, days_between: Int, check: fn(Game, Str)) {
     if game.day % days_between == 0 { follow_today(edit game, check) }
     game.pass_day()
   }
+}
+
+// The fewest stars that each summer may earn over forty seeds, so that breeding for the late
+// summers isn't paid for by the early ones.
+const fewest_stars = [80, 76, 80, 80, 12, 2]
+
+test "following only the advice saves the last summer, and most of the others' stars" {
+  set_time_limit(240s)
+  days_between = each(1, 5)
+  var stars = List.filled(years_in_era, 0), saved = 0
+  for seed in 0..40 {
+    var game = Game(u32(seed))
+    follow_era(edit game, days_between, (_, _) => {})
+    for summer in 0..years_in_era { stars[summer] += game.outcome(summer)?.stars() else 0 }
+    if game.outcome(years_in_era - 1)?.stars() is some(1 | 2) { saved += 1 }
+  }
+
+  expect saved >= 30
+  if days_between == 1 { expect saved == 40 and stars.sum() >= 470 }
+  for summer, fewest in fewest_stars { expect stars[summer] >= fewest }
 }

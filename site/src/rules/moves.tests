@@ -43,7 +43,8 @@ pub type Move =
   | rename(u8, Text)
   | go_on
 
-// These suit a test that passes the days itself, and finds lines in the advice by their hatching names.
+// These suit a test that passes the days itself, and finds lines in the advice by their hatching
+// names.
 pub type Meddling = Move where it is not (:wait(_) | :go_on | :rename(_, _))
 
 // This fails if the game refuses the move.

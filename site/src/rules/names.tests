@@ -1,6 +1,9 @@
 import json
-import ./families { four_lines }
+import ./advice { advice }
+import ./families { four_lines, in_fourth_autumn }
+import ./follower { follow, follow_era }
 import ./game { Game }
+import ./moves { Meddling, make, wait_days }
 import ./players { played }
 import ./samples { outside_isolates }
 import ./saves { older_save }
@@ -117,4 +120,66 @@ test "whatever is in a name, only left-to-right text is left among her neighbors
   name = picks.map(pick => odd_letters[pick % odd_letters.size]).join("")
   is_plain = name.chars.all(c => c is 'a' | '7' | ' ' | '\u{2029}' | '\u{85}')
   expect outside_isolates("<{set_apart(name)}>") == if is_plain { "<{name}>" } else { "<□>" }
+}
+
+// The advice is word for word what it would have been, with each line's nickname for her name.
+fn check_nicknames(game: Game, words: Str, nickname: fn(Int) -> Text) {
+  // "Berta 2" has to be replaced before "Berta" is.
+  lines = game.bench_entries().map(entry => entry.name).reversed()
+  var named = copy game, expected: Text = words
+  for i, line in lines {
+    named.rename(line, nickname(i)) catch refusal { panic("{refusal.message}") }
+    expected = expected.replace(line, "<{i}>")
+  }
+
+  for i in 0..lines.size { expected = expected.replace("<{i}>", nickname(i)) }
+  expect advice(named) == expected
+}
+
+fn check_any_nicknames(game: Game, words: Str) {
+  check_nicknames(game, words, i => "élan {i}")
+  check_nicknames(game, words, _ => "salty")
+  check_nicknames(game, words, i => if i % 2 == 0 { "x" } else { "cross x with" })
+  check_right_to_left(game, words)
+}
+
+// Each such name is in an isolate of its own, and so can't move what's around it.
+fn check_right_to_left(game: Game, words: Str) {
+  var named = copy game, expected: Text = words
+  for line in game.bench_entries().map(entry => entry.name).reversed() {
+    named.rename(line, "שרה") catch refusal { panic("{refusal.message}") }
+    expected = expected.replace(line, "□")
+  }
+
+  expect outside_isolates(advice(named)) == expected
+}
+
+test "through two eras, nicknames change only the names in the advice" {
+  set_time_limit(240s)
+  var game = Game(u32(each(40..44)))
+  for _ in 0..2 {
+    follow_era(edit game, 3, check_any_nicknames)
+    game.begin_next_era()
+  }
+}
+
+test "nor do they change more if the player meddles" (seed: u8, moves: [Meddling; 30]) {
+  set_time_limit(240s)
+  var game = Game(seed)
+  for move in moves {
+    game.begin_year()
+    make(edit game, move) catch _ {}
+    check_any_nicknames(game, advice(game))
+    _ = follow(edit game, advice(game))
+    wait_days(edit game, 6)
+  }
+}
+
+test "a name that begins a sentence gets no capital" {
+  name = each("élan", "salty")
+  var game = in_fourth_autumn()
+  game.bring_males(2, 3)
+  expect advice(game).ends_with(". Clara will lay resting eggs once her jar is crowded or hungry.")
+  game.rename("Clara", name)
+  expect advice(game).ends_with(". {name} will lay resting eggs once her jar is crowded or hungry.")
 }

@@ -1,8 +1,8 @@
 // What the advice says of a summer in its own year. The page's day 1 is the game's day 0.
 import random
 import ./advice { advice }
+import ./advice_checks { check_advice, known_bearers }
 import ./book { Book }
-import ./breeding { check_advice, known_bearers }
 import ./families { family, hatch_made_up, test_line }
 import ./follower { follow, follow_era, follow_today, follow_until }
 import ./game { Game }

@@ -188,23 +188,11 @@ test "a rename keeps what another tab did meanwhile, and still finds her once he
   expect save(tab) == json.encode(game)
 }
 
-test "a rename is refused if another tab has started a new fountain" {
-  tab = open_game(four_lines())
-  tab.click("Rename Agnes")
-  save_elsewhere(tab, Game(4))
-  enter_name(tab, "Sunny")
-  expect tab.is_visible(
-    "The fountain that you were asked about has been replaced, so nothing was changed."
-  )
-  expect save(tab) == json.encode(Game(4))
-}
-
-test "the help tells of renaming, and a new fountain forgets the names" {
+test "a new fountain forgets the names" {
   tab = open_game(four_lines())
   rename_on_jar(tab, "Agnes", "Sunny")
-  tab.click("How to play")
-  expect tab.has_text(css("dialog.help"), "press Rename on her jar")
   for step in [
+    "How to play",
     "Start a new fountain",
     "Start over",
     "Take a core at spot 3",

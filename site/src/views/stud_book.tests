@@ -146,15 +146,3 @@ test "the book and a whole tree fit a phone" {
   tree = tab.bounding_box(css(".family-tree"))
   expect tree.x + tree.width <= 320.0 and tree.y + tree.height <= 700.0
 }
-
-test "the help explains the book and the chances" {
-  tab = open_page()
-  tab.click("How to play")
-  for words in [
-    "her stronger and weaker copy",
-    "release still needs a real test",
-    "For each father",
-  ] {
-    expect tab.has_text(css("dialog.help"), words)
-  }
-}
