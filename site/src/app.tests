@@ -5,6 +5,41 @@ import ./visits { look_at, open_game, open_page }
 
 with test_tabs
 
+test "README.md's example earns both stars in the first hard summer, whichever threat it brings" {
+  set_time_limit(240s)
+  (seed, threat, year) = each((4, "heat", 1540), (2, "fish", 1660), (8, "salt", 1755))
+  tab = open_game(Game(u32(seed)))
+  test_button = css(".tolerance.{threat} button", text: "Test 3 fleas")
+  expect tab.texts(css(".forecast"))[1] == threat
+  for spot in [3, 10] { tab.click("Take a core at spot {spot}") }
+  for layer in [year, 1950] { tab.click("Hatch an egg from {layer}") }
+
+  tab.click("Let the water in")
+  wait(9100ms)
+  tab.click("Pause")
+  expect tab.texts(css(".date")) == ["Spring 2027, day 10"]
+  look_at(tab, "Agnes")
+  tab.click(test_button)
+  score = tab.texts(css(".tolerance b"))
+  tab.type("Father of the resting eggs", "Cross with Berta")
+  tab.click("Play")
+  wait(20100ms)
+  tab.click("Pause")
+  tab.click(css("button", text: "Hatch 1 of 3"))
+  expect tab.texts(css(".portrait :is(h3, .kin)")) == ["Clara", "Child of both"]
+
+  tab.click("Fast")
+  wait(8s)
+  expect tab.texts(css(".story-card h2")) == ["The descendants came through"]
+  tab.click(test_button)
+  expect tab.texts(css(".tolerance b")) == score
+  for step in ["Begin spring", css(".release"), "Fast"] { tab.click(step) }
+  wait(16s)
+  expect tab.texts(css(".date")) == ["Winter 2028"]
+  expect tab.texts(css(".story-card h2")) == ["The descendants came through"]
+  expect tab.count(css(".story-card .won")) == 2
+}
+
 test "a reload finds the game as it was, and paused" {
   set_time_limit(120s)
   tab = open_page()
