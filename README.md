@@ -47,8 +47,8 @@ and **Start over**.
    for heat, whose layer is 1540. For fish use 1660, and for salt use 1755.
 2. Click the mud in two places. **Your cores** now shows the eggs from each layer, and how many
    there are is luck.
-3. Press **Hatch** beside 1540, and then **Hatch** beside 1950. The first jar has Agnes, an
-   ancestor, and the second has Berta, a descendant.
+3. In that list, press **Hatch** beside 1540, and then **Hatch** beside 1950. The first jar has
+   Agnes, an ancestor, and the second has Berta, a descendant.
 4. Press **Let the water in**, and press **Pause** on day 10. Click Agnes's jar, and press **Test 3
    fleas** beside Heat. By luck she scores from 5 to 9, and 6 is enough.
 5. Change **Her own males** to **Cross with Berta**. Press **Play**, and press **Pause** on day 30.
@@ -95,7 +95,7 @@ Each of these is proved, apart from what it says is only tested.
 
 - **A move that's added to `Game` later** can't make a flea, an egg or a test result.
 - **Spring wakes only eggs** that lie at most two layers down, with only your own layers over them.
-- **What some scores can bear** is as it's given above.
+- **A flea can bear a summer** just when the rule above says so.
 - **Clones are exact,** and all of a jar's fleas have the same genes. So a score is true of them
   all.
 - **No line is released before she has had a test.** The fountain gains as many fleas as the jar
@@ -128,11 +128,11 @@ Each of these is proved, apart from what it says is only tested.
 - **The jar that the advice picks to empty** never has the only living line that's known to bear a
   summer to come. That it picks one at all, and is given the right summers and scores, is only
   tested.
-- **The advice takes a summer as provided for,** and so asks no more for it, only if 12 fleas in the
-  fountain can bear it, or 40 from its first day. Ancestors don't count while a living heir's line
-  is known to bear it, and in spring it then picks an heir's line to release. It finds a summer lost
-  just when its last week has had a day with under 40 fleas, and never finds that one provided for.
-  It's only tested that it knows which lines are heirs.
+- **The advice takes a summer as provided for** only if 12 fleas in the fountain can bear it, or 40
+  from its first day. Ancestors don't count while a living heir's line is known to bear it, and in
+  spring it then picks an heir's line to release. It finds a summer lost just when its last week has
+  had a day with under 40 fleas, and never finds that one provided for. It's only tested that it
+  knows which lines are heirs.
 - **In an era's last year the advice never waits for cores.** That it finds a step when there is one
   is only tested.
 - **The page asks before it throws anything away.** It empties a jar, leaves an era or starts a new
@@ -211,8 +211,8 @@ Everything else is only tested.
   line that's known to bear it and has fleas to spare. With under 40 fleas of any kind that can bear
   it, it may name an ancestor who is ready sooner than the heirs, and says that she's worth one
   star.
-- With no line to ask for and no heir to wait for, it looks ahead once 12 fleas can bear the summer,
-  but doesn't call the fountain ready.
+- With no line to ask for and no heir to wait for, it looks ahead if 12 fleas can bear the summer,
+  or if it's the calm one, but doesn't call the fountain ready.
 - Once a summer is lost, it goes on to the next, or says that the last one is lost. In the last year
   it says so if there's no step left.
 
